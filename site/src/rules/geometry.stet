@@ -1,0 +1,113 @@
+// Points, boxes and straight lines, with y pointing down. Their coordinates are whole numbers, so
+// that the rules that are built on them are exact.
+import json { Json }
+
+pub data Point is Json { x: Int, y: Int }
+
+// A box includes its edges.
+pub data Rect is Json { left: Int, top: Int, right: Int, bottom: Int }
+
+pub data Segment { from: Point, to: Point }
+
+// A share of the way along a line, from none of it to all of it.
+pub data Fraction { part: Int, whole: Int } where 0 <= part <= whole and whole > 0
+
+pub fn Point.plus(self, other: Point) -> Point { Point { x: @x + other.x, y: @y + other.y } }
+pub fn Point.minus(self, other: Point) -> Point { Point { x: @x - other.x, y: @y - other.y } }
+pub fn Point.distance_to(self, other: Point) -> F64 { F64(@x - other.x).hypot(F64(@y - other.y)) }
+
+// The square that reaches this far from the point each way.
+pub fn Point.square(self, reach: Int) -> Rect {
+  Rect { left: @x - reach, top: @y - reach, right: @x + reach, bottom: @y + reach }
+}
+
+// The box that has these as opposite corners.
+pub fn Rect.between(a: Point, b: Point) -> Rect {
+  Rect { left: min(a.x, b.x), top: min(a.y, b.y), right: max(a.x, b.x), bottom: max(a.y, b.y) }
+}
+
+pub fn Rect.width(self) -> Int { @right - @left }
+pub fn Rect.height(self) -> Int { @bottom - @top }
+pub fn Rect.top_left(self) -> Point { Point { x: @left, y: @top } }
+pub fn Rect.bottom_right(self) -> Point { Point { x: @right, y: @bottom } }
+pub fn Rect.middle(self) -> Point { Point { x: (@left + @right) / 2, y: (@top + @bottom) / 2 } }
+
+pub fn Rect.grown(self, by: Int) -> Rect {
+  Rect { left: @left - by, top: @top - by, right: @right + by, bottom: @bottom + by }
+}
+
+pub fn Rect.has(self, point: Point) -> Bool {
+  @left <= point.x <= @right and @top <= point.y <= @bottom
+}
+
+pub fn Rect.holds(self, inner: Rect) -> Bool {
+  @left <= inner.left and inner.right <= @right and @top <= inner.top and inner.bottom <= @bottom
+}
+
+// Whether the place that's this far along the line is in the box.
+pub spec fn Segment.is_in(self, along: Fraction, box: Rect) -> Bool {
+  is_between(along, @to.x - @from.x, box.left - @from.x, box.right - @from.x)
+    and is_between(along, @to.y - @from.y, box.top - @from.y, box.bottom - @from.y)
+}
+
+// Whether this share of a run is from `low` to `high`. The share needn't be a whole number, so all
+// three are multiplied by its denominator.
+pub spec fn is_between(share: Fraction, run: Int, low: Int, high: Int) -> Bool {
+  low * share.whole <= run * share.part <= high * share.whole
+}
+
+// Whether any of the line is in the box, even if both of its ends are outside.
+pub fn Segment.touches(self, box: Rect) -> Bool {
+  claim every along: Fraction {
+    if @is_in(along, box) { result }
+  } by {
+    is_not_missed(
+      along,
+      @to.x - @from.x,
+      @to.y - @from.y,
+      box.left - @from.x,
+      box.top - @from.y,
+      box.right - @from.x,
+      box.bottom - @from.y,
+    )
+  }
+
+  if max(@from.x, @to.x) < box.left or min(@from.x, @to.x) > box.right { return false }
+  if max(@from.y, @to.y) < box.top or min(@from.y, @to.y) > box.bottom { return false }
+
+  // The line can still miss, if all four corners are on the same side of it.
+  (dx, dy) = (@to.x - @from.x, @to.y - @from.y)
+  (top, bottom) = (dx * (box.top - @from.y), dx * (box.bottom - @from.y))
+  (left, right) = (dy * (box.left - @from.x), dy * (box.right - @from.x))
+  min(top, bottom) <= max(left, right) and min(left, right) <= max(top, bottom)
+}
+
+// A line from the origin that has a place in a box passes both of the tests in `touches`.
+proof fn is_not_missed(
+  along: Fraction,
+  dx: Int,
+  dy: Int,
+  left: Int,
+  top: Int,
+  right: Int,
+  bottom: Int,
+) {
+  require is_between(along, dx, left, right) and is_between(along, dy, top, bottom)
+  claim left <= max(dx, 0) and min(dx, 0) <= right and top <= max(dy, 0) and min(dy, 0) <= bottom
+  claim min(dx * top, dx * bottom) <= max(dy * left, dy * right)
+  claim min(dy * left, dy * right) <= max(dx * top, dx * bottom)
+
+  stays_between(along, dx, left, right, dy)
+  stays_between(along, dy, top, bottom, dx)
+}
+
+proof fn stays_between(share: Fraction, run: Int, low: Int, high: Int, factor: Int) {
+  require is_between(share, run, low, high)
+  claim low <= max(run, 0) and min(run, 0) <= high
+  claim is_between(
+    share,
+    factor * run,
+    min(factor * low, factor * high),
+    max(factor * low, factor * high),
+  )
+}
