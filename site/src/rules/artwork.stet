@@ -1,0 +1,103 @@
+// The first stage, which trims the empty space round a drawing and enlarges what's left.
+import ./drawing { Drawing, bounds_of }
+import ./geometry { Fraction, Point, Rect, Segment }
+import ./units { cm, mm }
+
+pub const shortest_side = 5 * cm
+pub const longest_side = 500 * cm
+
+pub type Side = Int where shortest_side <= it <= longest_side
+
+// The student gives one side of the finished drawing, and the other follows from its shape.
+pub type FinishedSize = wide(Side) | tall(Side)
+
+// How thick the printed lines are.
+pub type Pen = Int where mm / 5 <= it <= 10 * mm
+
+pub type Unusable = empty | no_width | no_height | too_wide | too_tall
+
+// `on_board` units of the drawing become `on_paper` micrometres, both across and down.
+pub data Scale { on_paper: Int, on_board: Int } where on_paper > 0 and on_board > 0
+
+pub fn Scale.of_length(self, length: Int) -> Int {
+  claim result * @on_board <= length * @on_paper < (result + 1) * @on_board
+
+  (length * @on_paper).floor_div(@on_board)
+}
+
+// Where the board's points go on the poster. Ink spreads `reach` to each side of a line, so the
+// trimmed drawing begins that far from the poster's corner.
+pub data Enlargement { crop: Rect, scale: Scale, reach: Int } where reach > 0
+
+pub fn Enlargement.width(self) -> Int { @scale.of_length(@crop.width()) }
+pub fn Enlargement.height(self) -> Int { @scale.of_length(@crop.height()) }
+
+// The box that holds all of the ink.
+pub fn Enlargement.area(self) -> Rect {
+  Rect { left: 0, top: 0, right: @width() + 2 * @reach, bottom: @height() + 2 * @reach }
+}
+
+pub fn Enlargement.point(self, point: Point) -> Point {
+  claim result.x == @reach + @scale.of_length(point.x - @crop.left)
+  claim result.y == @reach + @scale.of_length(point.y - @crop.top)
+
+  offset = point.minus(@crop.top_left())
+  Point { x: @reach + @scale.of_length(offset.x), y: @reach + @scale.of_length(offset.y) }
+}
+
+pub fn Enlargement.segment(self, line: Segment) -> Segment {
+  Segment { from: @point(line.from), to: @point(line.to) }
+}
+
+pub fn Enlargement.rect(self, box: Rect) -> Rect {
+  Rect.between(@point(box.top_left()), @point(box.bottom_right()))
+}
+
+// A drawing at its finished size.
+pub type Artwork {
+  pub readonly enlargement: Enlargement,
+  pub readonly area: Rect,
+  pub readonly reach: Int,
+  pub readonly segments: List<Segment>,
+  pub readonly zones: List<Rect>,
+}
+  claim @area.left == 0 and @area.top == 0 and @area.right > 0 and @area.bottom > 0 and @reach > 0
+  claim every line in @segments { has_room(@area, @reach, line.from) }
+  claim every line in @segments { has_room(@area, @reach, line.to) }
+
+pub spec fn has_room(area: Rect, reach: Int, point: Point) -> Bool {
+  reach <= point.x <= area.right - reach and reach <= point.y <= area.bottom - reach
+}
+
+pub fn enlarge(drawing: Drawing, size: FinishedSize, pen: Pen) -> Artwork fails Unusable {
+  // No line is left out, and they all have the same scale.
+  claim if succeeds {
+    result.segments == drawing.segments().map(line => result.enlargement.segment(line))
+  }
+
+  claim if succeeds and size is :wide(width) { result.enlargement.width() == width }
+  claim if succeeds and size is :tall(height) { result.enlargement.height() == height }
+  claim if succeeds { 2 * result.reach >= pen }
+
+  lines = drawing.segments()
+  crop = bounds_of(lines) else fail Unusable.empty
+  enlargement = Enlargement { crop, scale: scale_for(crop, size), reach: pen.ceil_div(2) }
+  if enlargement.width() > longest_side { fail Unusable.too_wide }
+  if enlargement.height() > longest_side { fail Unusable.too_tall }
+  Artwork {
+    enlargement,
+    area: enlargement.area(),
+    reach: enlargement.reach,
+    segments: lines.map(line => enlargement.segment(line)),
+    zones: drawing.zones.map(zone => enlargement.rect(zone)),
+  }
+}
+
+fn scale_for(crop: Rect, size: FinishedSize) -> Scale fails Unusable {
+  match size {
+    :wide(_) if crop.width() <= 0 => fail Unusable.no_width
+    :tall(_) if crop.height() <= 0 => fail Unusable.no_height
+    :wide(width) => Scale { on_paper: width, on_board: crop.width() }
+    :tall(height) => Scale { on_paper: height, on_board: crop.height() }
+  }
+}

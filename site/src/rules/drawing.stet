@@ -1,0 +1,52 @@
+// What the student draws, in the board's own units, which have no real size.
+import json { Json }
+import ./geometry { Point, Rect, Segment }
+
+// It's fine enough that a unit is under a twentieth of a millimetre on the widest poster.
+pub const board = Rect { left: 0, top: 0, right: 120_000, bottom: 90_000 }
+
+// Straight lines from each point to the next. A single point is a dot.
+pub data Stroke is Json { points: List<Point> }
+  where points.size > 0 and points.all(point => board.has(point))
+
+// A part of the drawing that seams should stay out of.
+pub type Zone = Rect where board.holds(it) and it.left < it.right and it.top < it.bottom
+
+pub data Drawing is Json { strokes: List<Stroke> = [], zones: List<Zone> = [] }
+
+// The line that ends at each point. The first has no length, so a dot needs no case of its own.
+pub fn Stroke.segments(self) -> List<Segment> {
+  claim result.size == @points.size
+  claim every i, segment in result {
+    segment.to == @points[i] and segment.from == @points[max(i - 1, 0)]
+  }
+
+  List.filled_by(@points.size, i => Segment { from: @points[max(i - 1, 0)], to: @points[i] })
+}
+
+pub fn Drawing.segments(self) -> List<Segment> {
+  claim every stroke in @strokes {
+    every segment in stroke.segments() { result.has(segment) }
+  }
+
+  @strokes.flat_map(stroke => stroke.segments())
+}
+
+// The smallest box round some lines, which is what's left when the empty space is trimmed.
+pub fn bounds_of(segments: [Segment]) -> Rect? {
+  claim (result is none) == segments.is_empty()
+  claim if result is some(box) {
+    (every line in segments { box.has(line.from) and box.has(line.to) })
+      and (any line in segments { min(line.from.x, line.to.x) == box.left })
+      and (any line in segments { min(line.from.y, line.to.y) == box.top })
+      and (any line in segments { max(line.from.x, line.to.x) == box.right })
+      and (any line in segments { max(line.from.y, line.to.y) == box.bottom })
+  }
+
+  Rect {
+    left: try segments.map(line => min(line.from.x, line.to.x)).min(),
+    top: try segments.map(line => min(line.from.y, line.to.y)).min(),
+    right: try segments.map(line => max(line.from.x, line.to.x)).max(),
+    bottom: try segments.map(line => max(line.from.y, line.to.y)).max(),
+  }
+}
