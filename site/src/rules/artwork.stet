@@ -6,10 +6,10 @@ import ./units { cm, mm }
 pub const shortest_side = 5 * cm
 pub const longest_side = 500 * cm
 
-pub type Side = Int where shortest_side <= it <= longest_side
+pub type SideLength = Int where shortest_side <= it <= longest_side
 
 // The student gives one side of the finished drawing, and the other follows from its shape.
-pub type FinishedSize = wide(Side) | tall(Side)
+pub type FinishedSize = wide(SideLength) | tall(SideLength)
 
 // How thick the printed lines are.
 pub type Pen = Int where mm / 5 <= it <= 10 * mm
