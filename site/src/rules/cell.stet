@@ -28,3 +28,8 @@ pub fn Cell.beside(self, side: Side) -> Cell {
 pub fn Cell.steps_to(self, other: Cell) -> Int {
   (@row - other.row).abs() + (@column - other.column).abs()
 }
+
+pub spec fn share_an_edge(a: Cell, b: Cell) -> Bool {
+  (a.row == b.row and (a.column == b.column + 1 or b.column == a.column + 1))
+    or (a.column == b.column and (a.row == b.row + 1 or b.row == a.row + 1))
+}

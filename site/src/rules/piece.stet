@@ -1,0 +1,144 @@
+// Which sheets to print: all that have ink, and enough blank ones to hold those together.
+import ./cell { Cell, Side, share_an_edge }
+import ./grid { Grid }
+
+// Sheets that glue into one piece. They're listed so that each shares an edge with an earlier one.
+pub type Piece { pub readonly cells: List<Cell> }
+  claim @cells.size > 0
+  claim every later in 1..@cells.size {
+    any earlier in 0..later { share_an_edge(@cells[earlier], @cells[later]) }
+  }
+  claim every later in 0..@cells.size {
+    every earlier in 0..later { @cells[earlier] != @cells[later] }
+  }
+
+// The poster never comes apart. However its sheets are split in two, the halves share an edge.
+pub proof fn holds_together(piece: Piece, half: Set<Cell>) {
+  require any cell in piece.cells { half.has(cell) }
+  require any cell in piece.cells { not half.has(cell) }
+  claim any inside in piece.cells {
+    any outside in piece.cells {
+      half.has(inside) and not half.has(outside) and share_an_edge(inside, outside)
+    }
+  }
+}
+
+pub fn join(inked: [Cell], grid: Grid) -> Piece {
+  require inked.size > 0
+  proved require every cell in inked { grid.has(cell) }
+  claim every cell in inked { result.cells.has(cell) }
+  claim every cell in result.cells { grid.has(cell) }
+
+  without_spare_blanks(bridged(inked, grid), inked)
+}
+
+// Grows a piece from the first inked cell, always to the nearest one that isn't in it yet.
+fn bridged(inked: [Cell], grid: Grid) -> Piece {
+  require inked.size > 0
+  proved require every cell in inked { grid.has(cell) }
+  claim every cell in inked { result.cells.has(cell) }
+  claim every cell in result.cells { grid.has(cell) }
+
+  var piece = Piece { cells: [inked[0]] }
+  var waiting = inked.map(cell => Waiting { cell, gap: cell.steps_to(inked[0]) })
+  while waiting.min_by(it => it.gap)?.cell is some(target) {
+    invariant every cell in piece.cells { grid.has(cell) }
+    invariant every it in waiting { grid.has(it.cell) }
+    invariant every cell in inked {
+      piece.cells.has(cell) or any it in waiting { it.cell == cell }
+    }
+
+    size_before = piece.cells.size
+    piece.extend_to(target, grid)
+    waiting = waiting.filter(it => it.cell != target).map(it => {
+      Waiting { cell: it.cell, gap: it.gap_after(piece.cells[size_before..]) }
+    })
+  }
+
+  piece
+}
+
+// An inked cell that has yet to be reached, and how far it is from the piece.
+data Waiting { cell: Cell, gap: Int }
+
+fn Waiting.gap_after(self, added: [Cell]) -> Int {
+  var smallest = @gap
+  for other in added { smallest = min(smallest, @cell.steps_to(other)) }
+  smallest
+}
+
+// Adds the cells of a shortest path to the target.
+fn Piece.extend_to(edit self, target: Cell, grid: Grid) {
+  proved require grid.has(target) and every cell in @cells { grid.has(cell) }
+  claim @cells.has(target) and every cell in old @cells { @cells.has(cell) }
+  claim every cell in @cells { grid.has(cell) }
+
+  var at = @cells.min_by(cell => cell.steps_to(target)) else panic("a piece is never empty")
+  while at != target {
+    next = at.beside(side_toward(at, target))
+    if not @cells.has(next) { @attach(next, at) }
+    at = next
+  }
+}
+
+fn Piece.attach(edit self, cell: Cell, to: Cell) {
+  proved require @cells.has(to) and share_an_edge(to, cell) and not @cells.has(cell)
+  claim @cells == old @cells + [cell]
+
+  @cells.push(cell)
+}
+
+fn side_toward(from: Cell, to: Cell) -> Side {
+  if to.column > from.column { return :right }
+  if to.column < from.column { return :left }
+  if to.row > from.row { :bottom } else { :top }
+}
+
+// A later bridge can make an earlier one needless, so this tries doing without each blank.
+fn without_spare_blanks(whole: Piece, inked: [Cell]) -> Piece {
+  require inked.size > 0
+  proved require every cell in inked { whole.cells.has(cell) }
+  claim every cell in inked { result.cells.has(cell) }
+  claim every cell in result.cells { whole.cells.has(cell) }
+
+  needed = Set.of(inked)
+  var piece = whole
+  for blank in whole.cells {
+    if needed.has(blank) { continue }
+    rest = reachable(inked[0], piece.cells.filter(cell => cell != blank))
+    reached = Set.of(rest.cells)
+    if inked.all(cell => reached.has(cell)) { piece = rest }
+  }
+
+  piece
+}
+
+// All that can be reached from the start without leaving the allowed cells.
+fn reachable(start: Cell, allowed: [Cell]) -> Piece {
+  claim every cell in result.cells { cell == start or allowed.has(cell) }
+
+  var piece = Piece { cells: [start] }
+  var unreached = Set.of(allowed.filter(cell => cell != start))
+  var index = 0
+  while index < piece.cells.size {
+    invariant every cell in piece.cells { cell == start or allowed.has(cell) }
+    invariant every cell in unreached { allowed.has(cell) and not piece.cells.has(cell) }
+
+    from = copy piece.cells[index]
+    for side in Side.all {
+      invariant piece.cells.has(from)
+      invariant every cell in piece.cells { cell == start or allowed.has(cell) }
+      invariant every cell in unreached { allowed.has(cell) and not piece.cells.has(cell) }
+
+      next = from.beside(side)
+      if unreached.has(next) {
+        unreached.swap_remove(next)
+        piece.attach(next, from)
+      }
+    }
+
+    index += 1
+  }
+
+  piece
+}
