@@ -6,6 +6,9 @@ import ./units { cm, mm }
 pub const shortest_side = 5 * cm
 pub const longest_side = 500 * cm
 
+// The thickest pen spreads a little past the longest side.
+pub const longest_area = longest_side + 10 * mm
+
 pub type SideLength = Int where shortest_side <= it <= longest_side
 
 // The student gives one side of the finished drawing, and the other follows from its shape.
@@ -27,7 +30,7 @@ pub fn Scale.of_length(self, length: Int) -> Int {
 
 // Where the board's points go on the poster. Ink spreads `reach` to each side of a line, so the
 // trimmed drawing begins that far from the poster's corner.
-pub data Enlargement { crop: Rect, scale: Scale, reach: Int } where reach > 0
+pub data Enlargement { crop: Rect, scale: Scale, reach: Int } where 0 < reach <= 5 * mm
 
 pub fn Enlargement.width(self) -> Int { @scale.of_length(@crop.width()) }
 pub fn Enlargement.height(self) -> Int { @scale.of_length(@crop.height()) }
@@ -61,12 +64,25 @@ pub type Artwork {
   pub readonly segments: List<Segment>,
   pub readonly zones: List<Rect>,
 }
-  claim @area.left == 0 and @area.top == 0 and @area.right > 0 and @area.bottom > 0 and @reach > 0
+  claim @area.left == 0 and @area.top == 0 and 0 < @reach <= 5 * mm
+  claim 0 < @area.right <= longest_area and 0 < @area.bottom <= longest_area
   claim every line in @segments { has_room(@area, @reach, line.from) }
   claim every line in @segments { has_room(@area, @reach, line.to) }
 
 pub spec fn has_room(area: Rect, reach: Int, point: Point) -> Bool {
   reach <= point.x <= area.right - reach and reach <= point.y <= area.bottom - reach
+}
+
+// Whether there's ink at this point, from anywhere along any line.
+pub spec fn Artwork.inks(self, point: Point) -> Bool {
+  any line in @segments {
+    any along: Fraction { line.paints(along, @reach, point) }
+  }
+}
+
+pub proof fn ink_is_in_area(artwork: Artwork, point: Point) {
+  require artwork.inks(point)
+  claim artwork.area.has(point)
 }
 
 pub fn enlarge(drawing: Drawing, size: FinishedSize, pen: Pen) -> Artwork fails Unusable {

@@ -1,6 +1,9 @@
 // Short ways to write the values that the rules' tests start from.
-import ./drawing { Drawing, Stroke }
+import ./artwork { Artwork, enlarge }
+import ./drawing { Drawing, Stroke, bounds_of }
 import ./geometry { Point, Rect }
+import ./grid { Grid }
+import ./poster { Poster }
 import ./paper { Format, Margins }
 import ./units { mm }
 
@@ -21,4 +24,17 @@ pub const upright_a4 = Format {
 
 pub fn in_mm(left: Int, top: Int, right: Int, bottom: Int) -> Rect {
   Rect { left: left * mm, top: top * mm, right: right * mm, bottom: bottom * mm }
+}
+
+// Each unit of the drawing becomes a millimetre. The pen is 2 mm, so the ink begins 1 mm sooner.
+pub fn artwork_in_mm(drawing: Drawing) -> Artwork {
+  crop = bounds_of(drawing.segments()) else panic("the drawing is empty")
+  enlarge(drawing, :wide(crop.width() * mm), 2 * mm) catch e { panic("it's {e.name}") }
+}
+
+// With no shift, its seams are at 195 mm, 385 mm and so on across, and 282 mm, 559 mm and so on
+// down.
+pub fn poster_of(strokes: List<List<(Int, Int)>>, shift: Point = Point { x: 0, y: 0 }) -> Poster {
+  artwork = artwork_in_mm(drawing_of(strokes))
+  Poster(artwork, Grid(artwork.area, upright_a4, 10 * mm, shift))
 }

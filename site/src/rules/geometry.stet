@@ -54,6 +54,13 @@ pub spec fn Segment.is_in(self, along: Fraction, box: Rect) -> Bool {
     and is_between(along, @to.y - @from.y, box.top - @from.y, box.bottom - @from.y)
 }
 
+// Whether a pen that reaches this far each way marks the point when it's this far along the line.
+pub spec fn Segment.paints(self, along: Fraction, reach: Int, point: Point) -> Bool {
+  (x, y) = (point.x - @from.x, point.y - @from.y)
+  is_between(along, @to.x - @from.x, x - reach, x + reach)
+    and is_between(along, @to.y - @from.y, y - reach, y + reach)
+}
+
 // Whether this share of a run is from `low` to `high`. The share needn't be a whole number, so all
 // three are multiplied by its denominator.
 pub spec fn is_between(share: Fraction, run: Int, low: Int, high: Int) -> Bool {
@@ -84,6 +91,12 @@ pub fn Segment.touches(self, box: Rect) -> Bool {
   (top, bottom) = (dx * (box.top - @from.y), dx * (box.bottom - @from.y))
   (left, right) = (dy * (box.left - @from.x), dy * (box.right - @from.x))
   min(top, bottom) <= max(left, right) and min(left, right) <= max(top, bottom)
+}
+
+// To mark a point, the pen has to come within its reach of any box that has that point.
+pub proof fn painting_touches(line: Segment, along: Fraction, reach: Int, point: Point, box: Rect) {
+  require line.paints(along, reach, point) and box.has(point)
+  claim line.is_in(along, box.grown(reach)) and line.touches(box.grown(reach))
 }
 
 // A line from the origin that has a place in a box passes both of the tests in `touches`.

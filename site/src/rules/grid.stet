@@ -3,9 +3,11 @@
 // A seam runs down the middle of each overlap. The part of a sheet that's between its seams is its
 // tile, which is all that shows once the poster is glued. It's printed a little further each way,
 // and that extra half of the overlap is its bleed.
+import ./artwork { longest_area }
 import ./cell { Cell }
 import ./geometry { Point, Rect }
-import ./paper { Format, Overlap }
+import ./paper { Format, Overlap, narrowest_overlap, widest_overlap }
+import ./units { mm }
 
 // The grid in one direction. The first sheet's printable area begins `shift` before the artwork.
 pub type Axis {
@@ -15,14 +17,15 @@ pub type Axis {
   pub readonly shift: Int,
   pub readonly count: Int,
 }
-  claim @bleed > 0 and 0 <= @shift < @step and @count >= 1
+  claim 0 < @length <= longest_area and narrowest_overlap <= 2 * @bleed <= widest_overlap
+  claim 120 * mm <= @step <= 440 * mm and 0 <= @shift < @step and 1 <= @count <= 50
   // The sheets reach the end of the artwork, and one fewer wouldn't.
   claim @count * @step + 2 * @bleed - @shift >= @length
   claim @count == 1 or (@count - 1) * @step + 2 * @bleed - @shift < @length
 
 // Sliding by a whole step gives the same grid, so any shift will do.
 pub fn Axis.new(length: Int, printable: Int, overlap: Overlap, shift: Int) -> Axis {
-  require printable > overlap
+  require 0 < length <= longest_area and 150 * mm <= printable <= 440 * mm
 
   bleed = overlap / 2
   step = printable - 2 * bleed
@@ -60,7 +63,7 @@ pub fn Axis.centring_shift(self) -> Int {
 }
 
 pub type Grid { pub readonly format: Format, pub readonly across: Axis, pub readonly down: Axis }
-  claim @across.bleed == @down.bleed and 3000 <= @across.bleed <= 15_000
+  claim @across.bleed == @down.bleed
   claim @across.step + 2 * @across.bleed == @format.printable().width()
   claim @down.step + 2 * @down.bleed == @format.printable().height()
 
