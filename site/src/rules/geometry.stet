@@ -48,6 +48,14 @@ pub fn Rect.holds(self, inner: Rect) -> Bool {
   @left <= inner.left and inner.right <= @right and @top <= inner.top and inner.bottom <= @bottom
 }
 
+pub fn Segment.length(self) -> F64 { @from.distance_to(@to) }
+
+pub fn Segment.measured_from(self, origin: Point) -> Segment {
+  claim result.from.plus(origin) == @from and result.to.plus(origin) == @to
+
+  Segment { from: @from.minus(origin), to: @to.minus(origin) }
+}
+
 // Whether the place that's this far along the line is in the box.
 pub spec fn Segment.is_in(self, along: Fraction, box: Rect) -> Bool {
   is_between(along, @to.x - @from.x, box.left - @from.x, box.right - @from.x)

@@ -1,0 +1,109 @@
+// What each sheet of a poster has on it, and what to do with its edges.
+//
+// The sheets are glued in the order of their numbers. Each is cut along its top and left seams,
+// through the middle of the matching marks, and laid over the sheets that are already there.
+import ./cell { Cell, Side, opposite }
+import ./geometry { Point, Rect, Segment }
+import ./grid { Grid }
+import ./poster { Poster }
+import ./units { mm }
+
+// An edge may have to be cut with no sheet to go over, if its corner would cover one.
+pub type Edge = outer | cut(over: Int?) | glue(under: Int)
+
+pub fn edge(poster: Poster, cell: Cell, side: Side) -> Edge {
+  neighbour = poster.number_of(cell.beside(side))
+  if is_cut(poster, cell, side) { return :cut(neighbour) }
+  :glue(neighbour else return :outer)
+}
+
+fn is_cut(poster: Poster, cell: Cell, side: Side) -> Bool {
+  next = cell.beside(side)
+  match side {
+    :top => poster.sheets.has(next)
+      or poster.sheets.has(next.beside(:left))
+      or poster.sheets.has(next.beside(:right))
+    :left => poster.sheets.has(next)
+    :right | :bottom => false
+  }
+}
+
+// The part of the poster that a sheet's paper covers once it's cut, margins and all.
+pub fn trimmed_paper(poster: Poster, cell: Cell) -> Rect {
+  (corner, seams) = (poster.grid.corner(cell), poster.grid.seams_round(cell))
+  Rect {
+    left: if edge(poster, cell, :left) is :cut(_) { seams.left } else { corner.x },
+    top: if edge(poster, cell, :top) is :cut(_) { seams.top } else { corner.y },
+    right: corner.x + poster.grid.format.width(),
+    bottom: corner.y + poster.grid.format.height(),
+  }
+}
+
+// Following the instructions loses none of the drawing. No sheet's tile is cut away, or covered by
+// a sheet that's glued on later.
+pub proof fn nothing_is_hidden(poster: Poster, earlier: Int, later: Int) {
+  require 0 <= earlier <= later < poster.sheets.size
+  claim trimmed_paper(poster, poster.sheets[later]).holds(poster.grid.tile(poster.sheets[later]))
+  claim if earlier < later {
+    are_apart(trimmed_paper(poster, poster.sheets[later]), poster.grid.tile(poster.sheets[earlier]))
+  }
+}
+
+spec fn are_apart(a: Rect, b: Rect) -> Bool {
+  a.right <= b.left or b.right <= a.left or a.bottom <= b.top or b.bottom <= a.top
+}
+
+// The ends of a cell's seam on one side, on the poster.
+pub fn seam(grid: Grid, cell: Cell, side: Side) -> Segment {
+  Rect { left, top, right, bottom } = grid.seams_round(cell)
+  match side {
+    :top => Segment { from: Point { x: left, y: top }, to: Point { x: right, y: top } }
+    :left => Segment { from: Point { x: left, y: top }, to: Point { x: left, y: bottom } }
+    :right => Segment { from: Point { x: right, y: top }, to: Point { x: right, y: bottom } }
+    :bottom => Segment { from: Point { x: left, y: bottom }, to: Point { x: right, y: bottom } }
+  }
+}
+
+pub fn mark_radius(grid: Grid) -> Int { min(grid.bleed() - mm / 2, 4 * mm) }
+
+// The middles of the matching marks on one side of a sheet, measured from its paper's corner.
+// There are two, far apart, so that the sheet can't be glued at a slant.
+pub fn marks(poster: Poster, cell: Cell, side: Side) -> List<Point> {
+  proved require poster.grid.has(cell)
+  claim result.size == if poster.sheets.has(cell.beside(side)) { 2 } else { 0 }
+  claim every mark in result {
+    poster.grid.format.printable().holds(mark.square(mark_radius(poster.grid)))
+  }
+
+  if not poster.sheets.has(cell.beside(side)) { return [] }
+  Segment { from, to } = seam(poster.grid, cell, side)
+  inset = Point { x: (to.x - from.x) / 8, y: (to.y - from.y) / 8 }
+  corner = poster.grid.corner(cell)
+  [from.plus(inset).minus(corner), to.minus(inset).minus(corner)]
+}
+
+// When two neighbours are placed so that their parts of the drawing line up, so do their marks.
+pub proof fn marks_coincide(poster: Poster, cell: Cell, side: Side, index: Int) {
+  require poster.sheets.has(cell) and poster.sheets.has(cell.beside(side)) and 0 <= index < 2
+  claim marks(poster, cell, side)[index].plus(poster.grid.corner(cell))
+    == marks(poster, cell.beside(side), opposite(side))[index]
+      .plus(poster.grid.corner(cell.beside(side)))
+}
+
+// The lines that reach a sheet's printable area, measured from its paper's corner. They're moved
+// there and nothing more, so every sheet has the artwork's scale.
+pub fn ink(poster: Poster, cell: Cell) -> List<Segment> {
+  claim every line in poster.artwork.segments {
+    if line.touches(poster.grid.printable(cell).grown(poster.artwork.reach)) {
+      result.has(line.measured_from(poster.grid.corner(cell)))
+    }
+  }
+
+  claim every printed in result {
+    any line in poster.artwork.segments { printed == line.measured_from(poster.grid.corner(cell)) }
+  }
+
+  near = poster.grid.printable(cell).grown(poster.artwork.reach)
+  corner = poster.grid.corner(cell)
+  poster.artwork.segments.filter(line => line.touches(near)).map(line => line.measured_from(corner))
+}
