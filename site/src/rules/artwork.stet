@@ -100,12 +100,13 @@ pub fn enlarge(drawing: Drawing, size: FinishedSize, pen: Pen) -> Artwork fails 
   enlargement = Enlargement { crop, scale: scale_for(crop, size), reach: pen.ceil_div(2) }
   if enlargement.width() > longest_side { fail Unusable.too_wide }
   if enlargement.height() > longest_side { fail Unusable.too_tall }
+  area = enlargement.area()
   Artwork {
     enlargement,
-    area: enlargement.area(),
+    area,
     reach: enlargement.reach,
     segments: lines.map(line => enlargement.segment(line)),
-    zones: drawing.zones.map(zone => enlargement.rect(zone)),
+    zones: drawing.zones.map(zone => enlargement.rect(zone)).filter(zone => zone.overlaps(area)),
   }
 }
 

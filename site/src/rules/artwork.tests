@@ -21,6 +21,11 @@ test "a protected area is enlarged with the lines" {
     == [Rect { left: -249 * mm, top: 1 * mm, right: 251 * mm, bottom: 251 * mm }]
 }
 
+test "a protected area that's all in the trimmed space is dropped" {
+  drawing = Drawing { ..wedge, zones: [Rect { left: 2000, top: 0, right: 3000, bottom: 1000 }] }
+  expect enlarge(drawing, :wide(100 * cm), 2 * mm).zones.is_empty()
+}
+
 test "a drawing that can't have the size says why" {
   upright = drawing_of([[(7, 0), (7, 900)]])
   level = drawing_of([[(0, 7), (900, 7)]])

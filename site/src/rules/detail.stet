@@ -80,9 +80,9 @@ pub fn Detail.on_all_seams(self, grid: Grid) -> F64 {
   @on_upright_seams(grid.across) + @on_level_seams(grid.down)
 }
 
-// What a grid would cut if it were put down at random.
-pub fn Detail.on_typical_seams(self, grid: Grid) -> F64 {
-  @across.sum() * F64(mm) * (1.0 / F64(grid.across.step) + 1.0 / F64(grid.down.step))
+// What square tiles of this size would cut, on average, if they were put down at random.
+pub fn Detail.on_typical_seams(self, tile_side: F64) -> F64 {
+  2.0 * @across.sum() * F64(mm) / tile_side
 }
 
 fn on_seams(profile: [F64], axis: Axis) -> F64 {

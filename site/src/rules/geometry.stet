@@ -48,6 +48,10 @@ pub fn Rect.holds(self, inner: Rect) -> Bool {
   @left <= inner.left and inner.right <= @right and @top <= inner.top and inner.bottom <= @bottom
 }
 
+pub fn Rect.overlaps(self, other: Rect) -> Bool {
+  @left < other.right and other.left < @right and @top < other.bottom and other.top < @bottom
+}
+
 pub fn Segment.length(self) -> F64 { @from.distance_to(@to) }
 
 pub fn Segment.measured_from(self, origin: Point) -> Segment {

@@ -34,6 +34,12 @@ pub fn Axis.new(length: Int, printable: Int, overlap: Overlap, shift: Int) -> Ax
   Axis { length, step, bleed, shift: wrapped, count }
 }
 
+pub fn Axis.slid_to(self, shift: Int) -> Axis {
+  claim result.length == @length and result.step == @step and result.bleed == @bleed
+
+  Axis(@length, @step + 2 * @bleed, 2 * @bleed, shift)
+}
+
 // Where the seam before this row or column is, or would be if it had a neighbour there.
 pub fn Axis.seam(self, index: Int) -> Int { index * @step + @bleed - @shift }
 
@@ -78,6 +84,10 @@ pub fn Grid.new(area: Rect, format: Format, overlap: Overlap, shift: Point) -> G
     across: Axis(area.right, printable.width(), overlap, shift.x),
     down: Axis(area.bottom, printable.height(), overlap, shift.y),
   }
+}
+
+pub fn Grid.slid_to(self, shift: Point) -> Grid {
+  Grid { format: @format, across: @across.slid_to(shift.x), down: @down.slid_to(shift.y) }
 }
 
 pub fn Grid.bleed(self) -> Int { @across.bleed }

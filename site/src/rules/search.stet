@@ -1,0 +1,99 @@
+// Slides the grid to find the best place for its seams.
+//
+// The search only proposes grids. Each becomes a poster in the one way that there is, so a poor
+// choice here can waste paper, but can't break any of the poster's rules.
+import ./artwork { Artwork }
+import ./detail { Detail }
+import ./geometry { Point, Rect }
+import ./grid { Axis, Grid }
+import ./poster { Poster }
+import ./tally { Tally }
+
+const slides_in_a_step = 32
+const shortlist_size = 4
+
+// With a weight of 1, a tenth more sheets is as bad as a tenth more detail on the seams.
+pub table Priority | label: Str       | sheet_weight: F64 {
+  paper            | "Fewest sheets"  | 10_000.0
+  balanced         | "Balanced"       | 1.0
+  seams            | "Cleanest seams" | 0.05
+}
+
+// Less is better, and sparing a protected area comes before any cost.
+pub data Rating { zones_cut: Int, cost: Int }
+pub Rating is Ordered
+
+pub fn rate(poster: Poster, detail: Detail, priority: Priority) -> Rating {
+  prices = Prices(poster.grid, detail, priority)
+  Rating {
+    zones_cut: poster.artwork.zones.count(zone => cuts_zone(poster.grid, zone)),
+    cost: prices.of(poster.sheets.size, detail.on_all_seams(poster.grid)),
+  }
+}
+
+pub fn cuts_zone(grid: Grid, zone: Rect) -> Bool {
+  cuts(grid.across, (zone.left, zone.right)) or cuts(grid.down, (zone.top, zone.bottom))
+}
+
+// Where a protected area begins and ends, in one direction.
+type Span = (Int, Int)
+
+fn cuts(axis: Axis, span: Span) -> Bool { axis.seams().any(seam => span.0 < seam < span.1) }
+
+// What a sheet and a unit of detail each cost, as shares of what's usual for this artwork.
+data Prices { sheet: F64, detail: F64 }
+
+fn Prices.new(grid: Grid, detail: Detail, priority: Priority) -> Prices {
+  // Both orientations must get the same prices, or they couldn't be compared.
+  side = F64(grid.format.paper.width * grid.format.paper.height).sqrt()
+  usual_sheets = (F64(grid.across.length) / side + 0.5) * (F64(grid.down.length) / side + 0.5)
+  Prices {
+    sheet: priority.sheet_weight / usual_sheets,
+    detail: 1.0 / detail.on_typical_seams(side),
+  }
+}
+
+fn Prices.of(self, sheets: Int, detail: F64) -> Int {
+  ((F64(sheets) * @sheet + detail * @detail) * 1e6).round().to_int_clamped()
+}
+
+// The plain grid begins at the artwork's corner. It's always tried, so the best is never worse.
+pub fn best_poster(artwork: Artwork, detail: Detail, plain: Grid, priority: Priority) -> Poster {
+  grids = shortlist(artwork.zones, detail, plain, priority) + [plain]
+  posters = grids.map(grid => Poster(artwork, grid))
+  posters.min_by(poster => rate(poster, detail, priority)) else panic("there's the plain grid")
+}
+
+// The grids that look best by an estimate that leaves out any blanks that they'd need.
+fn shortlist(zones: [Rect], detail: Detail, plain: Grid, priority: Priority) -> List<Grid> {
+  across_choices = slides(plain.across, zones.map(zone => (zone.left, zone.right)))
+  down_choices = slides(plain.down, zones.map(zone => (zone.top, zone.bottom)))
+  tally = Tally(detail.specks, across_choices, down_choices)
+  prices = Prices(plain, detail, priority)
+  level_detail = down_choices.map(down => detail.on_level_seams(down))
+  var estimates = List<(Int, Point)>()
+  for across in across_choices {
+    upright_detail = detail.on_upright_seams(across)
+    for i, down in down_choices {
+      cost = prices.of(tally.inked_tiles(across, down), upright_detail + level_detail[i])
+      estimates.push((cost, Point { x: across.shift, y: down.shift }))
+    }
+  }
+
+  estimates.sort_by(((cost, _)) => cost)
+  estimates.truncate(shortlist_size)
+  estimates.map(((_, shift)) => plain.slid_to(shift))
+}
+
+// The slides to try in one direction, which all cut as few protected areas as any slide can.
+//
+// Even steps could miss a narrow gap between two areas. But as the grid slides, an area only stops
+// being cut when a seam reaches its edge, so trying each edge finds every gap. The centred slide is
+// first, so that it wins a tie.
+fn slides(axis: Axis, spans: [Span]) -> List<Axis> {
+  even = List.filled_by(slides_in_a_step, i => axis.step * i / slides_in_a_step)
+  to_edges = spans.flat_map(((start, end)) => [axis.bleed - start, axis.bleed - end])
+  all = ([axis.centring_shift()] + even + to_edges).map(shift => axis.slid_to(shift))
+  fewest = all.map(slid => spans.count(span => cuts(slid, span))).min()
+  all.filter(slid => spans.count(span => cuts(slid, span)) == fewest)
+}

@@ -1,0 +1,83 @@
+import ./drawing { Drawing, Zone }
+import ./fixtures { artwork_in_mm, drawing_of, upright_a4 }
+import ./units { mm }
+
+fn plain_grid(artwork: Artwork) -> Grid {
+  Grid(artwork.area, upright_a4, 10 * mm, Point { x: 0, y: 0 })
+}
+
+fn best(drawing: Drawing, priority: Priority = :balanced) -> Poster {
+  artwork = artwork_in_mm(drawing)
+  best_poster(artwork, Detail(artwork), plain_grid(artwork), priority)
+}
+
+// A line of this length, with close hatching across it between two places.
+fn hatched(length: Int, from: Int, to: Int) -> Drawing {
+  var strokes: List<List<(Int, Int)>> = [[(0, 50), (length, 50)]]
+  for x in from..to by 2 { strokes.push([(x, 0), (x + 2, 100)]) }
+  drawing_of(strokes)
+}
+
+test "the seam slides off the hatching that a plain grid would cut" {
+  poster = best(hatched(300, 150, 250))
+  expect poster.sheets.size == 2
+  expect poster.grid.across.seams().all(seam => seam < 145 * mm)
+}
+
+test "a clean seam is worth another sheet, unless paper comes first" {
+  drawing = hatched(380, 150, 240)
+  expect best(drawing, priority: :paper).sheets.size == 2
+  expect best(drawing, priority: :seams).sheets.size == 3
+  expect best(drawing, priority: :seams).grid.across
+    .seams()
+    .all(seam => not (145 * mm < seam < 245 * mm))
+}
+
+test "a small drawing is in the middle of its sheet" {
+  poster = best(drawing_of([[(0, 0), (98, 85)]]))
+  expect poster.sheets.size == 1 and poster.grid.shift() == Point { x: 50 * mm, y: 100 * mm }
+}
+
+test "a protected area that only just fits a tile is kept whole, whatever that costs" {
+  zone = Rect { left: 101, top: 0, right: 291, bottom: 100 }
+  poster = best(Drawing { ..hatched(380, 0, 100), zones: [zone] }, priority: :paper)
+  expect poster.grid.across.seams() == [102 * mm, 292 * mm]
+}
+
+test "an area that's too big to spare doesn't stop a small one from being spared" {
+  large = Rect { left: 0, top: 0, right: 380, bottom: 100 }
+  small = Rect { left: 170, top: 0, right: 220, bottom: 100 }
+  poster = best(Drawing { ..hatched(380, 0, 4), zones: [large, small] }, priority: :paper)
+  expect poster.artwork.zones.map(zone => cuts_zone(poster.grid, zone)) == [true, false]
+}
+
+type Place = Int where 0 <= it <= 700
+type Extent = Int where 1 <= it <= 200
+
+test "if any slide spares every protected area, the search finds one" (
+  areas: List<(Place, Extent)>,
+) {
+  var zones = List<Zone>()
+  for (left, width) in areas {
+    zones.push(Rect { left, top: 0, right: left + width, bottom: 60 })
+  }
+
+  poster = best(Drawing { ..hatched(700, 300, 310), zones })
+  can_spare = List.filled_by(190, i => i).any(shift => {
+    grid = poster.grid.slid_to(Point { x: shift * mm, y: 0 })
+    poster.artwork.zones.all(zone => not cuts_zone(grid, zone))
+  })
+
+  expect poster.artwork.zones.all(zone => not cuts_zone(poster.grid, zone)) == can_spare
+}
+
+test "the quick tally counts the tiles that have a speck" (dots: List<(Place, Place)>) {
+  artwork = artwork_in_mm(drawing_of([[(0, 0)], [(700, 700)]] + dots.map(((x, y)) => [(x, y)])))
+  (plain, specks) = (plain_grid(artwork), Detail(artwork).specks)
+  tally = Tally(specks, slides(plain.across, []), slides(plain.down, []))
+  for across in slides(plain.across, []) {
+    grid = plain.slid_to(Point { x: across.shift, y: plain.down.step / 2 })
+    expect tally.inked_tiles(grid.across, grid.down)
+      == Set.of(specks.map(speck => grid.cell_at(speck.at))).size
+  }
+}
