@@ -1,5 +1,43 @@
-// Every length on paper is a whole number of micrometres.
+// Every length on paper is a whole number of micrometres. Only what people read and type isn't.
 
 pub const mm = 1000
 pub const cm = 10_000
 pub const inch = 25_400
+
+pub table Unit | symbol: Str | length: Int | places: Int {
+  millimetres  | "mm"        | mm          | 2
+  centimetres  | "cm"        | cm          | 1
+  inches       | "in"        | inch        | 2
+}
+
+// The large unit is for the poster, and the small one is for margins and the like.
+pub table System | label: Str | large: Unit  | small: Unit {
+  metric         | "cm"       | :centimetres | :millimetres
+  imperial       | "inches"   | :inches      | :inches
+}
+
+pub fn Unit.number(self, length: Int) -> Text { plain_number(F64(length) / F64(@length), @places) }
+pub fn Unit.show(self, length: Int) -> Text { "{@number(length)} {@symbol}" }
+
+pub fn Unit.show_size(self, width: Int, height: Int) -> Text {
+  "{@number(width)} × {@show(height)}"
+}
+
+// Both ends are rounded inward, so that either can be typed just as it's shown.
+pub fn Unit.show_range(self, least: Int, most: Int) -> Text {
+  last_digit = @length / 10.pow(@places)
+  "{@number(least.ceil_div(last_digit) * last_digit)} to {@show(most / last_digit * last_digit)}"
+}
+
+// Reads a length such as "12.5", "12,5", "12.5 mm" or "1/4".
+pub fn Unit.read(self, text: Str) -> Int? {
+  number = (text.trim().strip_suffix(@symbol) else text).replace(",", ".")
+  (above, below) = number.cut('/')
+  value = (try above.trim().to_float()) / (try (below else "1").trim().to_float())
+  (value * F64(@length)).round().to_int()
+}
+
+// A number with at most this many decimal places, and no zeros at the end of them.
+pub fn plain_number(value: F64, places: Int) -> Text {
+  (value.round_to(places) + 0.0).without_exponent()
+}

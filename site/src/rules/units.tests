@@ -1,0 +1,19 @@
+test "lengths are shown with no needless digits" {
+  expect Unit.centimetres.show_size(150 * cm, 964_449) == "150 × 96.4 cm"
+  expect Unit.inches.show(6350) == "0.25 in"
+  expect Unit.millimetres.show(0) == "0 mm"
+  expect plain_number(-0.001, 2) == "0"
+}
+
+test "lengths can be typed in several ways" {
+  expect Unit.millimetres.read(each("12.5", " 12,5 ", "12.5mm", "25 / 2 mm")) == 12_500
+}
+
+test "anything else isn't a length" {
+  expect Unit.millimetres.read(each("", "wide", "1/0", "0/0", "1e99", "2 cm", "1 1/2")) is none
+}
+
+test "the ends of a range are inside it" {
+  expect Unit.inches.show_range(5 * cm, 500 * cm) == "1.97 to 196.85 in"
+  expect Unit.inches.show_range(mm / 5, 10 * mm) == "0.01 to 0.39 in"
+}
