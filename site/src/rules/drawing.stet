@@ -5,6 +5,9 @@ import ./geometry { Point, Rect, Segment }
 // It's fine enough that a unit is under a twentieth of a millimetre on the widest poster.
 pub const board = Rect { left: 0, top: 0, right: 120_000, bottom: 90_000 }
 
+// A drawing with more than this would be slow to plan, and might not fit in the browser's storage.
+pub const most_points = 30_000
+
 // Straight lines from each point to the next. A single point is a dot.
 pub data Stroke is Json { points: List<Point> }
   where points.size > 0 and points.all(point => board.has(point))
@@ -31,6 +34,8 @@ pub fn Drawing.segments(self) -> List<Segment> {
 
   @strokes.flat_map(stroke => stroke.segments())
 }
+
+pub fn Drawing.point_count(self) -> Int { @strokes.sum(stroke => Int(stroke.points.size)) }
 
 // The smallest box round some lines, which is what's left when the empty space is trimmed.
 pub fn bounds_of(segments: [Segment]) -> Rect? {

@@ -44,6 +44,10 @@ pub fn Rect.has(self, point: Point) -> Bool {
   @left <= point.x <= @right and @top <= point.y <= @bottom
 }
 
+pub fn Rect.nearest_to(self, point: Point) -> Point {
+  Point { x: point.x.clamp(@left, @right), y: point.y.clamp(@top, @bottom) }
+}
+
 pub fn Rect.holds(self, inner: Rect) -> Bool {
   @left <= inner.left and inner.right <= @right and @top <= inner.top and inner.bottom <= @bottom
 }

@@ -1,0 +1,45 @@
+import /site/src/rules/fixtures { drawing_of }
+
+fn numbers(text: Str) -> List<List<(F64, F64)>> {
+  outlines(text).map(outline => outline.map(place => (place.x, place.y)))
+}
+
+test "each row of pairs is a stroke" {
+  expect numbers("0,0 4,0 4,3\n(1.5, -2) (1e1, 2)  # a comment")
+    == [[(0.0, 0.0), (4.0, 0.0), (4.0, 3.0)], [(1.5, -2.0), (10.0, 2.0)]]
+}
+
+test "a spreadsheet's columns are a stroke, up to a blank row" {
+  expect numbers("X\tY\r\n0\t0\r\n# still the same\r\n4\t0\r\n\r\n1\t1\r\n2\t2\r\n5,5 6,6")
+    == [[(0.0, 0.0), (4.0, 0.0)], [(1.0, 1.0), (2.0, 2.0)], [(5.0, 5.0), (6.0, 6.0)]]
+}
+
+test "lines are centred on the board in their own proportions, either way up" {
+  expect read("0,0 4,0 4,1", false)
+    == drawing_of([[(6000, 31_500), (114_000, 31_500), (114_000, 58_500)]])
+  expect read("0,0 4,0 4,1", true)
+    == drawing_of([[(6000, 58_500), (114_000, 58_500), (114_000, 31_500)]])
+}
+
+fn reason(text: Str) -> Text {
+  _ = read(text, false) catch e { return e.reason }
+  "none"
+}
+
+test "a mistake is explained" {
+  expect reason("0,0 1,1\n2,2 3,oops") == "Line 2: “oops” isn't a number."
+  expect reason("0,0 1,1\n\n2,2 3") == "Line 3 has an x with no y."
+  expect reason(" \n# nothing") == "There are no lines in that."
+  expect reason("5,5 5,5") == "Those points are all in the same place."
+  expect reason("0,0 1e300,1") == "Some of those numbers are too large."
+  expect reason("0,0 1,1\n".repeat(15_001))
+    == "That has 30,002 points, and a drawing can have 30,000."
+}
+
+test "what's written reads back, and dots stay apart" {
+  drawing = drawing_of([[(6000, 40_000), (114_000, 50_000)], [(7000, 45_000)], [(8000, 45_000)]])
+  expect read(write(drawing), false).strokes.map(stroke => stroke.points.last())
+    == drawing.strokes.map(stroke => stroke.points.last())
+}
+
+test "no text is a crash" (text: Text) { _ = reason(text) }
