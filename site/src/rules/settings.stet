@@ -5,7 +5,7 @@ import ./search { Priority }
 import ./units { System, cm, mm }
 
 pub data Settings is Json {
-  size: FinishedSize = :wide(150 * cm),
+  size: FinishedSize = :wide(120 * cm),
   pen: Pen = 2 * mm,
   paper: Paper = :a4,
   margins: Margins = Margins.all(6 * mm),
