@@ -1,0 +1,21 @@
+// A poster's sheets, as they'd lie on a cutting mat.
+import /site/src/rules/poster { Poster }
+import ./shapes { Box, in_mm }
+
+pub view Tiles(poster: Poster) {
+  live number_size = in_mm(min(poster.grid.across.step, poster.grid.down.step)) / 9.0
+
+  <g class="paper">
+    for cell in poster.sheets key (cell.row, cell.column) {
+      <Box class="tile" class.blank={poster.blanks.has(cell)} box={poster.grid.tile(cell)}/>
+    }
+  </g>
+  <g class="tile-numbers" font-size={@number_size}>
+    for index, cell in poster.sheets key index {
+      tile = poster.grid.tile(cell)
+      <text x={in_mm(tile.left) + @number_size * 0.5} y={in_mm(tile.top) + @number_size * 1.25}>
+        "{index + 1}"
+      </text>
+    }
+  </g>
+}
