@@ -18,7 +18,7 @@
   --protect: #e39a12;
 }
 
-body { background: var(--desk) }
+html, body { background: var(--desk) }
 
 /* The frame */
 
@@ -55,4 +55,22 @@ svg :is(.ink, .tile, .zone) { vector-effect: non-scaling-stroke }
 
 /* Drawing */
 
-.board { display: block; width: min(100%, max(100dvh - 10rem, 24rem) * 4 / 3); overflow: visible }
+.toolbar { display: flex; flex-wrap: wrap; align-items: center; gap: 0.4rem; margin-bottom: 0.6rem }
+.toolbar .end { margin-inline-start: auto }
+.hint { margin: 0.5rem 0 0; font-size: 0.85rem; color: var(--muted-foreground) }
+[role=menuitem] small { margin-inline-start: auto; padding-inline-start: 1.5rem }
+
+.board {
+  display: block;
+  width: min(100% - 1.5rem, max(100dvh - 13rem, 22rem) * 4 / 3);
+  margin: 0.75rem 0;
+  overflow: visible;
+  cursor: crosshair;
+  touch-action: none;
+}
+
+.board > * { pointer-events: none }
+.board.tool-eraser { cursor: cell }
+.board-edge { fill: none; stroke: rgb(255 255 255 / 0.45); vector-effect: non-scaling-stroke }
+.mirror { stroke: var(--protect); stroke-dasharray: 6 5; vector-effect: non-scaling-stroke }
+.draft .ink { stroke-width: 2; filter: drop-shadow(0 0 0.15px white) drop-shadow(0 0 0.15px white) }

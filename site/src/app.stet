@@ -1,7 +1,17 @@
-import ./views/board { Board }
+import widgets/shortcuts
+import widgets/toasts
+import widgets/tooltips
+import ./views/draw_step { DrawStep }
 
 view Page() {
-  <div class="app">
+  var listener = shortcuts.Listener()
+
+  <div
+    class="app"
+    on.keydown={
+      if @listener.press(event, draw_step.commands) is some(command) { draw_step.run(command) }
+    }
+  >
     <header class="top">
       <hgroup>
         <h1>"Broadsheet"</h1>
@@ -9,7 +19,9 @@ view Page() {
       </hgroup>
     </header>
     <main>
-      <div class="mat"><Board/></div>
+      <DrawStep/>
     </main>
+    <toasts.ToastList/>
+    <tooltips.Tooltips/>
   </div>
 }

@@ -69,9 +69,9 @@ fn mirrored(half: List<Outline>) -> List<Outline> {
 
 fn wings() -> List<Outline> {
   fore_edge = path("M268-110C284-100 268-76 252-54C234-28 230 8 198 26")
-  fore_band = path("M248-104C254-94 246-78 233-58C218-34 212-4 184 16")
-  hind_edge = path("M174 31C192 72 164 116 126 138C100 156 102 206 128 250")
-  hind_band = path("M158 36C172 70 148 106 114 126C86 146 92 204 116 254")
+  fore_band = path("M248-104C254-94 246-78 233-58C218-34 212-4 181 28.7")
+  hind_edge = path("M174 29.5C192 72 164 116 126 138C100 156 102 206 128 250")
+  hind_band = path("M157 31C172 70 148 106 114 126C86 146 92 204 116 254")
   edges = paths("""
     M12-28C60-82 176-130 268-110 M15-20C70-70 170-116 248-104
     M198 26C140 36 60 20 15-2 M128 250C136 268 112 280 102 262C80 218 68 168 48 130C30 96 20 56 14 10
