@@ -22,10 +22,37 @@ html, body { background: var(--desk) }
 
 /* The frame */
 
-.app { max-width: 110rem; margin: 0 auto; padding: 0 1.25rem 1.25rem }
-.top { display: flex; flex-wrap: wrap; align-items: center; gap: 0.5rem 2rem; padding: 0.75rem 0 }
+.app {
+  display: grid;
+  grid-template-columns: minmax(0, 1fr) 21rem;
+  gap: 0 1.5rem;
+  align-items: start;
+  max-width: 110rem;
+  margin: 0 auto;
+  padding: 0 1.25rem 1.25rem;
+}
+
+.top { grid-column: 1 / -1; display: flex; flex-wrap: wrap; align-items: center; gap: 0.5rem 2rem; padding: 0.75rem 0 }
 .top h1 { margin: 0; font-size: 1.7rem; line-height: 1.1 }
 .top hgroup p { margin: 0; font-size: 0.8rem; color: var(--muted-foreground) }
+
+/* The summary and the settings */
+
+aside { position: sticky; top: 1rem; border: 1px solid var(--border); border-radius: 14px; background: var(--card) }
+aside > section { display: grid; gap: 0.55rem; padding: 1rem 1.1rem }
+aside > section + section { border-top: 1px solid var(--border) }
+aside :is(h2, p) { margin: 0 }
+.summary h2 { font-size: 1.75rem; line-height: 1.1 }
+.summary h2 + p { color: var(--muted-foreground) }
+.settings header { display: flex; align-items: center; justify-content: space-between }
+.settings h2 { font-size: 1.1rem }
+.fields { display: grid; grid-template-columns: repeat(3, minmax(0, 1fr)); gap: 0.45rem }
+.fields.four { grid-template-columns: repeat(4, minmax(0, 1fr)) }
+.fields label { font-size: 0.8rem; font-weight: 400; gap: 0.2rem }
+.fields .double { grid-column: span 2 }
+.fields .input { gap: 0.1rem; padding-inline: 0.45rem }
+.fields input { min-width: 0; width: 100%; padding-inline: 0 }
+.refusal { order: 1; grid-column: 1 / -1 }
 
 /* The mat, and a poster on it */
 

@@ -2,6 +2,8 @@ import widgets/shortcuts
 import widgets/toasts
 import widgets/tooltips
 import ./views/draw_step { DrawStep }
+import ./views/settings_panel { SettingsPanel }
+import ./views/summary { Summary }
 
 view Page() {
   var listener = shortcuts.Listener()
@@ -21,6 +23,10 @@ view Page() {
     <main>
       <DrawStep/>
     </main>
+    <aside>
+      <Summary/>
+      <SettingsPanel/>
+    </aside>
     <toasts.ToastList/>
     <tooltips.Tooltips/>
   </div>

@@ -2,7 +2,20 @@
 import json
 import test_tabs { BrowserTab, css, open_blank_tab }
 import ./rules/drawing { Drawing }
+import ./rules/fixtures { drawing_of }
 import ./rules/settings { Settings }
+
+// It's twice as wide as it's tall. At 120 cm, its edges take 14 of 5 by 4 landscape sheets of A4.
+pub const frame = drawing_of([
+  [(20_000, 20_000), (100_000, 20_000), (100_000, 60_000), (20_000, 60_000), (20_000, 20_000)],
+])
+
+pub fn enter(tab: BrowserTab, field: Str, text: Str) {
+  tab.type(field, text)
+  tab.press("enter")
+}
+
+pub fn summary(tab: BrowserTab) -> List<Text> { tab.texts(css(".summary > :is(h2, p)")) }
 
 pub fn open_with(drawing: Drawing, settings: Settings = Settings {}) -> BrowserTab {
   tab = open_blank_tab()

@@ -43,6 +43,8 @@ pub fn redo_change() {
   if @history.redo(edit current) { @saved_drawing.set(current) }
 }
 
+pub fn set_settings(next: Settings) { @saved_settings.set(next) }
+
 pub type Outcome = planned(Plan) | unusable(Unusable)
 
 pub live outcome = outcome_of(@drawing, @settings)

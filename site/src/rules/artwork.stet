@@ -7,15 +7,18 @@ pub const shortest_side = 5 * cm
 pub const longest_side = 500 * cm
 
 // The thickest pen spreads a little past the longest side.
-pub const longest_area = longest_side + 10 * mm
+pub const longest_area = longest_side + thickest_pen
 
 pub type SideLength = Int where shortest_side <= it <= longest_side
 
 // The student gives one side of the finished drawing, and the other follows from its shape.
 pub type FinishedSize = wide(SideLength) | tall(SideLength)
 
+pub const thinnest_pen = mm / 5
+pub const thickest_pen = 10 * mm
+
 // How thick the printed lines are.
-pub type Pen = Int where mm / 5 <= it <= 10 * mm
+pub type Pen = Int where thinnest_pen <= it <= thickest_pen
 
 pub type Unusable = empty | no_width | no_height | too_wide | too_tall
 
@@ -30,7 +33,7 @@ pub fn Scale.of_length(self, length: Int) -> Int {
 
 // Where the board's points go on the poster. Ink spreads `reach` to each side of a line, so the
 // trimmed drawing begins that far from the poster's corner.
-pub data Enlargement { crop: Rect, scale: Scale, reach: Int } where 0 < reach <= 5 * mm
+pub data Enlargement { crop: Rect, scale: Scale, reach: Int } where 0 < reach <= thickest_pen / 2
 
 pub fn Enlargement.width(self) -> Int { @scale.of_length(@crop.width()) }
 pub fn Enlargement.height(self) -> Int { @scale.of_length(@crop.height()) }
@@ -64,7 +67,7 @@ pub type Artwork {
   pub readonly segments: List<Segment>,
   pub readonly zones: List<Rect>,
 }
-  claim @area.left == 0 and @area.top == 0 and 0 < @reach <= 5 * mm
+  claim @area.left == 0 and @area.top == 0 and 0 < @reach <= thickest_pen / 2
   claim 0 < @area.right <= longest_area and 0 < @area.bottom <= longest_area
   claim every line in @segments { has_room(@area, @reach, line.from) }
   claim every line in @segments { has_room(@area, @reach, line.to) }

@@ -6,10 +6,10 @@ pub data Cell { row: Int, column: Int }
 pub Cell is Ordered
 
 pub table Side | label: Str | rows: Int | columns: Int {
-  top          | "top"      | -1        | 0
-  left         | "left"     | 0         | -1
-  right        | "right"    | 0         | 1
-  bottom       | "bottom"   | 1         | 0
+  top          | "Top"      | -1        | 0
+  left         | "Left"     | 0         | -1
+  right        | "Right"    | 0         | 1
+  bottom       | "Bottom"   | 1         | 0
 }
 
 pub table opposite(side: Side) -> Side {

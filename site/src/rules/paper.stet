@@ -1,5 +1,6 @@
 // The paper, and how much of it the printer can reach.
 import json { Json }
+import ./cell { Side }
 import ./geometry { Rect }
 import ./units { mm }
 
@@ -30,6 +31,24 @@ pub data Margins is Json { left: Margin, top: Margin, right: Margin, bottom: Mar
 
 pub fn Margins.all(margin: Margin) -> Margins {
   Margins { left: margin, top: margin, right: margin, bottom: margin }
+}
+
+pub fn Margins.at(self, side: Side) -> Margin {
+  match side {
+    :top => @top
+    :left => @left
+    :right => @right
+    :bottom => @bottom
+  }
+}
+
+pub fn Margins.changed(self, side: Side, margin: Margin) -> Margins {
+  match side {
+    :top => Margins { ..self, top: margin }
+    :left => Margins { ..self, left: margin }
+    :right => Margins { ..self, right: margin }
+    :bottom => Margins { ..self, bottom: margin }
+  }
 }
 
 // A sheet, the way up that it hangs in the poster.

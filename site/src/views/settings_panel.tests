@@ -1,0 +1,68 @@
+import test_tabs { css, role }
+import /site/src/helpers { enter, frame, open_with, summary }
+import /site/src/rules/drawing { Drawing }
+import /site/src/rules/fixtures { drawing_of }
+
+with test_tabs
+
+test "either side can be entered, and the other follows" {
+  tab = open_with(frame)
+  expect (tab.value("Width"), tab.value("Height")) == ("120", "60")
+  enter(tab, "Height", "9")
+  expect (tab.value("Width"), tab.value("Height")) == ("18", "9")
+  expect summary(tab) == ["1 sheet of A4", "18 × 9 cm on portrait sheets"]
+  enter(tab, "Width", "28")
+  expect summary(tab) == ["1 sheet of A4", "28 × 14 cm on landscape sheets"]
+}
+
+test "margins, overlap, line weight and paper each change how many sheets it takes" {
+  // Two landscape sheets reach 2 × 285 − 12 = 558 mm, and a 2 mm line makes this 558 mm.
+  tab = open_with(drawing_of([[(0, 0), (900, 0)]]))
+  enter(tab, "Width", "55.6")
+  expect summary(tab)[0] == "2 sheets of A4"
+  for (field, more, usual) in [
+    ("Top", "7", "6"), ("Bottom", "7", "6"), ("Overlap", "13", "12"), ("Line weight", "3", "2"),
+  ] {
+    enter(tab, field, more)
+    expect summary(tab)[0] == "3 sheets of A4"
+    enter(tab, field, usual)
+  }
+
+  enter(tab, "Left", "20")
+  enter(tab, "Right", "21")
+  expect summary(tab)[0] == "2 sheets of A4"
+  expect ["Top", "Bottom", "Left", "Right"].map(field => tab.value(field)) == ["6", "6", "20", "21"]
+  tab.type("Sheet size", "US Letter")
+  expect summary(tab)[0] == "3 sheets of US Letter"
+}
+
+test "a length that can't be used is put back, with the reason" {
+  tab = open_with(frame)
+  enter(tab, "Overlap", each("", "lots", "5.9", "31", "-12"))
+  expect tab.texts(role(:alert)) == ["Overlap must be 6 to 30 mm, so it hasn't changed."]
+  expect tab.value("Overlap") == "12"
+  enter(tab, "Overlap", "30")
+  expect tab.count(css(".refusal")) == 0 and tab.value("Overlap") == "30"
+}
+
+test "inches change how lengths are written, and not the lengths" {
+  tab = open_with(frame)
+  tab.click("inches")
+  expect (tab.value("Width"), tab.value("Overlap")) == ("47.24", "0.47")
+  enter(tab, "Top", "1/4")
+  tab.reload()
+  tab.click("cm")
+  expect (tab.value("Width"), tab.value("Overlap"), tab.value("Top")) == ("120", "12", "6.35")
+}
+
+test "an empty board says what to do" {
+  expect summary(open_with(Drawing {}))
+    == ["No sheets yet", "Draw something, or paste its coordinates."]
+}
+
+test "a drawing that would be too tall can be given a height, as the page advises" {
+  tab = open_with(drawing_of([[(0, 0), (100, 1000)]]))
+  expect summary(tab)[1] == "At this width it would be over 500 cm tall. Give it a height instead."
+  enter(tab, "Height", "50")
+  expect summary(tab) == ["2 sheets of A4", "5 × 50 cm on portrait sheets"]
+}

@@ -1,0 +1,42 @@
+// What the poster comes to, or why there isn't one.
+import /site/src/rules/artwork { Unusable, longest_side }
+import /site/src/rules/poster { Poster }
+import /site/src/rules/search { cuts_zone }
+import /site/src/studio
+
+pub view Summary() {
+  <section class="summary" role="status">
+    if studio.poster is some(poster) { <Totals poster={poster}/> }
+    if studio.outcome is :unusable(problem) {
+      <h2>"No sheets yet"</h2>
+      <p>{advice(problem)}</p>
+    }
+  </section>
+}
+
+view Totals(poster: Poster) {
+  live format = poster.grid.format
+  live zones_cut = poster.artwork.zones.count(zone => cuts_zone(poster.grid, zone))
+
+  enlargement = poster.artwork.enlargement
+  size = studio.settings.units.large.show_size(enlargement.width(), enlargement.height())
+
+  <h2>"{poster.sheets.size.with_noun("sheet", "sheets")} of {@format.paper.label}"</h2>
+  <p>"{size} on {@format.orientation.name} sheets"</p>
+  if @zones_cut > 0 {
+    <p class="alert warning">
+      "Seams cross {@zones_cut.with_noun("protected area", "protected areas")}."
+    </p>
+  }
+}
+
+pub fn advice(problem: Unusable) -> Text {
+  longest = studio.settings.units.large.show(longest_side)
+  match problem {
+    :empty => "Draw something, or paste its coordinates."
+    :no_width => "The drawing has no width. Draw more, or give it a height instead."
+    :no_height => "The drawing has no height. Draw more, or give it a width instead."
+    :too_wide => "At this height it would be over {longest} wide. Give it a width instead."
+    :too_tall => "At this width it would be over {longest} tall. Give it a height instead."
+  }
+}
