@@ -1,0 +1,54 @@
+import /site/src/rules/drawing { bounds_of }
+
+// Reads shapes along with a line that fixes the scale, and gives their bounds in the file's units.
+fn boxes(shapes: Str) -> List<(Int, Int, Int, Int)> {
+  drawing = read(`<?xml version="1.0"?><svg><path d="M0 0L108 81"/>` + shapes + "</svg>").drawing
+  drawing.strokes[1..].filter_map(stroke => bounds_of(stroke.segments())).map(box => {
+    (unit(box.left - 6000), unit(box.top - 4500), unit(box.right - 6000), unit(box.bottom - 4500))
+  })
+}
+
+fn unit(length: Int) -> Int { (length + 500) / 1000 }
+
+test "each kind of shape gives its outline" {
+  expect boxes(`<line x1="1" y1="2" x2="3px" y2="4"/>`) == [(1, 2, 3, 4)]
+  expect boxes(`<rect x="1" y="2" width="30" height="40"></rect>`) == [(1, 2, 31, 42)]
+  expect boxes(`<rect width="30" height="40" rx="99"/>`) == [(0, 0, 30, 40)]
+  expect boxes(`<circle cx="20" cy="30" r="5"/>`) == [(15, 25, 25, 35)]
+  expect boxes(`<ellipse cx="20" cy="30" rx="5" ry="9"/>`) == [(15, 21, 25, 39)]
+  expect boxes(`<polygon points="1,1 9,1 5,7"/><polyline points=""/>`) == [(1, 1, 9, 7)]
+}
+
+test "a group's transform comes after its children's, and ends with the group" {
+  line = `<line x2="10" y2="2" transform="rotate(90)"/>`
+  expect boxes(`<g transform="translate(50, 5) scale(2 3)">` + line + `</g><line x2="4"/>`)
+    == [(46, 5, 50, 35), (0, 0, 4, 0)]
+  expect boxes(`<line x1="20" x2="30" transform="rotate(90 20 0)"/>`) == [(20, 0, 20, 10)]
+  expect boxes(`<line x2="10" transform="matrix(1 2 3 4 5 6)"/>`) == [(5, 6, 15, 26)]
+  expect boxes(`<line y2="10" transform="skewX(45)"/>`) == [(0, 0, 10, 10)]
+}
+
+test "definitions and hidden layers aren't drawn" {
+  line = `<line x2="10"/>`
+  expect boxes("<defs>{line}</defs><clipPath>{line}</clipPath><g style='display: none'>{line}</g>")
+    .is_empty()
+}
+
+test "what can't be traced is counted" {
+  shapes =
+    `<text>A<tspan>B</tspan></text><rect width="100%" height="9"/><use href="#a"/><line x2="9"/>`
+  imported = read("<svg>{shapes}</svg>")
+  expect imported.left_out == 3 and imported.drawing.strokes.size == 1
+}
+
+test "a file with nothing to trace is refused" {
+  expect read(
+    each("<svg/>", "<svg><path d='M0 0 L'/></svg>", "<svg><g transform='spin(1)'/></svg>")
+  ) fails Unreadable { .. }
+}
+
+test "no numbers are a crash" (a: F64, b: F64, c: F64) {
+  shapes =
+    "<rect width='{a}' height='{b}' rx='{c}' transform='skewX({a}) rotate({b})'/><circle r='{c}'/>"
+  _ = read("<svg>{shapes}<path d='M0 0A{a} {b} {c} 0 1 {b} {a}'/></svg>") catch _ { return }
+}
