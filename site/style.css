@@ -20,6 +20,8 @@
 
 html, body { background: var(--desk) }
 
+h2, h3 { font-family: var(--font-heading) }
+
 /* The frame */
 
 .app {
@@ -101,3 +103,14 @@ svg :is(.ink, .tile, .zone) { vector-effect: non-scaling-stroke }
 .board-edge { fill: none; stroke: rgb(255 255 255 / 0.45); vector-effect: non-scaling-stroke }
 .mirror { stroke: var(--protect); stroke-dasharray: 6 5; vector-effect: non-scaling-stroke }
 .draft .ink { stroke-width: 2; filter: drop-shadow(0 0 0.15px white) drop-shadow(0 0 0.15px white) }
+
+/* Pasting or opening a drawing */
+
+dialog.import { width: min(48rem, 100vw - 2rem); max-width: none }
+dialog.import form { max-width: none }
+dialog.import footer .end { margin-inline-start: auto }
+.import-panes { display: grid; grid-template-columns: repeat(auto-fit, minmax(15rem, 1fr)); gap: 0.75rem }
+.import-panes textarea { height: 17rem; max-height: none; font: 0.82rem/1.5 ui-monospace, monospace; resize: none }
+.import-preview { display: grid; place-content: center; gap: 0.3rem; padding: 0.6rem; border-radius: var(--radius); background: var(--muted); text-align: center }
+.import-preview svg { height: 13rem; max-width: 100%; margin: auto; border-radius: 4px; background: var(--paper) }
+.import-preview p { margin: 0; font-size: 0.85rem }

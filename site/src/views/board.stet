@@ -44,15 +44,18 @@ pub view Board(tool: Tool, is_mirrored: Bool) {
     @remains = none
   }
 
-  // A gesture is abandoned at Escape, or if Undo or another tab changes the drawing under it.
-  task abandon_when_interrupted {
+  // Undo, or another tab, can change the drawing in the middle of a gesture.
+  task abandon_when_overtaken {
     restart on studio.drawing
 
     abandon()
-    loop {
-      await Window.wait_for_key("Escape")
-      abandon()
-    }
+  }
+
+  task abandon_at_escape {
+    run while @gesture is not none
+
+    await Window.wait_for_key("Escape")
+    abandon()
   }
 
   <svg

@@ -1,12 +1,15 @@
 // The first step: the board, and the tools to draw on it.
 import icons { Icon }
+import uploads
 import widgets/menus
 import widgets/shortcuts { Command }
+import /site/src/input/coordinates
 import /site/src/input/gesture { Tool }
 import /site/src/input/samples { Sample }
 import /site/src/rules/drawing { Drawing }
 import /site/src/studio
 import ./board { Board }
+import ./import_dialog { ImportDialog }
 
 var tool = Tool.pen
 var is_mirrored = false
@@ -33,6 +36,10 @@ pub fn run(action: Action) {
   }
 }
 
+fn save_coordinates() {
+  Files.download(Files.from_bytes("drawing.txt", "text/plain", coordinates.write(studio.drawing)))
+}
+
 pub view DrawStep() {
   <div class="toolbar">
     <div class="segmented" role="group" aria-label="Tools">
@@ -44,7 +51,7 @@ pub view DrawStep() {
       }
     </div>
     <CommandButton action={:mirror} class="ghost icon" aria-pressed={@is_mirrored}>
-      <Icon name={icons.flip_horizontal_2}/>
+      <Icon name={icons.flip_vertical_2}/>
     </CommandButton>
     <CommandButton action={:undo} class="ghost icon" disabled={not studio.can_undo}>
       <Icon name={icons.undo_2}/>
@@ -53,9 +60,22 @@ pub view DrawStep() {
       <Icon name={icons.redo_2}/>
     </CommandButton>
     <NewMenu/>
+    <button on.click={import_dialog.open()}>"Paste or open"</button>
+    <button
+      class="icon"
+      aria-label="Save coordinates"
+      data-tip="Save coordinates"
+      disabled={studio.drawing.strokes.is_empty()}
+      on.click={save_coordinates()}
+    >
+      <Icon name={icons.save}/>
+    </button>
   </div>
-  <div class="mat"><Board tool={@tool} is_mirrored={@is_mirrored}/></div>
+  <uploads.DropZone on.files={import_dialog.open_files(value)}>
+    <div class="mat"><Board tool={@tool} is_mirrored={@is_mirrored}/></div>
+  </uploads.DropZone>
   <p class="hint">{@tool.hint}</p>
+  if import_dialog.is_open { <ImportDialog/> }
 }
 
 view CommandButton(action: Action, children: view(), ...button) {

@@ -1,0 +1,66 @@
+import test_tabs { BrowserTab, css }
+import /site/src/helpers { frame, open_with, shown_points }
+
+with test_tabs
+
+fn with_dialog_open() -> BrowserTab {
+  tab = open_with(frame)
+  tab.click("Paste or open")
+  tab
+}
+
+fn said(tab: BrowserTab) -> List<Text> { tab.texts(css(".import-preview p")) }
+
+test "pasted coordinates replace the drawing, and that can be undone" {
+  tab = with_dialog_open()
+  expect tab.is_disabled("Replace the drawing")
+  tab.type("Coordinates", "0,0 18,0 18,5")
+  expect said(tab) == ["1 stroke, 3 points"]
+  tab.click("y points up, as on a graph")
+  tab.click("Replace the drawing")
+  expect shown_points(tab) == [(6, 60), (114, 60), (114, 30)]
+  tab.click("Undo")
+  expect shown_points(tab).size == 5
+}
+
+test "the example is a drawing" {
+  tab = with_dialog_open()
+  tab.click("Try the example")
+  expect said(tab) == ["2 strokes, 10 points"]
+}
+
+test "a mistake is pointed out, and the text is still there after closing the dialog" {
+  tab = with_dialog_open()
+  tab.type("Coordinates", "0,0 1,1\n2,2 3")
+  expect said(tab) == ["Line 2 has an x with no y."] and tab.is_disabled("Replace the drawing")
+  tab.press("escape")
+  expect shown_points(tab).size == 5
+  tab.click("Paste or open")
+  expect tab.value("Coordinates") == "0,0 1,1\n2,2 3"
+}
+
+test "an SVG can be dropped on the mat, and the dialog says what's left out" {
+  tab = open_with(frame)
+  tab.add_file("logo.svg", "image/svg+xml", "<svg><text>Hi</text><path d='M0 0h18v5'/></svg>")
+  tab.drop_files(css(".mat"), ["logo.svg"])
+  expect said(tab)
+    == ["1 stroke, 3 points", "1 item is left out. Convert text and clones to paths first."]
+  tab.click("Replace the drawing")
+  expect shown_points(tab) == [(6, 30), (114, 30), (114, 60)]
+}
+
+test "a photo is refused, and earlier text can't be taken for it" {
+  tab = with_dialog_open()
+  tab.type("Coordinates", "0,0 1,1")
+  tab.add_file("cat.png", "image/png", [0x89, 0x50, 0xff])
+  tab.drop_files(css(".import-panes"), ["cat.png"])
+  expect said(tab) == ["cat.png isn't an SVG or a text file of coordinates."]
+  expect tab.is_disabled("Replace the drawing")
+}
+
+test "the drawing can be saved as coordinates" {
+  tab = open_with(frame)
+  tab.click("Save coordinates")
+  expect tab.downloads().map(file => file.text())
+    == ["20000,20000 100000,20000 100000,60000 20000,60000 20000,20000"]
+}
