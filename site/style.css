@@ -11,7 +11,7 @@
   --mat: #2b6b5c;
   --mat-text: #e3f3ec;
   --paper: #fffdf7;
-  --blank-paper: #dfeae4;
+  --blank-paper: #bcd8cd;
   --ink: #1c1a22;
   --guide: #3f8fbd;
   --cut: #d9442b;
@@ -37,6 +37,20 @@ h2, h3 { font-family: var(--font-heading) }
 .top { grid-column: 1 / -1; display: flex; flex-wrap: wrap; align-items: center; gap: 0.5rem 2rem; padding: 0.75rem 0 }
 .top h1 { margin: 0; font-size: 1.7rem; line-height: 1.1 }
 .top hgroup p { margin: 0; font-size: 0.8rem; color: var(--muted-foreground) }
+
+.top [role=tablist] { border: 0 }
+.step-number {
+  display: inline-grid;
+  place-items: center;
+  width: 1.35rem;
+  height: 1.35rem;
+  border-radius: 50%;
+  background: var(--border);
+  font-size: 0.75rem;
+}
+
+[aria-selected=true] .step-number { background: var(--primary); color: var(--primary-foreground) }
+main [role=tabpanel] { padding: 0 }
 
 /* The summary and the settings */
 
@@ -103,6 +117,62 @@ svg :is(.ink, .tile, .zone) { vector-effect: non-scaling-stroke }
 .board-edge { fill: none; stroke: rgb(255 255 255 / 0.45); vector-effect: non-scaling-stroke }
 .mirror { stroke: var(--protect); stroke-dasharray: 6 5; vector-effect: non-scaling-stroke }
 .draft .ink { stroke-width: 2; filter: drop-shadow(0 0 0.15px white) drop-shadow(0 0 0.15px white) }
+
+/* Placing the seams */
+
+.sliding-grid { display: block; width: 100%; height: max(100dvh - 21rem, 20rem); cursor: grab; touch-action: none }
+.sliding-grid:active { cursor: grabbing }
+.sliding-grid:focus-visible { outline: 2px solid white; outline-offset: -4px; border-radius: 14px }
+.sliding-grid .ink { stroke-width: 1.1 }
+.sliding-grid .tile { stroke: var(--paper) }
+.seams { fill: none; stroke: var(--cut); stroke-width: 1.2; stroke-dasharray: 5 3; vector-effect: non-scaling-stroke }
+.crowding { fill: #7b5be0; fill-opacity: 0.55; shape-rendering: crispEdges }
+.zone.crossed { fill: var(--cut); fill-opacity: 0.35; stroke: var(--cut) }
+
+.mat-note {
+  position: absolute;
+  inset: auto auto 0.5rem 0.5rem;
+  margin: 0;
+  padding: 0.15rem 0.5rem;
+  border-radius: 6px;
+  background: var(--mat);
+  font-size: 0.78rem;
+  pointer-events: none;
+}
+
+.stages {
+  display: grid;
+  grid-template-columns: repeat(auto-fit, minmax(12.5rem, 1fr));
+  gap: 0.6rem;
+  margin: 0.6rem 0 0;
+  padding: 0;
+  list-style: none;
+}
+
+.stages > li {
+  display: grid;
+  align-content: start;
+  gap: 0.4rem;
+  margin: 0;
+  padding: 0.75rem 0.85rem;
+  border: 1px solid var(--border);
+  border-radius: 12px;
+  background: var(--card);
+  font-size: 0.85rem;
+}
+
+.stages :is(h3, p) { margin: 0 }
+.stages h3 { font-size: 1.02rem }
+.stages svg { border-radius: 5px; background: var(--mat) }
+.trimmed { height: 5.2rem }
+.trimmed .ink { stroke-width: 0.5 }
+.option { display: flex; align-items: center; gap: 0.55rem; padding: 0.3rem; border-radius: 8px; text-align: start }
+.option[aria-pressed=true] { outline: 2px solid var(--primary); outline-offset: -1px }
+.option:focus-visible { outline: 2px dashed var(--foreground) }
+.option svg { flex: none; width: 3.1rem; height: 2.7rem; padding: 3px }
+.option .tile { stroke: var(--mat); stroke-width: 0.75 }
+.option small { display: block; font-size: 0.75rem; color: var(--muted-foreground) }
+.swatch { display: inline-block; width: 0.75em; height: 0.75em; margin-inline-end: 0.35em; border: 1px solid var(--mat); background: var(--blank-paper) }
 
 /* Pasting or opening a drawing */
 

@@ -5,6 +5,7 @@ import widgets/toasts
 import ./input/samples { Sample }
 import ./rules/artwork { Unusable }
 import ./rules/drawing { Drawing, most_points }
+import ./rules/geometry { Point }
 import ./rules/plan { Plan }
 import ./rules/poster { Poster }
 import ./rules/settings { Settings }
@@ -13,6 +14,7 @@ live saved_drawing =
   storage.slot("drawing", Sample.moth.drawing(), on.outside_change: @history.clear())
 
 live saved_settings = storage.slot("settings", Settings {})
+live saved_slide = storage.slot<Point?>("slide", none)
 
 pub live drawing = @saved_drawing.value
 pub live settings = @saved_settings.value
@@ -30,27 +32,54 @@ pub fn set_drawing(next: Drawing) {
   }
 
   @history.record(@drawing)
-  @saved_drawing.set(next)
+  save_drawing(next)
 }
 
 pub fn undo_change() {
   var current = copy @drawing
-  if @history.undo(edit current) { @saved_drawing.set(current) }
+  if @history.undo(edit current) { save_drawing(current) }
 }
 
 pub fn redo_change() {
   var current = copy @drawing
-  if @history.redo(edit current) { @saved_drawing.set(current) }
+  if @history.redo(edit current) { save_drawing(current) }
 }
 
-pub fn set_settings(next: Settings) { @saved_settings.set(next) }
+fn save_drawing(next: Drawing) {
+  forget_slide()
+  @saved_drawing.set(next)
+}
+
+pub fn set_settings(next: Settings) {
+  if Settings { ..next, units: @settings.units } != @settings { forget_slide() }
+  @saved_settings.set(next)
+}
+
+// A slide by hand suits just one poster, so it lasts until the drawing or its settings change.
+// While the sheets are being dragged it's only tried, and it's saved when they're let go.
+var tried_slide: Point? = none
+
+live slide: Point? = if @tried_slide is none { @saved_slide.value } else { @tried_slide }
+pub live is_slid_by_hand = @slide is not none
+
+pub fn try_slide(shift: Point) { @tried_slide = shift }
+pub fn drop_slide() { @tried_slide = none }
+
+pub fn keep_slide() {
+  if @tried_slide.take() is some(shift) { @saved_slide.set(shift) }
+}
+
+pub fn forget_slide() {
+  @tried_slide = none
+  if @saved_slide.value is not none { @saved_slide.set(none) }
+}
 
 pub type Outcome = planned(Plan) | unusable(Unusable)
 
 pub live outcome = outcome_of(@drawing, @settings)
 
 pub live poster: Poster? = match @outcome {
-  :planned(plan) => plan.poster(@settings.orientation, none)
+  :planned(plan) => plan.poster(@settings.orientation, @slide)
   :unusable(_) => none
 }
 

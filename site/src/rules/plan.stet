@@ -41,3 +41,15 @@ pub fn Plan.poster(self, orientation: Orientation?, shift: Point?) -> Poster {
   best = @best(orientation else @better)
   if shift is some(chosen) { Poster(best.artwork, best.grid.slid_to(chosen)) } else { best }
 }
+
+pub type DetailChange = no_detail | same | less(percent: Int) | more
+
+// How the detail on a grid's seams compares with that of one which begins at the artwork's corner.
+pub fn Plan.detail_change(self, grid: Grid) -> DetailChange {
+  cut = @detail.on_all_seams(grid)
+  plain = @detail.on_all_seams(grid.slid_to(Point { x: 0, y: 0 }))
+  if cut == 0.0 { return :no_detail }
+  if cut > plain * 1.01 { return :more }
+  percent = (100.0 - 100.0 * cut / plain).floor().to_int_clamped()
+  if percent < 1 { :same } else { :less(percent) }
+}

@@ -1,7 +1,7 @@
 // A poster is artwork, a grid over it, and the sheets of that grid that are printed.
 import ./artwork { Artwork, ink_is_in_area }
 import ./cell { Cell }
-import ./geometry { Fraction, Point, painting_touches }
+import ./geometry { Fraction, Point, Rect, painting_touches }
 import ./grid { Grid }
 import ./piece { Piece, join }
 
@@ -74,3 +74,9 @@ pub fn Poster.number_of(self, cell: Cell) -> Int? {
 }
 
 pub fn Poster.skipped_count(self) -> Int { @grid.across.count * @grid.down.count - @sheets.size }
+
+// The box round every tile of the grid.
+pub fn Poster.extent(self) -> Rect {
+  last = Cell { row: @grid.down.count - 1, column: @grid.across.count - 1 }
+  Rect.between(@grid.tile(Cell { row: 0, column: 0 }).top_left(), @grid.tile(last).bottom_right())
+}

@@ -26,9 +26,13 @@ pub Rating is Ordered
 pub fn rate(poster: Poster, detail: Detail, priority: Priority) -> Rating {
   prices = Prices(poster.grid, detail, priority)
   Rating {
-    zones_cut: poster.artwork.zones.count(zone => cuts_zone(poster.grid, zone)),
+    zones_cut: zones_cut(poster),
     cost: prices.of(poster.sheets.size, detail.on_all_seams(poster.grid)),
   }
+}
+
+pub fn zones_cut(poster: Poster) -> Int {
+  poster.artwork.zones.count(zone => cuts_zone(poster.grid, zone))
 }
 
 pub fn cuts_zone(grid: Grid, zone: Rect) -> Bool {

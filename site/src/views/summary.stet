@@ -1,7 +1,7 @@
 // What the poster comes to, or why there isn't one.
 import /site/src/rules/artwork { Unusable, longest_side }
 import /site/src/rules/poster { Poster }
-import /site/src/rules/search { cuts_zone }
+import /site/src/rules/search { zones_cut }
 import /site/src/studio
 
 pub view Summary() {
@@ -16,16 +16,16 @@ pub view Summary() {
 
 view Totals(poster: Poster) {
   live format = poster.grid.format
-  live zones_cut = poster.artwork.zones.count(zone => cuts_zone(poster.grid, zone))
+  live crossed = zones_cut(poster)
 
   enlargement = poster.artwork.enlargement
   size = studio.settings.units.large.show_size(enlargement.width(), enlargement.height())
 
   <h2>"{poster.sheets.size.with_noun("sheet", "sheets")} of {@format.paper.label}"</h2>
   <p>"{size} on {@format.orientation.name} sheets"</p>
-  if @zones_cut > 0 {
+  if @crossed > 0 {
     <p class="alert warning">
-      "Seams cross {@zones_cut.with_noun("protected area", "protected areas")}."
+      "Seams cross {@crossed.with_noun("protected area", "protected areas")}."
     </p>
   }
 }

@@ -1,6 +1,8 @@
 // A poster's sheets, as they'd lie on a cutting mat.
+import /site/src/rules/cell { Side }
 import /site/src/rules/poster { Poster }
-import ./shapes { Box, in_mm }
+import /site/src/rules/sheet { seam }
+import ./shapes { Box, Lines, in_mm }
 
 pub view Tiles(poster: Poster) {
   live number_size = in_mm(min(poster.grid.across.step, poster.grid.down.step)) / 9.0
@@ -18,4 +20,14 @@ pub view Tiles(poster: Poster) {
       </text>
     }
   </g>
+}
+
+// The lines along which two sheets meet.
+pub view Seams(poster: Poster) {
+  live joins = poster.sheets.flat_map(cell => {
+    joined = [Side.top, Side.left].filter(side => poster.sheets.has(cell.beside(side)))
+    joined.map(side => seam(poster.grid, cell, side))
+  })
+
+  <Lines class="seams" lines={@joins}/>
 }

@@ -1,0 +1,109 @@
+import test_tabs { BrowserTab, css, open_tab }
+import /site/src/helpers { enter, frame, open_with, summary }
+import /site/src/rules/drawing { Drawing }
+import /site/src/rules/fixtures { drawing_of }
+
+with test_tabs
+
+const picture = css(".sliding-grid")
+
+fn on_seams(drawing: Drawing, settings: Settings = Settings {}) -> BrowserTab {
+  tab = open_with(drawing, settings)
+  tab.click("Place the seams")
+  tab
+}
+
+// With its pen it's 402 mm long. Two landscape sheets reach 558 mm, so centred they start at -78.
+fn on_level_line() -> BrowserTab {
+  on_seams(drawing_of([[(0, 0), (4000, 0)]]), Settings { size: :wide(400 * mm) })
+}
+
+// Where the first seam is, in whole millimetres from the left of the drawing.
+fn first_seam(tab: BrowserTab) -> Int? {
+  data = try tab.attribute(css(".seams"), "d")
+  ((try (try data.strip_prefix("M")).cut(' ').0.to_int()) + 500) / mm
+}
+
+test "the cards give the figures for a frame" {
+  tab = on_seams(frame, Settings { priority: :paper })
+  expect tab.texts(css(".trim-stage p")) == ["71% of the board is trimmed away."]
+  expect tab.texts(css(".option")) == ["Portrait 16 sheets", "Landscape best 14 sheets"]
+  expect tab.texts(css(".skip-stage p")) == ["Skipped: 6 of 20, in a grid of 5 × 4."]
+  expect tab.count(css(".sliding-grid .tile")) == 14
+}
+
+test "the worse orientation can be chosen, and choosing the best goes back to following it" {
+  tab = on_seams(frame)
+  tab.click("Portrait")
+  expect summary(tab) == ["16 sheets of A4", "120 × 60 cm on portrait sheets"]
+  tab.click("Landscape")
+  enter(tab, "Width", "10")
+  expect summary(tab) == ["1 sheet of A4", "10 × 5 cm on portrait sheets"]
+}
+
+test "blanks that join two dots are kept, and shown" {
+  tab = on_seams(drawing_of([[(0, 0)], [(9000, 0)]]))
+  expect tab.texts(css(".skip-stage p"))[1] == "3 blanks are kept to hold it in one piece."
+  expect tab.count(css(".sliding-grid .tile.blank")) == 3
+  expect tab.texts(css(".slide-stage p")) == ["The seams miss all of the drawing's lines."]
+}
+
+test "the saving in detail is against a grid that starts in the corner" {
+  // A plain grid's seam is at 279 mm, where it crosses all three lines. The best crosses just one.
+  lines =
+    drawing_of([[(0, 0), (4000, 0)], [(2400, 500), (4000, 500)], [(2400, 1000), (4000, 1000)]])
+  tab = on_seams(lines, Settings { size: :wide(400 * mm) })
+  expect tab.texts(css(".slide-stage b"))[0] is "65% less detail" | "66% less detail"
+    | "67% less detail"
+}
+
+test "the seams follow a drag and the arrow keys, and stay there after a reload" {
+  tab = on_level_line()
+  start = first_seam(tab) else panic("there's a seam")
+  tab.point_at(picture, 200.0, 0.0)
+  tab.pointer_down()
+  tab.point_at(picture, 220.0, 0.0)
+  tab.pointer_up()
+  expect first_seam(tab) == start + 20
+  tab.press_in(picture, "left")
+  tab.click("inches")
+  tab.reload()
+  tab.click("Place the seams")
+  expect first_seam(tab) == start + 15
+  tab.click("Back to the best slide")
+  expect first_seam(tab) == start and not tab.is_visible("Back to the best slide")
+}
+
+test "a click, or a drag that's interrupted, slides nothing" {
+  tab = on_level_line()
+  start = first_seam(tab)
+  tab.click(picture)
+  tab.finger_down(picture, 200.0, 0.0)
+  tab.finger_move(picture, 220.0, 0.0)
+  expect tab.is_visible("Back to the best slide")
+  tab.cancel_touch()
+  expect first_seam(tab) == start and not tab.is_visible("Back to the best slide")
+}
+
+test "a slide by hand is forgotten when the size changes" {
+  tab = on_level_line()
+  tab.press_in(picture, "left")
+  expect tab.is_visible("Back to the best slide")
+  enter(tab, "Width", "41")
+  expect not tab.is_visible("Back to the best slide")
+}
+
+test "a protected area that's cut is shown and warned of" {
+  tab = open_tab("/")
+  tab.click("Place the seams")
+  expect tab.texts(css(".slide-stage p"))[1] == "Protected areas left whole: 4 of 4"
+  tab.click("Portrait")
+  expect tab.texts(css(".slide-stage p"))[1] == "Protected areas left whole: 3 of 4"
+  expect tab.count(css(".zone.crossed")) == 1 and summary(tab)[2] == "Seams cross 1 protected area."
+}
+
+test "with nothing drawn, the step leads back to the board" {
+  tab = on_seams(Drawing {})
+  tab.click("Back to the drawing")
+  expect tab.is_visible(css(".board"))
+}
