@@ -1,6 +1,7 @@
 // Points, boxes and straight lines, with y pointing down. Their coordinates are whole numbers, so
 // that the rules that are built on them are exact.
 import json { Json }
+import ./cell { Side }
 
 pub data Point is Json { x: Int, y: Int }
 
@@ -38,6 +39,20 @@ pub fn Rect.grown(self, by: Int) -> Rect {
 
 pub fn Rect.moved(self, by: Point) -> Rect {
   Rect { left: @left + by.x, top: @top + by.y, right: @right + by.x, bottom: @bottom + by.y }
+}
+
+pub fn Rect.measured_from(self, origin: Point) -> Rect {
+  @moved(Point { x: -origin.x, y: -origin.y })
+}
+
+// Each side runs to the right or downward.
+pub fn Rect.side(self, side: Side) -> Segment {
+  match side {
+    :top => Segment { from: @top_left(), to: Point { x: @right, y: @top } }
+    :left => Segment { from: @top_left(), to: Point { x: @left, y: @bottom } }
+    :right => Segment { from: Point { x: @right, y: @top }, to: @bottom_right() }
+    :bottom => Segment { from: Point { x: @left, y: @bottom }, to: @bottom_right() }
+  }
 }
 
 pub fn Rect.has(self, point: Point) -> Bool {

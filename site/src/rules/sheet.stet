@@ -53,17 +53,6 @@ spec fn are_apart(a: Rect, b: Rect) -> Bool {
   a.right <= b.left or b.right <= a.left or a.bottom <= b.top or b.bottom <= a.top
 }
 
-// The ends of a cell's seam on one side, on the poster.
-pub fn seam(grid: Grid, cell: Cell, side: Side) -> Segment {
-  Rect { left, top, right, bottom } = grid.seams_round(cell)
-  match side {
-    :top => Segment { from: Point { x: left, y: top }, to: Point { x: right, y: top } }
-    :left => Segment { from: Point { x: left, y: top }, to: Point { x: left, y: bottom } }
-    :right => Segment { from: Point { x: right, y: top }, to: Point { x: right, y: bottom } }
-    :bottom => Segment { from: Point { x: left, y: bottom }, to: Point { x: right, y: bottom } }
-  }
-}
-
 pub fn mark_radius(grid: Grid) -> Int { min(grid.bleed() - mm / 2, 4 * mm) }
 
 // The middles of the matching marks on one side of a sheet, measured from its paper's corner.
@@ -76,7 +65,7 @@ pub fn marks(poster: Poster, cell: Cell, side: Side) -> List<Point> {
   }
 
   if not poster.sheets.has(cell.beside(side)) { return [] }
-  Segment { from, to } = seam(poster.grid, cell, side)
+  Segment { from, to } = poster.grid.seams_round(cell).side(side)
   inset = Point { x: (to.x - from.x) / 8, y: (to.y - from.y) / 8 }
   corner = poster.grid.corner(cell)
   [from.plus(inset).minus(corner), to.minus(inset).minus(corner)]

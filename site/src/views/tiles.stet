@@ -1,7 +1,6 @@
 // A poster's sheets, as they'd lie on a cutting mat.
 import /site/src/rules/cell { Side }
 import /site/src/rules/poster { Poster }
-import /site/src/rules/sheet { seam }
 import ./shapes { Box, Lines, in_mm }
 
 pub view Tiles(poster: Poster) {
@@ -26,7 +25,7 @@ pub view Tiles(poster: Poster) {
 pub view Seams(poster: Poster) {
   live joins = poster.sheets.flat_map(cell => {
     joined = [Side.top, Side.left].filter(side => poster.sheets.has(cell.beside(side)))
-    joined.map(side => seam(poster.grid, cell, side))
+    joined.map(side => poster.grid.seams_round(cell).side(side))
   })
 
   <Lines class="seams" lines={@joins}/>

@@ -1,0 +1,30 @@
+import /site/src/rules/fixtures { in_mm, poster_of }
+
+const ring = poster_of([[(0, 0), (500, 0), (500, 700), (0, 700), (0, 0)]])
+
+fn words(page: Printout) -> List<Text> {
+  page.shapes.filter_map(shape => if shape is :label(label) { label.text } else { none })
+}
+
+test "a sheet says which it is, and which sheets its edges go over and under" {
+  expect words(sheet_page(ring, 5, :metric))
+    == ["5", "cut · over 3", "glue · under 8", "Sheet 5 of 8 · row 2, column 3", "50 mm"]
+  expect words(sheet_page(ring, 7, :imperial))
+    == ["7", "cut", "cut · over 6", "glue · under 8", "Sheet 7 of 8 · row 3, column 2", "2 in"]
+}
+
+test "the cut runs through the marks, and the glue is beyond the opposite seam" {
+  shapes = sheet_page(ring, 2, :metric).shapes
+  cut = in_mm(10, 5, 10, 292)
+  expect shapes.has(line(cut.top_left(), cut.bottom_right(), :cut, weight: 300, is_dashed: true))
+  expect shapes.filter(shape => shape is :patch(_, _)) == [:patch(in_mm(200, 5, 205, 292), :glue)]
+  expect shapes.filter_map(shape => if shape is :ring(it) { it.middle.x } else { none })
+    == [10 * mm, 10 * mm, 200 * mm, 200 * mm]
+}
+
+test "the scale bar is as long as it says" {
+  for (units, length) in [(System.metric, 50_000.0), (System.imperial, 50_800.0)] {
+    shapes = sheet_page(ring, 1, units).shapes
+    expect shapes[shapes.size - 2] is :lines(bar) and bar.segments[0].length() == length
+  }
+}
