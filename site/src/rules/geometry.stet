@@ -55,6 +55,8 @@ pub fn Rect.side(self, side: Side) -> Segment {
   }
 }
 
+pub fn Rect.sides(self) -> List<Segment> { Side.all.map(side => @side(side)) }
+
 pub fn Rect.has(self, point: Point) -> Bool {
   @left <= point.x <= @right and @top <= point.y <= @bottom
 }
