@@ -38,6 +38,7 @@ h2, h3 { font-family: var(--font-heading) }
 .top h1 { margin: 0; font-size: 1.7rem; line-height: 1.1 }
 .top hgroup p { margin: 0; font-size: 0.8rem; color: var(--muted-foreground) }
 
+.download { margin-inline-start: auto }
 .top [role=tablist] { border: 0 }
 .step-number {
   display: inline-grid;
@@ -173,6 +174,31 @@ svg :is(.ink, .tile, .zone) { vector-effect: non-scaling-stroke }
 .option .tile { stroke: var(--mat); stroke-width: 0.75 }
 .option small { display: block; font-size: 0.75rem; color: var(--muted-foreground) }
 .swatch { display: inline-block; width: 0.75em; height: 0.75em; margin-inline-end: 0.35em; border: 1px solid var(--mat); background: var(--blank-paper) }
+
+/* Printing and gluing */
+
+.spread { grid-template-columns: repeat(auto-fit, minmax(17rem, 1fr)); gap: 1.25rem; padding: 0.9rem 1.1rem; place-items: stretch }
+.spread > section { display: grid; grid-template-rows: 2rem max(100dvh - 22rem, 19rem); gap: 0.5rem; min-width: 0 }
+.legend, .pager { display: flex; align-items: center; justify-content: center; gap: 1rem; margin: 0; padding: 0; font-size: 0.88rem }
+.legend li { display: flex; align-items: center; gap: 0.4rem; margin: 0 }
+.pager span { min-width: 8rem; text-align: center }
+.sign { width: 1.5rem }
+.sign.cut { border-top: 2px dashed #ff8a73 }
+.sign.glue { border-top: 6px solid #fcde80 }
+.map { width: 100%; height: 100% }
+.printed text { font-family: Helvetica, Arial, "Liberation Sans", sans-serif; text-rendering: geometricPrecision; white-space: pre }
+.pick { fill: transparent; cursor: pointer; vector-effect: non-scaling-stroke }
+.pick:hover { fill: rgb(63 143 189 / 0.12) }
+.pick.picked { fill: rgb(63 143 189 / 0.18); stroke: var(--guide); stroke-width: 2.5 }
+.preview { min-height: 0 }
+.printout { display: block; width: 100%; height: 100% }
+
+.assembly { display: grid; grid-template-columns: minmax(0, 1fr) minmax(0, 2.1fr); gap: 1rem 1.5rem; margin-top: 1.1rem }
+.assembly :has(> table) { border: 1px solid var(--border); border-radius: 12px }
+.assembly td { font-size: 0.85rem }
+.assembly h2 { margin: 0 0 0.5rem; font-size: 1.15rem }
+.assembly ol { margin: 0; padding-inline-start: 1.2rem; font-size: 0.9rem }
+.assembly li + li { margin-top: 0.45rem }
 
 /* Pasting or opening a drawing */
 

@@ -4,13 +4,15 @@ import widgets/toasts
 import widgets/tooltips
 import ./studio
 import ./views/draw_step { DrawStep }
+import ./views/print_step { PrintStep }
 import ./views/seams_step { SeamsStep }
 import ./views/settings_panel { SettingsPanel }
-import ./views/summary { Summary, advice }
+import ./views/summary { DownloadButton, Summary, advice }
 
 table Step | label: Str {
   draw     | "Draw"
   seams    | "Place the seams"
+  print    | "Print and glue"
 }
 
 var step = Step.draw
@@ -41,6 +43,7 @@ view Page() {
           {choice.label}
         }
       </tabs.Tabs>
+      <DownloadButton/>
     </header>
     <main><tabs.Panel id="steps"><CurrentStep/></tabs.Panel></main>
     <aside>
@@ -56,7 +59,11 @@ view CurrentStep() {
   if @step == :draw {
     <DrawStep/>
   } else if studio.outcome is :planned(plan) and studio.poster is some(poster) {
-    <SeamsStep plan={plan} poster={poster}/>
+    if @step == :seams {
+      <SeamsStep plan={plan} poster={poster}/>
+    } else {
+      <PrintStep poster={poster}/>
+    }
   } else if studio.outcome is :unusable(problem) {
     <div class="empty">
       <p>{advice(problem)}</p>

@@ -1,4 +1,7 @@
 // What the poster comes to, or why there isn't one.
+import icons { Icon }
+import widgets/toasts
+import /site/src/print/booklet { as_pdf }
 import /site/src/rules/artwork { Unusable, longest_side }
 import /site/src/rules/poster { Poster }
 import /site/src/rules/search { zones_cut }
@@ -28,6 +31,20 @@ view Totals(poster: Poster) {
       "Seams cross {@crossed.with_noun("protected area", "protected areas")}."
     </p>
   }
+}
+
+pub view DownloadButton() {
+  <button class="primary download" disabled={studio.poster is none} on.click={download()}>
+    <Icon name={icons.download}/>
+    "Download PDF"
+  </button>
+}
+
+fn download() {
+  poster = studio.poster else return
+  name = "poster-{poster.sheets.size}-{poster.grid.format.paper.name}.pdf"
+  Files.download(Files.from_bytes(name, "application/pdf", as_pdf(poster, studio.settings.units)))
+  toasts.show("Print it at 100% (Actual size), and measure the scale check first.", duration: 8s)
 }
 
 pub fn advice(problem: Unusable) -> Text {

@@ -1,0 +1,104 @@
+// The third step: the assembly map, a preview of each page, and how to put the poster together.
+import icons { Icon }
+import extra/zoomable { Zoomable }
+import /site/src/print/assembly_map { Miniature, assembly_map }
+import /site/src/print/booklet { page_of }
+import /site/src/print/guide_page { instructions }
+import /site/src/rules/geometry { Rect }
+import /site/src/rules/poster { Poster }
+import /site/src/rules/units { mm }
+import /site/src/studio
+import ./printout_view { PrintoutView, Shapes }
+import ./shapes { Box, view_box }
+import ./sheet_table { SheetTable }
+
+const map_room = Rect { left: 0, top: 0, right: 160 * mm, bottom: 160 * mm }
+
+pub view PrintStep(poster: Poster) {
+  // Page 0 is the guide. A change of settings can leave fewer sheets than the one that was chosen.
+  var chosen = 1
+  live page = min(@chosen, poster.sheets.size)
+
+  <div class="mat spread">
+    <section aria-label="Assembly map">
+      <ul class="legend">
+        <li><span class="sign cut"></span>"Cut"</li>
+        <li><span class="sign glue"></span>"Glue"</li>
+        if not poster.blanks.is_empty() { <li><span class="swatch"></span>"Blank, but needed"</li> }
+      </ul>
+      <SheetPicker poster={poster} page={@page} on.pick={@chosen = value}/>
+    </section>
+    <section aria-label="Preview">
+      <Preview poster={poster} page={@page} on.pick={@chosen = value}/>
+    </section>
+  </div>
+  <div class="assembly">
+    <section>
+      <h2>"Putting it together"</h2>
+      <ol>
+        for step in instructions { <li>{step}</li> }
+      </ol>
+    </section>
+    <section>
+      <h2>"Edges to cut and glue"</h2>
+      <SheetTable poster={poster}/>
+    </section>
+  </div>
+}
+
+// The preview's buttons do the same job for a keyboard.
+view SheetPicker(poster: Poster, page: Int, on.pick: Int) {
+  live miniature = Miniature(poster, map_room)
+
+  <svg
+    class="map"
+    viewBox={view_box(@miniature.box.grown(mm))}
+    role="img"
+    aria-label="Map of the sheets"
+  >
+    <Shapes shapes={assembly_map(poster, @miniature)}/>
+    for index, cell in poster.sheets key index {
+      <Box
+        class="pick"
+        class.picked={page == index + 1}
+        box={@miniature.rect(poster.grid.tile(cell))}
+        on.click={on.pick(index + 1)}
+      />
+    }
+  </svg>
+}
+
+view Preview(poster: Poster, page: Int, on.pick: Int) {
+  live title: Text = if page == 0 { "Guide page" } else { "Sheet {page} of {poster.sheets.size}" }
+
+  <div class="pager">
+    <button
+      class="icon small"
+      aria-label="Previous page"
+      disabled={page == 0}
+      on.click={on.pick(page - 1)}
+    >
+      <Icon name={icons.chevron_left}/>
+    </button>
+    <span aria-live="polite">{@title}</span>
+    <button
+      class="icon small"
+      aria-label="Next page"
+      disabled={page == poster.sheets.size}
+      on.click={on.pick(page + 1)}
+    >
+      <Icon name={icons.chevron_right}/>
+    </button>
+  </div>
+  <div class="preview">
+    <Zoomable
+      label="Page preview"
+      fills
+      index={page}
+      count={poster.sheets.size + 1}
+      on.swipe={on.pick(value)}
+    >
+      <PrintoutView page={page_of(poster, page, studio.settings.units)} label={@title}/>
+    </Zoomable>
+  </div>
+}

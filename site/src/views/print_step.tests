@@ -1,0 +1,53 @@
+import test_tabs { BrowserTab, css }
+import /site/src/helpers { enter, open_with }
+import /site/src/rules/drawing { Drawing }
+import /site/src/rules/fixtures { drawing_of }
+import /site/src/rules/settings { Settings }
+
+with test_tabs
+
+// An L of 50 by 35 cm, which takes three of 2 by 2 landscape sheets.
+fn on_print_step() -> BrowserTab {
+  settings = Settings { size: :wide(500 * mm), orientation: :landscape }
+  tab = open_with(drawing_of([[(0, 0), (0, 3500), (5000, 3500)]]), settings)
+  tab.click("Print and glue")
+  tab
+}
+
+fn previewed(tab: BrowserTab) -> List<Text> { tab.texts(css(".printout text")) }
+
+test "the table lists each sheet's edges" {
+  expect on_print_step().texts(css(".assembly tbody tr"))
+    == ["1 – – – glue, under 2", "2 cut, over 1 – glue, under 3 –", "3 cut cut, over 2 – –"]
+}
+
+test "the map and the pager choose which page is previewed" {
+  tab = on_print_step()
+  expect tab.texts(css(".map text")) == ["1", "2", "3"]
+  tab.click(css(".pick:last-of-type"))
+  expect previewed(tab) == ["3", "cut", "cut · over 2", "Sheet 3 of 3 · row 2, column 2", "50 mm"]
+  expect tab.is_disabled("Next page") and tab.count(css(".printout circle")) == 2
+  for _ in 0..3 { tab.click("Previous page") }
+  expect previewed(tab)[1] == "50 × 35 cm · 3 sheets of A4, landscape · 12 mm overlap"
+  expect tab.is_disabled("Previous page")
+}
+
+test "the preview survives its sheet going away" {
+  tab = on_print_step()
+  tab.click(css(".pick:last-of-type"))
+  enter(tab, "Width", "10")
+  expect tab.texts(css(".pager span")) == ["Sheet 1 of 1"]
+}
+
+test "the PDF has the guide and every sheet, for a size that has only just been typed" {
+  tab = on_print_step()
+  tab.click("Download PDF")
+  tab.type("Width", "10")
+  tab.click("Download PDF")
+  expect tab.downloads().map(file => (file.name, file.text().count("/Type /Page ")))
+    == [("poster-3-a4.pdf", 4), ("poster-1-a4.pdf", 2)]
+}
+
+test "there's nothing to download from an empty board" {
+  expect open_with(Drawing {}).is_disabled("Download PDF")
+}
