@@ -10,7 +10,7 @@ import ./poster { Poster }
 import ./tally { Tally }
 
 const slides_in_a_step = 32
-const shortlist_size = 4
+const work_limit = 5_000_000
 
 // With a weight of 1, a tenth more sheets is as bad as a tenth more detail on the seams.
 pub table Priority | label: Str       | sheet_weight: F64 {
@@ -63,30 +63,55 @@ fn Prices.of(self, sheets: Int, detail: F64) -> Int {
 
 // The plain grid begins at the artwork's corner. It's always tried, so the best is never worse.
 pub fn best_poster(artwork: Artwork, detail: Detail, plain: Grid, priority: Priority) -> Poster {
-  grids = shortlist(artwork.zones, detail, plain, priority) + [plain]
-  posters = grids.map(grid => Poster(artwork, grid))
-  posters.min_by(poster => rate(poster, detail, priority)) else panic("there's the plain grid")
+  var best = Poster(artwork, plain)
+  var best_rating = rate(best, detail, priority)
+  for tries, guess in guesses(artwork.zones, detail, plain, priority) {
+    // No grid does better than its guess, so once the guesses fall behind, the rest can't win.
+    if tries > 0 and (guess.rating >= best_rating or tries >= most_tries(artwork, plain)) { break }
+    poster = Poster(artwork, guess.grid)
+    rating = rate(poster, detail, priority)
+
+    // The first guess wins a tie with the plain grid, since it's centred if that costs nothing.
+    if rating < best_rating or (tries == 0 and rating == best_rating) {
+      (best, best_rating) = (poster, rating)
+    }
+  }
+
+  best
 }
 
-// The grids that look best by an estimate that leaves out any blanks that they'd need.
-fn shortlist(zones: [Rect], detail: Detail, plain: Grid, priority: Priority) -> List<Grid> {
+// Making a poster compares each cell with the lines and with the other cells. Large ones get fewer
+// tries, so that the page keeps up with the student's drawing.
+fn most_tries(artwork: Artwork, grid: Grid) -> Int {
+  cells = grid.across.count * grid.down.count
+  max(work_limit / (cells * (artwork.segments.size + 20 * cells)), 3)
+}
+
+data Guess { grid: Grid, rating: Rating }
+
+// A quick and hopeful rating for each pair of slides, with the best first.
+fn guesses(zones: [Rect], detail: Detail, plain: Grid, priority: Priority) -> List<Guess> {
   across_choices = slides(plain.across, zones.map(zone => (zone.left, zone.right)))
   down_choices = slides(plain.down, zones.map(zone => (zone.top, zone.bottom)))
   tally = Tally(detail.specks, across_choices, down_choices)
   prices = Prices(plain, detail, priority)
   level_detail = down_choices.map(down => detail.on_level_seams(down))
-  var estimates = List<(Int, Point)>()
+  var found = List<Guess>()
   for across in across_choices {
     upright_detail = detail.on_upright_seams(across)
     for i, down in down_choices {
-      cost = prices.of(tally.inked_tiles(across, down), upright_detail + level_detail[i])
-      estimates.push((cost, Point { x: across.shift, y: down.shift }))
+      // The sheets have to reach across every column and down every row, if only with blanks.
+      sheets = max(tally.inked_tiles(across, down), across.count + down.count - 1)
+      grid = plain.slid_to(Point { x: across.shift, y: down.shift })
+      cost = prices.of(sheets, upright_detail + level_detail[i])
+      found.push(Guess {
+        grid,
+        rating: Rating { zones_cut: zones.count(zone => cuts_zone(grid, zone)), cost },
+      })
     }
   }
 
-  estimates.sort_by(((cost, _)) => cost)
-  estimates.truncate(shortlist_size)
-  estimates.map(((_, shift)) => plain.slid_to(shift))
+  found.sorted_by(guess => guess.rating)
 }
 
 // The slides to try in one direction, which all cut as few protected areas as any slide can.

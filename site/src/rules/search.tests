@@ -81,3 +81,22 @@ test "the quick tally counts the tiles that have a speck" (dots: List<(Place, Pl
       == Set.of(specks.map(speck => grid.cell_at(speck.at))).size
   }
 }
+
+test "with paper first, no even slide takes fewer sheets, counting the blanks that join dots" (
+  dots: List<(Place, Place)>,
+) {
+  set_time_limit(120s)
+  drawing = drawing_of([[(0, 0)], [(700, 700)]] + dots.map(((x, y)) => [(x, y)]))
+  poster = best(drawing, priority: :paper)
+  for across in 0..8 {
+    for down in 0..8 {
+      shift = Point { x: poster.grid.across.step * across / 8, y: poster.grid.down.step * down / 8 }
+      expect poster.sheets.size <= Poster(poster.artwork, poster.grid.slid_to(shift)).sheets.size
+    }
+  }
+}
+
+test "the grid with the fewest inked sheets loses if it needs more blanks" {
+  dots = drawing_of([[(0, 0)], [(700, 700)], [(193, 421)], [(0, 557)]])
+  expect best(dots, priority: :paper).sheets.size == 6
+}
