@@ -61,6 +61,10 @@ aside > section + section { border-top: 1px solid var(--border) }
 aside :is(h2, p) { margin: 0 }
 .summary h2 { font-size: 1.75rem; line-height: 1.1 }
 .summary h2 + p { color: var(--muted-foreground) }
+.wall { width: 100%; height: 8.5rem; border-bottom: 2px solid var(--border); border-radius: 8px 8px 0 0; background: var(--desk) }
+.wall .ink { stroke-width: 0.5 }
+.wall .tile { stroke: var(--border) }
+.person { fill: light-dark(#b9b0a0, #565d58) }
 .settings header { display: flex; align-items: center; justify-content: space-between }
 .settings h2 { font-size: 1.1rem }
 .fields { display: grid; grid-template-columns: repeat(3, minmax(0, 1fr)); gap: 0.45rem }

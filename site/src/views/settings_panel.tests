@@ -66,3 +66,10 @@ test "a drawing that would be too tall can be given a height, as the page advise
   enter(tab, "Height", "50")
   expect summary(tab) == ["2 sheets of A4", "5 × 50 cm on portrait sheets"]
 }
+
+test "the poster on the wall is to scale with the person" {
+  tab = open_with(frame)
+  enter(tab, "Height", "162")
+  (poster, person) = (tab.bounding_box(css(".wall .ink")), tab.bounding_box(css(".person")))
+  expect (poster.height / person.height).is_near(162.0 / 170.0, 0.02)
+}

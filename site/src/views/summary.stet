@@ -6,6 +6,7 @@ import /site/src/rules/artwork { Unusable, longest_side }
 import /site/src/rules/poster { Poster }
 import /site/src/rules/search { zones_cut }
 import /site/src/studio
+import ./wall { Wall }
 
 pub view Summary() {
   <section class="summary" role="status">
@@ -26,6 +27,7 @@ view Totals(poster: Poster) {
 
   <h2>"{poster.sheets.size.with_noun("sheet", "sheets")} of {@format.paper.label}"</h2>
   <p>"{size} on {@format.orientation.name} sheets"</p>
+  <Wall artwork={poster.artwork}/>
   if @crossed > 0 {
     <p class="alert warning">
       "Seams cross {@crossed.with_noun("protected area", "protected areas")}."
