@@ -5,7 +5,7 @@
 :root {
   --font-heading: "Iowan Old Style", "Palatino Linotype", Palatino, Georgia, "Liberation Serif", serif;
   --radius: 8px;
-  --desk: light-dark(#f4f0e8, #171a18);
+  --desk: light-dark(#f4f0e8, #12100e);
 
   /* The mat and what lies on it look the same in light and dark. */
   --mat: #2b6b5c;
@@ -119,7 +119,8 @@ svg :is(.ink, .tile, .zone) { vector-effect: non-scaling-stroke }
 
 .board > * { pointer-events: none }
 .board.tool-eraser { cursor: cell }
-.board-edge { fill: none; stroke: rgb(255 255 255 / 0.45); vector-effect: non-scaling-stroke }
+.board-edge { fill: none; stroke: #9fc4b8; stroke-dasharray: 1 4; vector-effect: non-scaling-stroke }
+.invitation { fill: var(--mat-text); opacity: 0.6; font: italic 6px var(--font-heading); text-anchor: middle; user-select: none }
 .mirror { stroke: var(--protect); stroke-dasharray: 6 5; vector-effect: non-scaling-stroke }
 .draft .ink { stroke-width: 2; filter: drop-shadow(0 0 0.15px white) drop-shadow(0 0 0.15px white) }
 
@@ -131,6 +132,7 @@ svg :is(.ink, .tile, .zone) { vector-effect: non-scaling-stroke }
 .sliding-grid .ink { stroke-width: 1.1 }
 .sliding-grid .tile { stroke: var(--paper) }
 .seams { fill: none; stroke: var(--cut); stroke-width: 1.2; stroke-dasharray: 5 3; vector-effect: non-scaling-stroke }
+.skipped { fill: rgb(0 0 0 / 0.12); stroke: rgb(255 255 255 / 0.35); stroke-dasharray: 2 4; vector-effect: non-scaling-stroke }
 .crowding { fill: #7b5be0; fill-opacity: 0.55; shape-rendering: crispEdges }
 .zone.crossed { fill: var(--cut); fill-opacity: 0.35; stroke: var(--cut) }
 
@@ -169,9 +171,12 @@ svg :is(.ink, .tile, .zone) { vector-effect: non-scaling-stroke }
 .stages :is(h3, p) { margin: 0 }
 .stages h3 { font-size: 1.02rem }
 .stages svg { border-radius: 5px; background: var(--mat) }
+.figure b { display: block; font: 700 1.3rem/1.2 var(--font-heading); color: var(--primary-text) }
+.figure > span { color: var(--muted-foreground) }
+.option small span { display: block }
 .trimmed { height: 5.2rem }
 .trimmed .ink { stroke-width: 0.5 }
-.option { display: flex; align-items: center; gap: 0.55rem; padding: 0.3rem; border-radius: 8px; text-align: start }
+.option { display: flex; align-items: center; justify-content: start; gap: 0.55rem; padding: 0.3rem; border-radius: 8px; text-align: start }
 .option[aria-pressed=true] { outline: 2px solid var(--primary); outline-offset: -1px }
 .option:focus-visible { outline: 2px dashed var(--foreground) }
 .option svg { flex: none; width: 3.1rem; height: 2.7rem; padding: 3px }
@@ -188,7 +193,7 @@ svg :is(.ink, .tile, .zone) { vector-effect: non-scaling-stroke }
 .pager span { min-width: 8rem; text-align: center }
 .sign { width: 1.5rem }
 .sign.cut { border-top: 2px dashed #ff8a73 }
-.sign.glue { border-top: 6px solid #fcde80 }
+.sign.glue { border-top: 6px solid #ffe69a }
 .map { width: 100%; height: 100% }
 .printed text { font-family: Helvetica, Arial, "Liberation Sans", sans-serif; text-rendering: geometricPrecision; white-space: pre }
 .pick { fill: transparent; cursor: pointer; vector-effect: non-scaling-stroke }
@@ -198,7 +203,7 @@ svg :is(.ink, .tile, .zone) { vector-effect: non-scaling-stroke }
 .printout { display: block; width: 100%; height: 100% }
 
 .assembly { display: grid; grid-template-columns: minmax(0, 1fr) minmax(0, 2.1fr); gap: 1rem 1.5rem; margin-top: 1.1rem }
-.assembly :has(> table) { border: 1px solid var(--border); border-radius: 12px }
+.assembly :has(> table) { margin: 0; padding: 0; border: 1px solid var(--border); border-radius: 12px }
 .assembly td { font-size: 0.85rem }
 .assembly h2 { margin: 0 0 0.5rem; font-size: 1.15rem }
 .assembly ol { margin: 0; padding-inline-start: 1.2rem; font-size: 0.9rem }
@@ -214,3 +219,21 @@ dialog.import footer .end { margin-inline-start: auto }
 .import-preview { display: grid; place-content: center; gap: 0.3rem; padding: 0.6rem; border-radius: var(--radius); background: var(--muted); text-align: center }
 .import-preview svg { height: 13rem; max-width: 100%; margin: auto; border-radius: 4px; background: var(--paper) }
 .import-preview p { margin: 0; font-size: 0.85rem }
+
+/* Narrow screens */
+
+@media (max-width: 60rem) {
+  .app { grid-template-columns: minmax(0, 1fr); gap: 0.75rem; padding-inline: 0.75rem }
+  .top { gap: 0.5rem; padding-bottom: 0 }
+  .top [role=tablist] { order: 1; width: 100% }
+  aside { position: static }
+  .assembly { grid-template-columns: minmax(0, 1fr) }
+}
+
+@media (max-width: 36rem) {
+  .top hgroup p, .tool-name, .step-number { display: none }
+  .toolbar .end { margin-inline-start: 0 }
+  .board { width: calc(100% - 0.75rem); margin: 0.4rem 0 }
+  .sliding-grid { height: 21rem }
+  .spread > section { grid-template-rows: 2rem 18rem }
+}

@@ -6,7 +6,7 @@ import ./outline { Outline, stroke_through }
 import ./vector { Vector }
 
 pub table Tool | label: Str | hint: Str {
-  pen          | "Pen"      | "Draw anywhere on the mat, and sheets of paper slide in underneath."
+  pen          | "Pen"      | "Draw inside the dotted frame, and sheets of paper slide in underneath."
   line         | "Line"     | "Drag from one end of a straight line to the other."
   oval         | "Oval"     | "Drag from one corner of an oval to the other."
   eraser       | "Eraser"   | "Rub a line to remove all of it. Rub a protected area's edge to remove that."

@@ -158,14 +158,17 @@ fn fern() -> List<Outline> {
   outlines
 }
 
+const steps_in_a_tooth = 16
+
 // A toothed leaflet and its rib, which point to the right and curl toward the tip of the frond.
 fn leaflet(length: F64, side: F64) -> List<Outline> {
   rib = path("M0 0Q{length * 0.6} 0 {length} {-side * length * 0.16}")
   teeth = (length / 9.0).round().to_int_clamped(2, 20)
   edges: List<Outline> = [-1.0, 1.0].map(way => {
-    List.filled_by(teeth * 6 + 1, i => {
-      share = F64(i) / F64(teeth * 6)
-      width = min(length * 0.2, 10.5) * (1.0 - share * share) * (F64(i % 6) / 6.0 * pi).sin().sqrt()
+    List.filled_by(teeth * steps_in_a_tooth + 1, i => {
+      share = F64(i) / F64(teeth * steps_in_a_tooth)
+      width = min(length * 0.2, 10.5) * (1.0 - share * share)
+        * (F64(i % steps_in_a_tooth) / F64(steps_in_a_tooth) * pi).sin().sqrt()
       along(rib, share) + at(0.35, way) * width
     })
   })
@@ -179,16 +182,19 @@ fn sky() -> List<Outline> {
     M58 48a5 5 0 1 0 .1 0 M104 156a5 5 0 1 0 .1 0
     """)
 
-  planet = paths("""
-    M376 290A46 46 0 1 1 466 270 M463 290A46 46 0 0 1 386 309 M380 256Q420 256 450 241
-    M375 272Q424 274 461 256 M374 276C300 318 350 324 424 302C510 276 530 240 461 256
-    """)
-
   stars = [
     (at(440.0, 40.0), 24.0), (at(290.0, 110.0), 14.0), (at(70.0, 300.0), 20.0),
     (at(220.0, 320.0), 10.0),
   ]
-  moon + planet + stars.map(((middle, radius)) => star(middle, radius))
+  moon + planet(at(420.0, 270.0), 46.0) + stars.map(((middle, radius)) => star(middle, radius))
+}
+
+// The ring passes behind the top of the globe, and the globe behind the front of the ring.
+fn planet(middle: Vector, radius: F64) -> List<Outline> {
+  globe = paths("M.951 .309A1 1 0 1 0-.951 .309 M.893 .45A1 1 0 0 1-.893 .45")
+  bands = paths("M-.8-.6Q0-.4 .8-.6 M-.97-.24Q0 0 .97-.24")
+  rings = paths("M-.951-.309A1.7 .373 0 1 0 .951-.309 M-.893-.45A2.1 .497 0 1 0 .893-.45")
+  (globe + bands + rings).map(outline => outline.map(place => middle + place.turned(-0.3) * radius))
 }
 
 fn star(middle: Vector, radius: F64) -> Outline {

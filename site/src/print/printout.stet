@@ -20,7 +20,7 @@ pub table Tone | red: Int | green: Int | blue: Int {
   guide        | 38       | 116        | 166
   faint        | 150      | 198        | 226
   cut          | 208      | 58         | 34
-  glue         | 252      | 222        | 128
+  glue         | 255      | 230        | 154
   blank        | 226      | 238        | 232
   paper        | 255      | 255        | 255
 }

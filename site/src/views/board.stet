@@ -68,9 +68,14 @@ pub view Board(tool: Tool, is_mirrored: Bool) {
     on.pointerup={finish(event)}
     on.pointercancel={if event.id == @pointer { abandon() }}
   >
-    <Box class="board-edge" box={board}/>
     if studio.poster is some(poster) {
       <g transform={onto_board(poster.artwork.enlargement)}><Tiles poster={poster}/></g>
+    }
+    <Box class="board-edge" box={board}/>
+    if studio.drawing.strokes.is_empty() and @gesture is none {
+      <text class="invitation" x={in_mm(board.middle().x)} y={in_mm(board.middle().y)}>
+        "Draw something big"
+      </text>
     }
     if is_mirrored {
       <path class="mirror" d="M{in_mm(board.middle().x)} 0V{in_mm(board.bottom)}"/>

@@ -60,6 +60,7 @@ view SheetPicker(poster: Poster, page: Int, on.pick: Int) {
     for index, cell in poster.sheets key index {
       <Box
         class="pick"
+        role="presentation"
         class.picked={page == index + 1}
         box={@miniature.rect(poster.grid.tile(cell))}
         on.click={on.pick(index + 1)}

@@ -10,7 +10,7 @@ import /site/src/rules/units { mm }
 import /site/src/studio
 import ./shapes { Box, Lines, view_box }
 import ./stages { Stages }
-import ./tiles { Seams, Tiles }
+import ./tiles { Seams, Skipped, Tiles }
 
 const key_step = 5 * mm
 
@@ -90,6 +90,7 @@ view SlidingGrid(poster: Poster, patches: [Patch]) {
     on.keydown.up.prevent={nudge(0, -1)}
     on.keydown.down.prevent={nudge(0, 1)}
   >
+    <Skipped poster={poster}/>
     <Tiles poster={poster}/>
     if @shows_crowding { <Crowding patches={patches}/> }
     for i, zone in poster.artwork.zones key i {

@@ -28,8 +28,8 @@ test "the cards give the figures for a frame" {
   tab = on_seams(frame, Settings { priority: :paper })
   expect tab.texts(css(".trim-stage p")) == ["71% of the board is trimmed away."]
   expect tab.texts(css(".option")) == ["Portrait 16 sheets", "Landscape best 14 sheets"]
-  expect tab.texts(css(".skip-stage p")) == ["Skipped: 6 of 20, in a grid of 5 × 4."]
-  expect tab.count(css(".sliding-grid .tile")) == 14
+  expect tab.texts(css(".skip-stage p")) == ["6 of 20 skipped, in a grid of 5 by 4"]
+  expect tab.count(css(".sliding-grid .tile")) == 14 and tab.count(css(".skipped")) == 6
 }
 
 test "the worse orientation can be chosen, and choosing the best goes back to following it" {
@@ -43,9 +43,9 @@ test "the worse orientation can be chosen, and choosing the best goes back to fo
 
 test "blanks that join two dots are kept, and shown" {
   tab = on_seams(drawing_of([[(0, 0)], [(9000, 0)]]))
-  expect tab.texts(css(".skip-stage p"))[1] == "3 blanks are kept to hold it in one piece."
+  expect tab.texts(css(".skip-stage p"))[1] == "3 blanks kept to hold it in one piece"
   expect tab.count(css(".sliding-grid .tile.blank")) == 3
-  expect tab.texts(css(".slide-stage p")) == ["The seams miss all of the drawing's lines."]
+  expect tab.texts(css(".slide-stage p")) == ["No detail is on any seam"]
 }
 
 test "the saving in detail is against a grid that starts in the corner" {
@@ -96,9 +96,9 @@ test "a slide by hand is forgotten when the size changes" {
 test "a protected area that's cut is shown and warned of" {
   tab = open_tab("/")
   tab.click("Place the seams")
-  expect tab.texts(css(".slide-stage p"))[1] == "Protected areas left whole: 4 of 4"
+  expect tab.texts(css(".slide-stage p"))[1] == "4 of 4 protected areas left whole"
   tab.click("Portrait")
-  expect tab.texts(css(".slide-stage p"))[1] == "Protected areas left whole: 3 of 4"
+  expect tab.texts(css(".slide-stage p"))[1] == "3 of 4 protected areas left whole"
   expect tab.count(css(".zone.crossed")) == 1 and summary(tab)[2] == "Seams cross 1 protected area."
 }
 

@@ -8,6 +8,8 @@ import /site/src/rules/settings { Settings }
 import /site/src/studio
 import ./shapes { Box, Lines, view_box }
 
+const against_plain = "on the seams, against a grid that starts in the corner"
+
 pub view Stages(plan: Plan, poster: Poster) {
   <ol class="stages">
     <li class="trim-stage"><Trimming poster={poster}/></li>
@@ -52,7 +54,9 @@ view Turning(plan: Plan, chosen: Orientation) {
         </b>
         <small>
           {best.sheets.size.with_noun("sheet", "sheets")}
-          if zones_cut(best) > 0 { ", cuts {zones_cut(best)} protected" }
+          if zones_cut(best) > 0 {
+            <span class="warning">"cuts {zones_cut(best)} protected"</span>
+          }
         </small>
       </span>
     </button>
@@ -69,15 +73,13 @@ view Sliding(plan: Plan, poster: Poster) {
 
   <h3>"Slide the grid"</h3>
   match plan.detail_change(poster.grid) {
-    :no_detail => <p>"The seams miss all of the drawing's lines."</p>
-    :same => <p>"The seams cut about as much detail as a plain grid's."</p>
-    :less(percent) => <p>
-      "The seams cut " <b>"{percent}% less detail"</b> " than a plain grid's."
-    </p>
-    :more => <p>"The seams cut " <b>"more detail"</b> " than a plain grid's."</p>
+    :no_detail => <Figure figure="No detail">"is on any seam"</Figure>
+    :same => <Figure figure="The same detail">{against_plain}</Figure>
+    :less(percent) => <Figure figure="{percent}% less detail">{against_plain}</Figure>
+    :more => <Figure figure="More detail">{against_plain}</Figure>
   }
   if @zones > 0 {
-    <p>"Protected areas left whole: " <b>"{@zones - zones_cut(poster)} of {@zones}"</b></p>
+    <Figure figure="{@zones - zones_cut(poster)} of {@zones}">"protected areas left whole"</Figure>
   }
   if studio.is_slid_by_hand {
     <button class="small" on.click={studio.forget_slide()}>"Back to the best slide"</button>
@@ -88,16 +90,17 @@ view Skipping(poster: Poster) {
   (across, down) = (poster.grid.across.count, poster.grid.down.count)
 
   <h3>"Skip blank sheets"</h3>
-  <p>
-    "Skipped: "
-    <b>"{poster.skipped_count()} of {across * down}"</b>
-    ", in a grid of {across} × {down}."
-  </p>
+  <Figure figure="{poster.skipped_count()} of {across * down}">
+    "skipped, in a grid of {across} by {down}"
+  </Figure>
   if not poster.blanks.is_empty() {
-    <p>
+    <Figure figure={poster.blanks.size.with_noun("blank", "blanks")}>
       <span class="swatch"></span>
-      <b>{poster.blanks.size.with_noun("blank is", "blanks are")}</b>
-      " kept to hold it in one piece."
-    </p>
+      "kept to hold it in one piece"
+    </Figure>
   }
+}
+
+view Figure(figure: Str, children: view()) {
+  <p class="figure"><b>{figure}</b> " " <span>children()</span></p>
 }

@@ -21,6 +21,12 @@ pub view Tiles(poster: Poster) {
   </g>
 }
 
+pub view Skipped(poster: Poster) {
+  for cell in poster.grid.cells() key (cell.row, cell.column) {
+    if not poster.sheets.has(cell) { <Box class="skipped" box={poster.grid.tile(cell)}/> }
+  }
+}
+
 // The lines along which two sheets meet.
 pub view Seams(poster: Poster) {
   live joins = poster.sheets.flat_map(cell => {
