@@ -52,6 +52,8 @@ pub fn Enlargement.point(self, point: Point) -> Point {
 }
 
 pub fn Enlargement.segment(self, line: Segment) -> Segment {
+  claim result.from == @point(line.from) and result.to == @point(line.to)
+
   Segment { from: @point(line.from), to: @point(line.to) }
 }
 

@@ -3,7 +3,7 @@
 // The sheets are glued in the order of their numbers. Each is cut along its top and left seams,
 // through the middle of the matching marks, and laid over the sheets that are already there.
 import ./cell { Cell, Side, opposite }
-import ./geometry { Point, Rect, Segment }
+import ./geometry { Fraction, Point, Rect, Segment, painting_touches }
 import ./grid { Grid }
 import ./poster { Poster }
 import ./units { mm }
@@ -29,7 +29,7 @@ fn is_cut(poster: Poster, cell: Cell, side: Side) -> Bool {
 }
 
 // The part of the poster that a sheet's paper covers once it's cut, margins and all.
-pub fn trimmed_paper(poster: Poster, cell: Cell) -> Rect {
+spec fn trimmed_paper(poster: Poster, cell: Cell) -> Rect {
   (corner, seams) = (poster.grid.corner(cell), poster.grid.seams_round(cell))
   Rect {
     left: if edge(poster, cell, :left) is :cut(_) { seams.left } else { corner.x },
@@ -95,4 +95,28 @@ pub fn ink(poster: Poster, cell: Cell) -> List<Segment> {
   near = poster.grid.printable(cell).grown(poster.artwork.reach)
   corner = poster.grid.corner(cell)
   poster.artwork.segments.filter(line => line.touches(near)).map(line => line.measured_from(corner))
+}
+
+// The first rule, from end to end. Wherever the pen marks the poster, some sheet has that spot in
+// its printable area, and has that line among its ink.
+pub proof fn all_is_printed(poster: Poster, line: Segment, along: Fraction, point: Point) {
+  require poster.artwork.segments.has(line) and line.paints(along, poster.artwork.reach, point)
+  claim any cell in poster.sheets {
+    poster.grid.printable(cell).has(point)
+      and if ink(poster, cell) returns printed {
+        printed.has(line.measured_from(poster.grid.corner(cell)))
+      }
+  }
+
+  prove poster.artwork.inks(point)
+  prove every cell in poster.sheets {
+    if poster.grid.tile(cell).has(point) {
+      poster.grid.printable(cell).has(point)
+        and if ink(poster, cell) returns printed {
+          printed.has(line.measured_from(poster.grid.corner(cell)))
+        }
+    }
+  } by {
+    painting_touches(line, along, poster.artwork.reach, point, poster.grid.printable(cell))
+  }
 }
