@@ -106,6 +106,16 @@ pub fn enlarge(drawing: Drawing, size: FinishedSize, pen: Pen) -> Artwork fails 
   if enlargement.width() > longest_side { fail Unusable.too_wide }
   if enlargement.height() > longest_side { fail Unusable.too_tall }
   area = enlargement.area()
+
+  // Scaling keeps lengths in order, so what was inside the crop stays inside the area.
+  prove every line in lines {
+    has_room(area, enlargement.reach, enlargement.point(line.from))
+      and has_room(area, enlargement.reach, enlargement.point(line.to))
+  } by {
+    stays_inside(enlargement, line.from)
+    stays_inside(enlargement, line.to)
+  }
+
   Artwork {
     enlargement,
     area,
@@ -113,6 +123,11 @@ pub fn enlarge(drawing: Drawing, size: FinishedSize, pen: Pen) -> Artwork fails 
     segments: lines.map(line => enlargement.segment(line)),
     zones: drawing.zones.map(zone => enlargement.rect(zone)).filter(zone => zone.overlaps(area)),
   }
+}
+
+proof fn stays_inside(enlargement: Enlargement, point: Point) {
+  require enlargement.crop.has(point)
+  claim has_room(enlargement.area(), enlargement.reach, enlargement.point(point))
 }
 
 fn scale_for(crop: Rect, size: FinishedSize) -> Scale fails Unusable {

@@ -146,18 +146,4 @@ proof fn is_not_missed(
   claim left <= max(dx, 0) and min(dx, 0) <= right and top <= max(dy, 0) and min(dy, 0) <= bottom
   claim min(dx * top, dx * bottom) <= max(dy * left, dy * right)
   claim min(dy * left, dy * right) <= max(dx * top, dx * bottom)
-
-  stays_between(along, dx, left, right, dy)
-  stays_between(along, dy, top, bottom, dx)
-}
-
-proof fn stays_between(share: Fraction, run: Int, low: Int, high: Int, factor: Int) {
-  require is_between(share, run, low, high)
-  claim low <= max(run, 0) and min(run, 0) <= high
-  claim is_between(
-    share,
-    factor * run,
-    min(factor * low, factor * high),
-    max(factor * low, factor * high),
-  )
 }

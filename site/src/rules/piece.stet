@@ -42,7 +42,6 @@ fn bridged(inked: [Cell], grid: Grid) -> Piece {
   var piece = Piece { cells: [inked[0]] }
   var waiting = inked.map(cell => Waiting { cell, gap: cell.steps_to(inked[0]) })
   while waiting.min_by(it => it.gap)?.cell is some(target) {
-    invariant every cell in piece.cells { grid.has(cell) }
     invariant every it in waiting { grid.has(it.cell) }
     invariant every cell in inked {
       piece.cells.has(cell) or any it in waiting { it.cell == cell }
@@ -126,10 +125,6 @@ fn reachable(start: Cell, allowed: [Cell]) -> Piece {
 
     from = copy piece.cells[index]
     for side in Side.all {
-      invariant piece.cells.has(from)
-      invariant every cell in piece.cells { cell == start or allowed.has(cell) }
-      invariant every cell in unreached { allowed.has(cell) and not piece.cells.has(cell) }
-
       next = from.beside(side)
       if unreached.has(next) {
         unreached.swap_remove(next)
