@@ -7,6 +7,13 @@ pub type Outline = List<Vector>
 // Why some text isn't a drawing, in words for the student.
 pub data Unreadable { reason: Text }
 
+// A few bytes of SVG can be a curve of many places, so reading stops before memory runs out.
+pub fn check_room(places: Int) fails Unreadable {
+  if places > 1_000_000 {
+    fail Unreadable { reason: "That SVG has too many curves to trace." }
+  }
+}
+
 const share_of_board = 0.9
 
 // Moves and scales outlines to the middle of the board, keeping their proportions.

@@ -2,7 +2,7 @@
 import html { Tag }
 import /site/src/rules/drawing { Drawing, Stroke }
 import ./curves { ellipse, simplified }
-import ./outline { Outline, Unreadable, drawing_with, fitted, stroke_through }
+import ./outline { Outline, Unreadable, check_room, drawing_with, fitted, stroke_through }
 import ./svg_path
 import ./transform { Transform }
 import ./vector { Vector }
@@ -18,7 +18,7 @@ pub data Imported { drawing: Drawing, left_out: Int }
 data Context { transform: Transform = Transform {}, is_hidden: Bool = false }
 
 pub fn read(text: Str) -> Imported fails Unreadable {
-  var outlines = List<Outline>(), left_out = 0
+  var outlines = List<Outline>(), places = 0, left_out = 0
   var open = List<Context>()
   for token in html.tokens(text) {
     if token is :end(_) { _ = open.pop() }
@@ -30,9 +30,11 @@ pub fn read(text: Str) -> Imported fails Unreadable {
     }
 
     if not context.is_hidden {
-      outlines.extend(
-        shape(tag).map(outline => outline.map(place => context.transform.apply(place)))
-      )
+      for outline in shape(tag) {
+        places += outline.size
+        check_room(places)
+        outlines.push(outline.map(place => context.transform.apply(place)))
+      }
     }
 
     if not tag.is_self_closing { open.push(context) }

@@ -52,3 +52,11 @@ test "no numbers are a crash" (a: F64, b: F64, c: F64) {
     "<rect width='{a}' height='{b}' rx='{c}' transform='skewX({a}) rotate({b})'/><circle r='{c}'/>"
   _ = read("<svg>{shapes}<path d='M0 0A{a} {b} {c} 0 1 {b} {a}'/></svg>") catch _ { return }
 }
+
+test "a file that would be millions of places is refused, in one shape or in many" {
+  for shapes in ["<path d='M0 0{"a9 9 0 111 1".repeat(8000)}'/>", "<circle r='9'/>".repeat(8000)] {
+    expect read("<svg>{shapes}</svg>") fails Unreadable {
+      reason: "That SVG has too many curves to trace.",
+    }
+  }
+}

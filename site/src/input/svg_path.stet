@@ -1,6 +1,6 @@
 // Reads SVG's path data, such as "M 0 0 h 10 q 5 5 0 10 z".
 import ./curves { Arc, cubic, quadratic }
-import ./outline { Outline, Unreadable }
+import ./outline { Outline, Unreadable, check_room }
 import ./vector { Vector }
 
 const separators = ascii_set(" \t\r\n,")
@@ -13,6 +13,7 @@ pub fn outlines(data: Str) -> List<Outline> fails Unreadable {
   while reader.has_more() {
     letter = reader.letter() else command else fail damaged()
     pen.follow(letter, edit reader)
+    check_room(pen.places_drawn)
 
     // More numbers repeat the command, except that a move goes on as lines.
     command = match letter {
@@ -46,6 +47,7 @@ type Pen {
   control: Control = :absent,
   current: Outline = [],
   finished: List<Outline> = [],
+  places_drawn: Int = 0,
 }
 
 fn Pen.follow(edit self, letter: u8, edit reader: Reader) fails Unreadable {
@@ -91,6 +93,7 @@ fn Pen.draw_quadratic(edit self, control: Vector, to: Vector) {
 fn Pen.draw(edit self, places: [Vector]) {
   if @current.is_empty() { @current.push(@at) }
   @current.extend(places)
+  @places_drawn += places.size
   @at = places[places.size - 1]
 }
 

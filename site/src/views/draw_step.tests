@@ -1,5 +1,7 @@
 import test_tabs { css, open_tab }
 import /site/src/helpers { drag_on_board, open_with, press_at, shown_points }
+import /site/src/rules/drawing { most_points }
+import /site/src/rules/fixtures { drawing_of }
 
 with test_tabs
 
@@ -88,4 +90,12 @@ test "drawing goes on when the browser's storage is full" {
   tab.set_storage_full(true)
   drag_on_board(tab, (10.0, 20.0), (100.0, 20.0))
   expect shown_points(tab) == [(10, 20), (100, 20)]
+}
+
+test "a full drawing takes no more lines, and says so" {
+  set_time_limit(120s)
+  tab = open_with(drawing_of([List.filled_by(most_points - 1, i => (i, i))]))
+  drag_on_board(tab, (60.0, 20.0), (100.0, 20.0))
+  expect tab.is_visible("The drawing has no room for more lines. Erase some first.")
+  expect tab.is_disabled("Undo")
 }
