@@ -64,3 +64,13 @@ fn edge_at(sign: Rect) -> Text {
 
   "{number} {side}"
 }
+
+test "the map has the drawing, shrunk with the sheets" {
+  room = Rect { left: 0, top: 0, right: 58_000, bottom: 84_100 }
+  sides = Rect { left: 100, top: 100, right: 50_100, bottom: 70_100 }
+  expect assembly_map(ring, Miniature(ring, room)).any(shape => {
+    shape is :lines(it)
+      and it.segments.has(sides.side(:top))
+      and it.segments.has(sides.side(:right))
+  })
+}

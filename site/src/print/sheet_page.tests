@@ -28,3 +28,9 @@ test "the scale bar is as long as it says" {
     expect shapes[shapes.size - 2] is :lines(bar) and bar.segments[0].length() == length
   }
 }
+
+test "the drawing is printed in ink, as thick as the pen" {
+  cell = ring.sheets[1]
+  expect sheet_page(ring, 2, :metric).shapes
+    .has(:lines(Strokes { segments: ink(ring, cell), tone: :ink, weight: 2 * mm }))
+}

@@ -2,6 +2,7 @@ import test_tabs { css, open_tab }
 import /site/src/helpers { drag_on_board, open_with, press_at, shown_points }
 import /site/src/rules/drawing { most_points }
 import /site/src/rules/fixtures { drawing_of }
+import /site/src/rules/settings { Settings }
 
 with test_tabs
 
@@ -98,4 +99,18 @@ test "a full drawing takes no more lines, and says so" {
   drag_on_board(tab, (60.0, 20.0), (100.0, 20.0))
   expect tab.is_visible("The drawing has no room for more lines. Erase some first.")
   expect tab.is_disabled("Undo")
+}
+
+test "a sheet lies under the drawing at the drawing's scale, with its number" {
+  // At 10 cm wide, the line is in the middle of a printable area of 19.8 by 28.5 cm.
+  tab = open_with(drawing_of([[(70_000, 40_000), (90_000, 40_000)]]), Settings {
+    size: :wide(100_000),
+  })
+
+  (line, sheet) = (tab.bounding_box(css(".drawn .ink")), tab.bounding_box(css(".board .tile")))
+  expect (sheet.width / line.width).is_near(1.98, 0.03)
+    and (sheet.height / line.width).is_near(2.85, 0.04)
+  expect (sheet.x + sheet.width / 2.0).is_near(line.x + line.width / 2.0, 1.0)
+  expect (sheet.y + sheet.height / 2.0).is_near(line.y + line.height / 2.0, 1.0)
+  expect tab.texts(css(".tile-numbers text")) == ["1"]
 }

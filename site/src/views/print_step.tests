@@ -51,3 +51,18 @@ test "the PDF has the guide and every sheet, for a size that has only just been 
 test "there's nothing to download from an empty board" {
   expect open_with(Drawing {}).is_disabled("Download PDF")
 }
+
+test "the preview's marks are where they'll be printed" {
+  // The first sheet's bottom seam is 12 mm up from its edge, and runs 273 mm from 12 mm in.
+  tab = on_print_step()
+  mark = css(".printout circle:first-of-type")
+  expect tab.attribute(mark, "cx") == "46.125" and tab.attribute(mark, "cy") == "198"
+}
+
+test "the preview and the PDF have their scale checks in the chosen units" {
+  tab = on_print_step()
+  tab.click("inches")
+  tab.click("Download PDF")
+  expect previewed(tab).last() == "2 in"
+  expect tab.downloads()[0].text().contains(`(This box should measure 4 \327 1.5 in.)`)
+}

@@ -107,3 +107,51 @@ test "with nothing drawn, the step leads back to the board" {
   tab.click("Back to the drawing")
   expect tab.is_visible(css(".board"))
 }
+
+test "each arrow key moves the sheets its own way" {
+  tab = on_seams(drawing_of([[(0, 0), (4000, 0)]]), Settings { size: :wide(100 * mm) })
+
+  // The one sheet's printable area starts 48 mm to the left of the ink, and 141.5 mm above it.
+  for (key, x, y) in [
+    ("up", "-48", "-146.5"), ("right", "-43", "-146.5"), ("down", "-43", "-141.5"),
+  ] {
+    tab.press_in(picture, key)
+    tile = css(".sliding-grid .tile")
+    expect tab.attribute(tile, "x") == x and tab.attribute(tile, "y") == y
+  }
+}
+
+test "a slide by hand is forgotten when the drawing changes" {
+  tab = on_level_line()
+  tab.press_in(picture, "left")
+  tab.click("Draw")
+  tab.click("New")
+  tab.click("Fern")
+  tab.click("Place the seams")
+  expect not tab.is_visible("Back to the best slide")
+}
+
+// A line of 55 cm fits two landscape sheets only if their seam is in the hatching at its middle.
+fn on_hatching() -> BrowserTab {
+  hatching: List<List<(Int, Int)>> = List.filled_by(40, i => [(235 + 2 * i, 0), (237 + 2 * i, 100)])
+  settings = Settings { size: :wide(550 * mm), orientation: :landscape }
+  on_seams(drawing_of(hatching + [[(0, 50), (550, 50)]]), settings)
+}
+
+test "cleaner seams can cost a sheet" {
+  tab = on_hatching()
+  tab.click("Fewest sheets")
+  expect summary(tab)[0] == "2 sheets of A4"
+  tab.click("Cleanest seams")
+  expect summary(tab)[0] == "3 sheets of A4"
+}
+
+test "the hatching is shaded as busy, until that's switched off" {
+  tab = on_hatching()
+  shade = tab.bounding_box(css(".crowding"))
+  line = tab.bounding_box(css(".sliding-grid .ink"))
+  expect ((shade.x - line.x) / line.width).is_near(235.0 / 550.0, 0.03)
+  expect (shade.width / line.width).is_near(80.0 / 550.0, 0.05)
+  tab.click("Shade busy areas")
+  expect tab.count(css(".crowding")) == 0
+}
