@@ -34,7 +34,15 @@ h2, h3 { font-family: var(--font-heading) }
   padding: 0 1.25rem 1.25rem;
 }
 
-.top { grid-column: 1 / -1; display: flex; flex-wrap: wrap; align-items: center; gap: 0.5rem 2rem; padding: 0.75rem 0 }
+.top {
+  grid-column: 1 / -1;
+  display: flex;
+  flex-wrap: wrap;
+  align-items: center;
+  gap: 0.5rem 2rem;
+  padding: 0.75rem 0;
+}
+
 .top h1 { margin: 0; font-size: 1.7rem; line-height: 1.1 }
 .top hgroup p { margin: 0; font-size: 0.8rem; color: var(--muted-foreground) }
 
@@ -55,13 +63,28 @@ main [role=tabpanel] { padding: 0 }
 
 /* The summary and the settings */
 
-aside { position: sticky; top: 1rem; border: 1px solid var(--border); border-radius: 14px; background: var(--card) }
+aside {
+  position: sticky;
+  top: 1rem;
+  border: 1px solid var(--border);
+  border-radius: 14px;
+  background: var(--card);
+}
+
 aside > section { display: grid; gap: 0.55rem; padding: 1rem 1.1rem }
 aside > section + section { border-top: 1px solid var(--border) }
 aside :is(h2, p) { margin: 0 }
 .summary h2 { font-size: 1.75rem; line-height: 1.1 }
 .summary h2 + p { color: var(--muted-foreground) }
-.wall { width: 100%; height: 8.5rem; border-bottom: 2px solid var(--border); border-radius: 8px 8px 0 0; background: var(--desk) }
+
+.wall {
+  width: 100%;
+  height: 8.5rem;
+  border-bottom: 2px solid var(--border);
+  border-radius: 8px 8px 0 0;
+  background: var(--desk);
+}
+
 .wall .ink { stroke-width: 0.5 }
 .wall .tile { stroke: var(--border) }
 .person { fill: light-dark(#b9b0a0, #565d58) }
@@ -95,7 +118,15 @@ aside :is(h2, p) { margin: 0 }
 }
 
 svg :is(.ink, .tile, .zone) { vector-effect: non-scaling-stroke }
-.ink { fill: none; stroke: var(--ink); stroke-width: 1.4; stroke-linecap: round; stroke-linejoin: round }
+
+.ink {
+  fill: none;
+  stroke: var(--ink);
+  stroke-width: 1.4;
+  stroke-linecap: round;
+  stroke-linejoin: round;
+}
+
 .tile { fill: var(--paper); stroke: #9cc6de; stroke-width: 1 }
 .tile.blank { fill: var(--blank-paper) }
 .tile-numbers { fill: var(--guide); font-weight: 600; user-select: none }
@@ -105,6 +136,7 @@ svg :is(.ink, .tile, .zone) { vector-effect: non-scaling-stroke }
 
 .toolbar { display: flex; flex-wrap: wrap; align-items: center; gap: 0.4rem; margin-bottom: 0.6rem }
 .toolbar .end { margin-inline-start: auto }
+.toolbar .icon[aria-pressed=true] { background: var(--primary); color: var(--primary-foreground) }
 .hint { margin: 0.5rem 0 0; font-size: 0.85rem; color: var(--muted-foreground) }
 [role=menuitem] small { margin-inline-start: auto; padding-inline-start: 1.5rem }
 
@@ -119,20 +151,55 @@ svg :is(.ink, .tile, .zone) { vector-effect: non-scaling-stroke }
 
 .board > * { pointer-events: none }
 .board.tool-eraser { cursor: cell }
-.board-edge { fill: none; stroke: #9fc4b8; stroke-dasharray: 1 4; vector-effect: non-scaling-stroke }
-.invitation { fill: var(--mat-text); opacity: 0.6; font: italic 6px var(--font-heading); text-anchor: middle; user-select: none }
+
+.board-edge {
+  fill: none;
+  stroke: #9fc4b8;
+  stroke-dasharray: 1 4;
+  vector-effect: non-scaling-stroke;
+}
+
+.invitation {
+  fill: var(--mat-text);
+  opacity: 0.6;
+  font: italic 6px var(--font-heading);
+  text-anchor: middle;
+  user-select: none;
+}
+
 .mirror { stroke: var(--protect); stroke-dasharray: 6 5; vector-effect: non-scaling-stroke }
 .draft .ink { stroke-width: 2; filter: drop-shadow(0 0 0.15px white) drop-shadow(0 0 0.15px white) }
 
 /* Placing the seams */
 
-.sliding-grid { display: block; width: 100%; height: max(100dvh - 21rem, 20rem); cursor: grab; touch-action: none }
+.sliding-grid {
+  display: block;
+  width: 100%;
+  height: max(100dvh - 21rem, 20rem);
+  cursor: grab;
+  touch-action: none;
+}
+
 .sliding-grid:active { cursor: grabbing }
 .sliding-grid:focus-visible { outline: 2px solid white; outline-offset: -4px; border-radius: 14px }
 .sliding-grid .ink { stroke-width: 1.1 }
 .sliding-grid .tile { stroke: var(--paper) }
-.seams { fill: none; stroke: var(--cut); stroke-width: 1.2; stroke-dasharray: 5 3; vector-effect: non-scaling-stroke }
-.skipped { fill: rgb(0 0 0 / 0.12); stroke: rgb(255 255 255 / 0.35); stroke-dasharray: 2 4; vector-effect: non-scaling-stroke }
+
+.seams {
+  fill: none;
+  stroke: var(--cut);
+  stroke-width: 1.2;
+  stroke-dasharray: 5 3;
+  vector-effect: non-scaling-stroke;
+}
+
+.skipped {
+  fill: rgb(0 0 0 / 0.12);
+  stroke: rgb(255 255 255 / 0.35);
+  stroke-dasharray: 2 4;
+  vector-effect: non-scaling-stroke;
+}
+
 .crowding { fill: #7b5be0; fill-opacity: 0.55; shape-rendering: crispEdges }
 .zone.crossed { fill: var(--cut); fill-opacity: 0.35; stroke: var(--cut) }
 
@@ -176,34 +243,91 @@ svg :is(.ink, .tile, .zone) { vector-effect: non-scaling-stroke }
 .option small span { display: block }
 .trimmed { height: 5.2rem }
 .trimmed .ink { stroke-width: 0.5 }
-.option { display: flex; align-items: center; justify-content: start; gap: 0.55rem; padding: 0.3rem; border-radius: 8px; text-align: start }
+
+.option {
+  display: flex;
+  align-items: center;
+  justify-content: start;
+  gap: 0.55rem;
+  padding: 0.3rem;
+  border-radius: 8px;
+  text-align: start;
+}
+
 .option[aria-pressed=true] { outline: 2px solid var(--primary); outline-offset: -1px }
 .option:focus-visible { outline: 2px dashed var(--foreground) }
 .option svg { flex: none; width: 3.1rem; height: 2.7rem; padding: 3px }
 .option .tile { stroke: var(--mat); stroke-width: 0.75 }
 .option small { display: block; font-size: 0.75rem; color: var(--muted-foreground) }
-.swatch { display: inline-block; width: 0.75em; height: 0.75em; margin-inline-end: 0.35em; border: 1px solid var(--mat); background: var(--blank-paper) }
+
+.swatch {
+  display: inline-block;
+  width: 0.75em;
+  height: 0.75em;
+  margin-inline-end: 0.35em;
+  border: 1px solid var(--mat);
+  background: var(--blank-paper);
+}
 
 /* Printing and gluing */
 
-.spread { grid-template-columns: repeat(auto-fit, minmax(17rem, 1fr)); gap: 1.25rem; padding: 0.9rem 1.1rem; place-items: stretch }
-.spread > section { display: grid; grid-template-rows: 2rem max(100dvh - 22rem, 19rem); gap: 0.5rem; min-width: 0 }
-.legend, .pager { display: flex; align-items: center; justify-content: center; gap: 1rem; margin: 0; padding: 0; font-size: 0.88rem }
+.spread {
+  grid-template-columns: repeat(auto-fit, minmax(17rem, 1fr));
+  gap: 1.25rem;
+  padding: 0.9rem 1.1rem;
+  place-items: stretch;
+}
+
+.spread > section {
+  display: grid;
+  grid-template-rows: 2rem max(100dvh - 22rem, 19rem);
+  gap: 0.5rem;
+  min-width: 0;
+}
+
+.legend, .pager {
+  display: flex;
+  align-items: center;
+  justify-content: center;
+  gap: 1rem;
+  margin: 0;
+  padding: 0;
+  font-size: 0.88rem;
+}
+
 .legend li { display: flex; align-items: center; gap: 0.4rem; margin: 0 }
 .pager span { min-width: 8rem; text-align: center }
 .sign { width: 1.5rem }
 .sign.cut { border-top: 2px dashed #ff8a73 }
 .sign.glue { border-top: 6px solid #ffe69a }
 .map { width: 100%; height: 100% }
-.printed text { font-family: Helvetica, Arial, "Liberation Sans", sans-serif; text-rendering: geometricPrecision; white-space: pre }
+
+.printed text {
+  font-family: Helvetica, Arial, "Liberation Sans", sans-serif;
+  text-rendering: geometricPrecision;
+  white-space: pre;
+}
+
 .pick { fill: transparent; cursor: pointer; vector-effect: non-scaling-stroke }
 .pick:hover { fill: rgb(63 143 189 / 0.12) }
 .pick.picked { fill: rgb(63 143 189 / 0.18); stroke: var(--guide); stroke-width: 2.5 }
 .preview { min-height: 0 }
 .printout { display: block; width: 100%; height: 100% }
 
-.assembly { display: grid; grid-template-columns: minmax(0, 1fr) minmax(0, 2.1fr); gap: 1rem 1.5rem; margin-top: 1.1rem }
-.assembly :has(> table) { margin: 0; padding: 0; border: 1px solid var(--border); border-radius: 12px }
+.assembly {
+  display: grid;
+  grid-template-columns: minmax(0, 1fr) minmax(0, 2.1fr);
+  gap: 1rem 1.5rem;
+  margin-top: 1.1rem;
+}
+
+.assembly :has(> table) {
+  margin: 0;
+  padding: 0;
+  border: 1px solid var(--border);
+  border-radius: 12px;
+}
+
 .assembly td { font-size: 0.85rem }
 .assembly h2 { margin: 0 0 0.5rem; font-size: 1.15rem }
 .assembly ol { margin: 0; padding-inline-start: 1.2rem; font-size: 0.9rem }
@@ -214,10 +338,38 @@ svg :is(.ink, .tile, .zone) { vector-effect: non-scaling-stroke }
 dialog.import { width: min(48rem, 100vw - 2rem); max-width: none }
 dialog.import form { max-width: none }
 dialog.import footer .end { margin-inline-start: auto }
-.import-panes { display: grid; grid-template-columns: repeat(auto-fit, minmax(15rem, 1fr)); gap: 0.75rem }
-.import-panes textarea { height: 17rem; max-height: none; font: 0.82rem/1.5 ui-monospace, monospace; resize: none }
-.import-preview { display: grid; place-content: center; gap: 0.3rem; padding: 0.6rem; border-radius: var(--radius); background: var(--muted); text-align: center }
-.import-preview svg { height: 13rem; max-width: 100%; margin: auto; border-radius: 4px; background: var(--paper) }
+
+.import-panes {
+  display: grid;
+  grid-template-columns: repeat(auto-fit, minmax(15rem, 1fr));
+  gap: 0.75rem;
+}
+
+.import-panes textarea {
+  height: 17rem;
+  max-height: none;
+  font: 0.82rem/1.5 ui-monospace, monospace;
+  resize: none;
+}
+
+.import-preview {
+  display: grid;
+  place-content: center;
+  gap: 0.3rem;
+  padding: 0.6rem;
+  border-radius: var(--radius);
+  background: var(--muted);
+  text-align: center;
+}
+
+.import-preview svg {
+  height: 13rem;
+  max-width: 100%;
+  margin: auto;
+  border-radius: 4px;
+  background: var(--paper);
+}
+
 .import-preview p { margin: 0; font-size: 0.85rem }
 
 /* Narrow screens */

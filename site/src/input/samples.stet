@@ -21,7 +21,7 @@ pub fn Sample.drawing(self) -> Drawing {
 }
 
 fn on_board(outlines: [Outline]) -> List<Stroke> {
-  fitted(outlines.map(outline => simplified(outline, 0.05))) catch e { panic("{e.reason}") }
+  fitted(outlines.map(outline => simplified(outline, 0.015))) catch e { panic("{e.reason}") }
 }
 
 fn paths(data: Str) -> List<Outline> {
