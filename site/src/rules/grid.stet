@@ -137,10 +137,27 @@ pub fn Grid.corner(self, cell: Cell) -> Point {
   @seams_round(cell).grown(@bleed()).top_left().minus(@format.printable().top_left())
 }
 
+// Whether the printer can reach this point of the poster on a cell's sheet.
+pub spec fn Grid.can_print(self, cell: Cell, point: Point) -> Bool {
+  @format.can_print(point.x - @corner(cell).x, point.y - @corner(cell).y)
+}
+
 // The part of the poster that a cell's sheet can print.
 pub fn Grid.printable(self, cell: Cell) -> Rect {
+  claim every point: Point { result.has(point) == @can_print(cell, point) }
   claim result.holds(@tile(cell))
   claim result == @seams_round(cell).grown(@bleed())
 
   @format.printable().moved(@corner(cell))
+}
+
+// What two neighbours can both print is as wide as the overlap, and has their seam down its middle.
+pub proof fn neighbours_overlap(grid: Grid, cell: Cell) {
+  require grid.has(cell)
+
+  spec own = grid.printable(cell)
+  spec seams = grid.seams_round(cell)
+  claim own.right == seams.right + grid.bleed() and own.bottom == seams.bottom + grid.bleed()
+  claim grid.printable(cell.beside(:right)).left == seams.right - grid.bleed()
+  claim grid.printable(cell.beside(:bottom)).top == seams.bottom - grid.bleed()
 }

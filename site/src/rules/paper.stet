@@ -1,7 +1,7 @@
 // The paper, and how much of it the printer can reach.
 import json { Json }
 import ./cell { Side }
-import ./geometry { Rect }
+import ./geometry { Point, Rect }
 import ./units { mm }
 
 // Each size is as the paper goes into the printer, which is upright.
@@ -43,6 +43,10 @@ pub fn Margins.at(self, side: Side) -> Margin {
 }
 
 pub fn Margins.changed(self, side: Side, margin: Margin) -> Margins {
+  claim every other: Side {
+    result.at(other) == if other == side { margin } else { @at(other) }
+  }
+
   match side {
     :top => Margins { ..self, top: margin }
     :left => Margins { ..self, left: margin }
@@ -53,6 +57,26 @@ pub fn Margins.changed(self, side: Side, margin: Margin) -> Margins {
 
 // A sheet, the way up that it hangs in the poster.
 pub data Format { paper: Paper, orientation: Orientation, printer_margins: Margins }
+
+// Where a point of the hanging sheet is while the paper is upright in the printer. Both are
+// measured from their own top left corner.
+pub spec fn Format.in_printer(self, x: Int, y: Int) -> (Int, Int) {
+  if @orientation == :portrait { (x, y) } else { (@paper.width - y, x) }
+}
+
+// Whether a point of the hanging sheet is on the paper, and clear of the printer's four margins.
+pub spec fn Format.can_print(self, x: Int, y: Int) -> Bool {
+  (across, down) = @in_printer(x, y)
+  @printer_margins.left <= across <= @paper.width - @printer_margins.right
+    and @printer_margins.top <= down <= @paper.height - @printer_margins.bottom
+}
+
+// The sheet that's `width` by `height` is the whole of the paper, and no more.
+pub proof fn sheet_is_the_paper(format: Format, point: Point) {
+  spec place = format.in_printer(point.x, point.y)
+  claim (0 <= point.x <= format.width() and 0 <= point.y <= format.height())
+    == (0 <= place.0 <= format.paper.width and 0 <= place.1 <= format.paper.height)
+}
 
 pub fn Format.width(self) -> Int {
   if @orientation == :portrait { @paper.width } else { @paper.height }
@@ -72,6 +96,9 @@ pub fn Format.margins(self) -> Margins {
 
 // The printable area, measured from the sheet's top left corner.
 pub fn Format.printable(self) -> Rect {
+  // It has all that the printer can reach, and nothing else.
+  claim every point: Point { result.has(point) == @can_print(point.x, point.y) }
+
   margins = @margins()
   Rect {
     left: margins.left,

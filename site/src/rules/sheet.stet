@@ -97,12 +97,13 @@ pub fn ink(poster: Poster, cell: Cell) -> List<Segment> {
   poster.artwork.segments.filter(line => line.touches(near)).map(line => line.measured_from(corner))
 }
 
-// The first rule, from end to end. Wherever the pen marks the poster, some sheet has that spot in
-// its printable area, and has that line among its ink.
+// Wherever the pen marks the poster, some sheet has that spot on its paper and clear of the
+// printer's margins, and has that line among its ink.
 pub proof fn all_is_printed(poster: Poster, line: Segment, along: Fraction, point: Point) {
   require poster.artwork.segments.has(line) and line.paints(along, poster.artwork.reach, point)
   claim any cell in poster.sheets {
     poster.grid.printable(cell).has(point)
+      and poster.grid.can_print(cell, point)
       and if ink(poster, cell) returns printed {
         printed.has(line.measured_from(poster.grid.corner(cell)))
       }
