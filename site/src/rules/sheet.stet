@@ -12,6 +12,13 @@ import ./units { mm }
 pub type Edge = outer | cut(over: Int?) | glue(under: Int)
 
 pub fn edge(poster: Poster, cell: Cell, side: Side) -> Edge {
+  // An edge names a sheet just if it has a neighbour, and then it names that one.
+  claim if result is :cut(some(number)) | :glue(number) {
+    1 <= number <= poster.sheets.size and poster.sheets[number - 1] == cell.beside(side)
+  }
+
+  claim (result is :outer | :cut(none)) == not poster.sheets.has(cell.beside(side))
+
   neighbour = poster.number_of(cell.beside(side))
   if is_cut(poster, cell, side) { return :cut(neighbour) }
   :glue(neighbour else return :outer)
@@ -26,6 +33,14 @@ fn is_cut(poster: Poster, cell: Cell, side: Side) -> Bool {
     :left => poster.sheets.has(next)
     :right | :bottom => false
   }
+}
+
+// Wherever two sheets meet, the later is cut and goes over the earlier, which has the glue.
+pub proof fn edges_agree(poster: Poster, earlier: Int, later: Int, side: Side) {
+  require 0 <= earlier < later < poster.sheets.size
+  require poster.sheets[earlier].beside(side) == poster.sheets[later]
+  claim edge(poster, poster.sheets[earlier], side) == :glue(later + 1)
+  claim edge(poster, poster.sheets[later], opposite(side)) == :cut(earlier + 1)
 }
 
 // The part of the poster that a sheet's paper covers once it's cut, margins and all.
@@ -53,7 +68,32 @@ spec fn are_apart(a: Rect, b: Rect) -> Bool {
   a.right <= b.left or b.right <= a.left or a.bottom <= b.top or b.bottom <= a.top
 }
 
-pub fn mark_radius(grid: Grid) -> Int { min(grid.bleed() - mm / 2, 4 * mm) }
+pub fn mark_radius(grid: Grid) -> Int {
+  claim 2500 <= result < grid.bleed()
+
+  min(grid.bleed() - mm / 2, 4 * mm)
+}
+
+// Whether the seam on this side runs through the middle of a mark, and the two seams that cross it
+// miss the mark. The seams are a sheet's, and the mark is measured from that sheet's corner.
+spec fn is_halved(grid: Grid, cell: Cell, side: Side, mark: Point) -> Bool {
+  (seams, radius) = (grid.seams_round(cell), mark_radius(grid))
+  (x, y) = (grid.corner(cell).x + mark.x, grid.corner(cell).y + mark.y)
+  match side {
+    :top => y == seams.top and seams.left + radius < x < seams.right - radius
+    :bottom => y == seams.bottom and seams.left + radius < x < seams.right - radius
+    :left => x == seams.left and seams.top + radius < y < seams.bottom - radius
+    :right => x == seams.right and seams.top + radius < y < seams.bottom - radius
+  }
+}
+
+// Whether two marks on a seam have at least three quarters of its length between them.
+spec fn are_far_apart(grid: Grid, side: Side, first: Point, second: Point) -> Bool {
+  match side {
+    :top | :bottom => 4 * (second.x - first.x) >= 3 * grid.across.step
+    :left | :right => 4 * (second.y - first.y) >= 3 * grid.down.step
+  }
+}
 
 // The middles of the matching marks on one side of a sheet, measured from its paper's corner.
 // There are two, far apart, so that the sheet can't be glued at a slant.
@@ -63,6 +103,9 @@ pub fn marks(poster: Poster, cell: Cell, side: Side) -> List<Point> {
   claim every mark in result {
     poster.grid.format.printable().holds(mark.square(mark_radius(poster.grid)))
   }
+
+  claim every mark in result { is_halved(poster.grid, cell, side, mark) }
+  claim if result is [first, second] { are_far_apart(poster.grid, side, first, second) }
 
   if not poster.sheets.has(cell.beside(side)) { return [] }
   Segment { from, to } = poster.grid.seams_round(cell).side(side)
