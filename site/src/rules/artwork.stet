@@ -1,7 +1,9 @@
 // The first stage, which trims the empty space round a drawing and enlarges what's left.
 import ./drawing { Drawing, bounds_of }
-import ./geometry { Fraction, Point, Rect, Segment }
+import ./geometry { Fraction, Point, Rect, Segment, painting_touches, touching_paints }
 import ./units { cm, mm }
+
+part proofs/artwork
 
 pub const shortest_side = 5 * cm
 pub const longest_side = 500 * cm
@@ -85,6 +87,27 @@ pub spec fn Artwork.inks(self, point: Point) -> Bool {
   }
 }
 
+pub spec fn Artwork.has_ink_in(self, box: Rect) -> Bool {
+  any point: Point { box.has(point) and @inks(point) }
+}
+
+// Whether any of the ink is in a box, counting the thickness of the pen.
+pub fn Artwork.reaches(self, box: Rect) -> Bool {
+  require box.left <= box.right and box.top <= box.bottom
+  claim result == @has_ink_in(box)
+
+  near = box.grown(@reach)
+  for line in @segments {
+    if line.touches(near) {
+      proof touching_inks(self, line, box)
+      return true
+    }
+  }
+
+  proof ink_is_touching(self, box)
+  false
+}
+
 pub proof fn ink_is_in_area(artwork: Artwork, point: Point) {
   require artwork.inks(point)
   claim artwork.area.has(point)
@@ -123,11 +146,6 @@ pub fn enlarge(drawing: Drawing, size: FinishedSize, pen: Pen) -> Artwork fails 
     segments: lines.map(line => enlargement.segment(line)),
     zones: drawing.zones.map(zone => enlargement.rect(zone)).filter(zone => zone.overlaps(area)),
   }
-}
-
-proof fn stays_inside(enlargement: Enlargement, point: Point) {
-  require enlargement.crop.has(point)
-  claim has_room(enlargement.area(), enlargement.reach, enlargement.point(point))
 }
 
 fn scale_for(crop: Rect, size: FinishedSize) -> Scale fails Unusable {

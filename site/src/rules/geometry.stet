@@ -3,6 +3,8 @@
 import json { Json }
 import ./cell { Side }
 
+part proofs/geometry
+
 pub data Point is Json { x: Int, y: Int }
 
 // A box includes its edges.
@@ -132,18 +134,23 @@ pub proof fn painting_touches(line: Segment, along: Fraction, reach: Int, point:
   claim line.is_in(along, box.grown(reach)) and line.touches(box.grown(reach))
 }
 
-// A line from the origin that has a place in a box passes both of the tests in `touches`.
-proof fn is_not_missed(
-  along: Fraction,
-  dx: Int,
-  dy: Int,
-  left: Int,
-  top: Int,
-  right: Int,
-  bottom: Int,
-) {
-  require is_between(along, dx, left, right) and is_between(along, dy, top, bottom)
-  claim left <= max(dx, 0) and min(dx, 0) <= right and top <= max(dy, 0) and min(dy, 0) <= bottom
-  claim min(dx * top, dx * bottom) <= max(dy * left, dy * right)
-  claim min(dy * left, dy * right) <= max(dx * top, dx * bottom)
+// The other way round: a pen that comes within its reach of a box does mark some point of it.
+pub proof fn touching_paints(line: Segment, reach: Int, box: Rect) {
+  require line.from.x >= 0 and line.from.y >= 0 and line.to.x >= 0 and line.to.y >= 0
+  require reach > 0 and box.left <= box.right and box.top <= box.bottom
+  require line.touches(box.grown(reach))
+  claim any point: Point {
+    any along: Fraction { box.has(point) and line.paints(along, reach, point) }
+  }
+
+  (dx, dy) = (line.to.x - line.from.x, line.to.y - line.from.y)
+  (left, right) = (box.left - line.from.x, box.right - line.from.x)
+  (top, bottom) = (box.top - line.from.y, box.bottom - line.from.y)
+  along = first_inside(dx, dy, left - reach, top - reach, right + reach, bottom + reach)
+  point = Point {
+    x: line.from.x + nearest_whole(along, dx, left, right, reach),
+    y: line.from.y + nearest_whole(along, dy, top, bottom, reach),
+  }
+
+  prove box.has(point) and line.paints(along, reach, point)
 }

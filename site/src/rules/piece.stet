@@ -23,11 +23,24 @@ pub proof fn holds_together(piece: Piece, half: Set<Cell>) {
   }
 }
 
+// Whether there's no doing without a cell: any piece that has all of the inked cells, and that's
+// made from those on offer, has this one too.
+pub spec fn is_needed(cell: Cell, inked: [Cell], offered: [Cell]) -> Bool {
+  every other: Piece {
+    if has_all(other.cells, inked) and has_all(offered, other.cells) { other.cells.has(cell) }
+  }
+}
+
+pub spec fn has_all(cells: [Cell], wanted: [Cell]) -> Bool {
+  every cell in wanted { cells.has(cell) }
+}
+
 pub fn join(inked: [Cell], grid: Grid) -> Piece {
   require inked.size > 0
   proved require every cell in inked { grid.has(cell) }
   claim every cell in inked { result.cells.has(cell) }
   claim every cell in result.cells { grid.has(cell) }
+  claim every cell in result.cells { is_needed(cell, inked, result.cells) }
 
   without_spare_blanks(bridged(inked, grid), inked)
 }
@@ -99,10 +112,16 @@ fn without_spare_blanks(whole: Piece, inked: [Cell]) -> Piece {
   proved require every cell in inked { whole.cells.has(cell) }
   claim every cell in inked { result.cells.has(cell) }
   claim every cell in result.cells { whole.cells.has(cell) }
+  claim every cell in result.cells { is_needed(cell, inked, result.cells) }
 
   needed = Set.of(inked)
   var piece = whole
-  for blank in whole.cells {
+  for done, blank in whole.cells {
+    invariant has_all(piece.cells, inked) and has_all(whole.cells, piece.cells)
+    invariant every cell in whole.cells[..done] {
+      if piece.cells.has(cell) { is_needed(cell, inked, piece.cells) }
+    }
+
     if needed.has(blank) { continue }
     rest = reachable(inked[0], piece.cells.filter(cell => cell != blank))
     reached = Set.of(rest.cells)
@@ -115,6 +134,11 @@ fn without_spare_blanks(whole: Piece, inked: [Cell]) -> Piece {
 // All that can be reached from the start without leaving the allowed cells.
 fn reachable(start: Cell, allowed: [Cell]) -> Piece {
   claim every cell in result.cells { cell == start or allowed.has(cell) }
+  claim every other: Piece {
+    if other.cells.has(start) and has_all(allowed, other.cells) {
+      has_all(result.cells, other.cells)
+    }
+  }
 
   var piece = Piece { cells: [start] }
   var unreached = Set.of(allowed.filter(cell => cell != start))
@@ -122,9 +146,21 @@ fn reachable(start: Cell, allowed: [Cell]) -> Piece {
   while index < piece.cells.size {
     invariant every cell in piece.cells { cell == start or allowed.has(cell) }
     invariant every cell in unreached { allowed.has(cell) and not piece.cells.has(cell) }
+    invariant piece.cells.has(start) and 0 <= index <= piece.cells.size
+    invariant every cell in allowed { piece.cells.has(cell) or unreached.has(cell) }
+    invariant every earlier in 0..index {
+      every cell in unreached { not share_an_edge(piece.cells[earlier], cell) }
+    }
 
     from = copy piece.cells[index]
-    for side in Side.all {
+    for tried, side in Side.all {
+      invariant index < piece.cells.size and piece.cells[index] == from
+      invariant every earlier in 0..index {
+        every cell in unreached { not share_an_edge(piece.cells[earlier], cell) }
+      }
+
+      invariant every done in Side.all[..tried] { not unreached.has(from.beside(done)) }
+
       next = from.beside(side)
       if unreached.has(next) {
         unreached.swap_remove(next)
@@ -132,8 +168,39 @@ fn reachable(start: Cell, allowed: [Cell]) -> Piece {
       }
     }
 
+    prove every side: Side { not unreached.has(from.beside(side)) }
+    prove every cell in unreached { not share_an_edge(from, cell) } by { is_beside(from, cell) }
     index += 1
   }
 
+  // No allowed cell is next to the piece, so any other that begins in it has to stay in it.
+  prove every other: Piece {
+    if other.cells.has(start) and has_all(allowed, other.cells) {
+      has_all(piece.cells, other.cells)
+    }
+  } by {
+    stays_inside(other, piece.cells)
+  }
+
   piece
+}
+
+proof fn stays_inside(piece: Piece, region: [Cell]) {
+  require any cell in piece.cells { region.has(cell) }
+  require every inside in region {
+    every cell in piece.cells {
+      if share_an_edge(inside, cell) { region.has(cell) }
+    }
+  }
+
+  claim has_all(region, piece.cells)
+}
+
+proof fn is_beside(cell: Cell, other: Cell) {
+  claim if share_an_edge(cell, other) {
+    other == cell.beside(:top)
+      or other == cell.beside(:left)
+      or other == cell.beside(:right)
+      or other == cell.beside(:bottom)
+  }
 }

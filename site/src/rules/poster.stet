@@ -1,9 +1,9 @@
 // A poster is artwork, a grid over it, and the sheets of that grid that are printed.
 import ./artwork { Artwork, ink_is_in_area }
 import ./cell { Cell }
-import ./geometry { Fraction, Point, Rect, painting_touches }
+import ./geometry { Point, Rect }
 import ./grid { Grid }
-import ./piece { Piece, join }
+import ./piece { Piece, has_all, is_needed, join }
 
 part proofs/poster
 
@@ -27,6 +27,21 @@ pub type Poster {
     every earlier in 0..later { @sheets[earlier] <= @sheets[later] }
   }
   claim every cell in @sheets { @grid.has(cell) }
+  // A cell is printed if its tile has ink. The sheets that have none are the blanks.
+  claim every cell: Cell {
+    if @grid.has(cell) and @artwork.has_ink_in(@grid.tile(cell)) { @sheets.has(cell) }
+  }
+  claim every cell: Cell {
+    @blanks.has(cell) == (@sheets.has(cell) and not @artwork.has_ink_in(@grid.tile(cell)))
+  }
+  // Every blank is needed. Leave out any of them, and the sheets that remain aren't a piece.
+  claim every fewer: Piece {
+    if leaves_out_only(fewer.cells, @sheets, @blanks) { has_all(fewer.cells, @sheets) }
+  }
+
+spec fn leaves_out_only(kept: [Cell], sheets: [Cell], blanks: [Cell]) -> Bool {
+  has_all(sheets, kept) and every cell in sheets { kept.has(cell) or blanks.has(cell) }
+}
 
 pub fn Poster.new(artwork: Artwork, grid: Grid) -> Poster {
   require grid.across.length == artwork.area.right and grid.down.length == artwork.area.bottom
@@ -43,25 +58,26 @@ pub fn Poster.new(artwork: Artwork, grid: Grid) -> Poster {
     ink_is_in_a_tile(artwork, grid, inked, point)
   }
 
-  Poster { artwork, grid, sheets, blanks: sheets.filter(cell => not inked.has(cell)), piece }
+  blanks = sheets.filter(cell => not inked.has(cell))
+  prove every fewer: Piece {
+    if leaves_out_only(fewer.cells, sheets, blanks) { has_all(fewer.cells, sheets) }
+  } by {
+    every_blank_is_needed(inked, piece, sheets, blanks, fewer)
+  }
+
+  Poster { artwork, grid, sheets, blanks, piece }
 }
 
 // The cells whose tiles have any ink, counting the thickness of the pen.
 fn inked_cells(artwork: Artwork, grid: Grid) -> List<Cell> {
-  claim has_all_ink(result, artwork, grid)
-  claim every cell in result { grid.has(cell) }
+  claim are_the_inked_cells(result, artwork, grid)
 
-  grid.cells().filter(cell => {
-    near = grid.tile(cell).grown(artwork.reach)
-    artwork.segments.any(line => line.touches(near))
-  })
+  grid.cells().filter(cell => artwork.reaches(grid.tile(cell)))
 }
 
-spec fn has_all_ink(cells: [Cell], artwork: Artwork, grid: Grid) -> Bool {
+spec fn are_the_inked_cells(cells: [Cell], artwork: Artwork, grid: Grid) -> Bool {
   every cell: Cell {
-    every line in artwork.segments {
-      if grid.has(cell) and line.touches(grid.tile(cell).grown(artwork.reach)) { cells.has(cell) }
-    }
+    cells.has(cell) == (grid.has(cell) and artwork.has_ink_in(grid.tile(cell)))
   }
 }
 
