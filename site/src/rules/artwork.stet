@@ -1,5 +1,5 @@
 // The first stage, which trims the empty space round a drawing and enlarges what's left.
-import ./drawing { Drawing, bounds_of }
+import ./drawing { Drawing, bounds_of, is_tight_round }
 import ./geometry { Fraction, Point, Rect, Segment, painting_touches, touching_paints }
 import ./units { cm, mm }
 
@@ -48,6 +48,9 @@ pub fn Enlargement.area(self) -> Rect {
 pub fn Enlargement.point(self, point: Point) -> Point {
   claim result.x == @reach + @scale.of_length(point.x - @crop.left)
   claim result.y == @reach + @scale.of_length(point.y - @crop.top)
+
+  // Scaling keeps lengths in order, so what was inside the crop stays inside the area.
+  claim if @crop.has(point) and @area() returns area { has_room(area, @reach, result) }
 
   offset = point.minus(@crop.top_left())
   Point { x: @reach + @scale.of_length(offset.x), y: @reach + @scale.of_length(offset.y) }
@@ -113,6 +116,15 @@ pub proof fn ink_is_in_area(artwork: Artwork, point: Point) {
   claim artwork.area.has(point)
 }
 
+// Whether a drawing with these bounds has the side that's given, and its other isn't then too long.
+pub spec fn can_have(crop: Rect, size: FinishedSize) -> Bool {
+  (across, down) = (crop.right - crop.left, crop.bottom - crop.top)
+  match size {
+    :wide(width) => across > 0 and down * width < (longest_side + 1) * across
+    :tall(height) => down > 0 and across * height < (longest_side + 1) * down
+  }
+}
+
 pub fn enlarge(drawing: Drawing, size: FinishedSize, pen: Pen) -> Artwork fails Unusable {
   // No line is left out, and they all have the same scale.
   claim if succeeds {
@@ -121,23 +133,21 @@ pub fn enlarge(drawing: Drawing, size: FinishedSize, pen: Pen) -> Artwork fails 
 
   claim if succeeds and size is :wide(width) { result.enlargement.width() == width }
   claim if succeeds and size is :tall(height) { result.enlargement.height() == height }
-  claim if succeeds { 2 * result.reach >= pen }
+  claim if succeeds { pen <= 2 * result.reach <= pen + 1 }
+  claim if succeeds {
+    result.enlargement.reach == result.reach and result.area == result.enlargement.area()
+  }
+
+  // Only empty space is trimmed, and all of it is, so the size is that of the lines themselves.
+  claim if succeeds { is_tight_round(result.enlargement.crop, drawing.segments()) }
+
+  // A drawing is only refused if it's empty, or can't have that size.
+  claim succeeds == (bounds_of(drawing.segments()) is some(crop) and can_have(crop, size))
 
   lines = drawing.segments()
   crop = bounds_of(lines) else fail Unusable.empty
-  enlargement = Enlargement { crop, scale: scale_for(crop, size), reach: pen.ceil_div(2) }
-  if enlargement.width() > longest_side { fail Unusable.too_wide }
-  if enlargement.height() > longest_side { fail Unusable.too_tall }
+  enlargement = enlargement_to(size, crop, pen)
   area = enlargement.area()
-
-  // Scaling keeps lengths in order, so what was inside the crop stays inside the area.
-  prove every line in lines {
-    has_room(area, enlargement.reach, enlargement.point(line.from))
-      and has_room(area, enlargement.reach, enlargement.point(line.to))
-  } by {
-    stays_inside(enlargement, line.from)
-    stays_inside(enlargement, line.to)
-  }
 
   Artwork {
     enlargement,
@@ -146,6 +156,22 @@ pub fn enlarge(drawing: Drawing, size: FinishedSize, pen: Pen) -> Artwork fails 
     segments: lines.map(line => enlargement.segment(line)),
     zones: drawing.zones.map(zone => enlargement.rect(zone)).filter(zone => zone.overlaps(area)),
   }
+}
+
+fn enlargement_to(size: FinishedSize, crop: Rect, pen: Pen) -> Enlargement fails Unusable {
+  claim succeeds == can_have(crop, size)
+  claim if succeeds { result.crop == crop and pen <= 2 * result.reach <= pen + 1 }
+  claim if succeeds {
+    result.width() <= longest_side and result.height() <= longest_side
+  }
+
+  claim if succeeds and size is :wide(width) { result.width() == width }
+  claim if succeeds and size is :tall(height) { result.height() == height }
+
+  enlargement = Enlargement { crop, scale: scale_for(crop, size), reach: pen.ceil_div(2) }
+  if enlargement.width() > longest_side { fail Unusable.too_wide }
+  if enlargement.height() > longest_side { fail Unusable.too_tall }
+  enlargement
 }
 
 fn scale_for(crop: Rect, size: FinishedSize) -> Scale fails Unusable {

@@ -32,21 +32,28 @@ pub fn Drawing.segments(self) -> List<Segment> {
     every segment in stroke.segments() { result.has(segment) }
   }
 
+  claim every segment in result {
+    any stroke in @strokes { stroke.segments().has(segment) }
+  }
+
   @strokes.flat_map(stroke => stroke.segments())
 }
 
 pub fn Drawing.point_count(self) -> Int { @strokes.sum(stroke => Int(stroke.points.size)) }
 
+// Whether a box has all of the lines, and each of its sides meets one.
+pub spec fn is_tight_round(box: Rect, segments: [Segment]) -> Bool {
+  (every line in segments { box.has(line.from) and box.has(line.to) })
+    and (any line in segments { min(line.from.x, line.to.x) == box.left })
+    and (any line in segments { min(line.from.y, line.to.y) == box.top })
+    and (any line in segments { max(line.from.x, line.to.x) == box.right })
+    and (any line in segments { max(line.from.y, line.to.y) == box.bottom })
+}
+
 // The smallest box round some lines, which is what's left when the empty space is trimmed.
 pub fn bounds_of(segments: [Segment]) -> Rect? {
   claim (result is none) == segments.is_empty()
-  claim if result is some(box) {
-    (every line in segments { box.has(line.from) and box.has(line.to) })
-      and (any line in segments { min(line.from.x, line.to.x) == box.left })
-      and (any line in segments { min(line.from.y, line.to.y) == box.top })
-      and (any line in segments { max(line.from.x, line.to.x) == box.right })
-      and (any line in segments { max(line.from.y, line.to.y) == box.bottom })
-  }
+  claim if result is some(box) { is_tight_round(box, segments) }
 
   Rect {
     left: try segments.map(line => min(line.from.x, line.to.x)).min(),

@@ -1,10 +1,5 @@
 part of artwork
 
-proof fn stays_inside(enlargement: Enlargement, point: Point) {
-  require enlargement.crop.has(point)
-  claim has_room(enlargement.area(), enlargement.reach, enlargement.point(point))
-}
-
 proof fn touching_inks(artwork: Artwork, line: Segment, box: Rect) {
   require box.left <= box.right and box.top <= box.bottom
   require artwork.segments.has(line) and line.touches(box.grown(artwork.reach))
