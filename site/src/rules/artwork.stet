@@ -74,6 +74,7 @@ pub type Artwork {
   pub readonly segments: List<Segment>,
   pub readonly zones: List<Rect>,
 }
+  claim @reach == @enlargement.reach
   claim @area.left == 0 and @area.top == 0 and 0 < @reach <= thickest_pen / 2
   claim 0 < @area.right <= longest_area and 0 < @area.bottom <= longest_area
   claim every line in @segments { has_room(@area, @reach, line.from) }
@@ -125,21 +126,24 @@ pub spec fn can_have(crop: Rect, size: FinishedSize) -> Bool {
   }
 }
 
+// Whether this is the whole of a drawing and nothing more, at one scale, and at this size and pen.
+// The crop is tight, so the size is that of the lines themselves.
+pub spec fn Artwork.is_of(self, drawing: Drawing, size: FinishedSize, pen: Pen) -> Bool {
+  @segments == drawing.segments().map(line => @enlargement.segment(line))
+    and is_tight_round(@enlargement.crop, drawing.segments())
+    and @enlargement.has_size(size)
+    and pen <= 2 * @reach <= pen + 1
+}
+
+pub spec fn Enlargement.has_size(self, size: FinishedSize) -> Bool {
+  match size {
+    :wide(width) => @width() == width
+    :tall(height) => @height() == height
+  }
+}
+
 pub fn enlarge(drawing: Drawing, size: FinishedSize, pen: Pen) -> Artwork fails Unusable {
-  // No line is left out, and they all have the same scale.
-  claim if succeeds {
-    result.segments == drawing.segments().map(line => result.enlargement.segment(line))
-  }
-
-  claim if succeeds and size is :wide(width) { result.enlargement.width() == width }
-  claim if succeeds and size is :tall(height) { result.enlargement.height() == height }
-  claim if succeeds { pen <= 2 * result.reach <= pen + 1 }
-  claim if succeeds {
-    result.enlargement.reach == result.reach and result.area == result.enlargement.area()
-  }
-
-  // Only empty space is trimmed, and all of it is, so the size is that of the lines themselves.
-  claim if succeeds { is_tight_round(result.enlargement.crop, drawing.segments()) }
+  claim if succeeds { result.is_of(drawing, size, pen) }
 
   // A drawing is only refused if it's empty, or can't have that size.
   claim succeeds == (bounds_of(drawing.segments()) is some(crop) and can_have(crop, size))
@@ -165,8 +169,7 @@ fn enlargement_to(size: FinishedSize, crop: Rect, pen: Pen) -> Enlargement fails
     result.width() <= longest_side and result.height() <= longest_side
   }
 
-  claim if succeeds and size is :wide(width) { result.width() == width }
-  claim if succeeds and size is :tall(height) { result.height() == height }
+  claim if succeeds { result.has_size(size) }
 
   enlargement = Enlargement { crop, scale: scale_for(crop, size), reach: pen.ceil_div(2) }
   if enlargement.width() > longest_side { fail Unusable.too_wide }

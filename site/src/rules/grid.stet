@@ -26,6 +26,7 @@ pub type Axis {
 // Sliding by a whole step gives the same grid, so any shift will do.
 pub fn Axis.new(length: Int, printable: Int, overlap: Overlap, shift: Int) -> Axis {
   require 0 < length <= longest_area and 150 * mm <= printable <= 440 * mm
+  claim result.shift == shift.floor_mod(result.step)
 
   bleed = overlap / 2
   step = printable - 2 * bleed
@@ -86,7 +87,22 @@ pub fn Grid.new(area: Rect, format: Format, overlap: Overlap, shift: Point) -> G
   }
 }
 
+// Whether two grids have the same sheets and overlap over the same area, however they're slid.
+pub spec fn Grid.is_slide_of(self, other: Grid) -> Bool {
+  @format == other.format
+    and @bleed() == other.bleed()
+    and @across.length == other.across.length
+    and @down.length == other.down.length
+}
+
+// Whether some sheet's printable area begins this far before the artwork, across and down.
+pub spec fn Grid.is_slid_to(self, shift: Point) -> Bool {
+  @across.shift == shift.x.floor_mod(@across.step) and @down.shift == shift.y.floor_mod(@down.step)
+}
+
 pub fn Grid.slid_to(self, shift: Point) -> Grid {
+  claim result.is_slide_of(self) and result.is_slid_to(shift)
+
   Grid { format: @format, across: @across.slid_to(shift.x), down: @down.slid_to(shift.y) }
 }
 

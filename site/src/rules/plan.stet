@@ -1,7 +1,7 @@
 // Runs the stages in turn, from a drawing to the best poster each way up.
-import ./artwork { Artwork, Unusable, enlarge }
+import ./artwork { Artwork, Unusable, can_have, enlarge }
 import ./detail { Detail }
-import ./drawing { Drawing }
+import ./drawing { Drawing, bounds_of }
 import ./geometry { Point }
 import ./grid { Grid }
 import ./paper { Format, Orientation }
@@ -15,8 +15,23 @@ pub type Plan {
   portrait: Poster,
   landscape: Poster,
 }
+  claim @portrait.grid.format.orientation == :portrait
+  claim @landscape.grid.format.orientation == :landscape
+
+// Whether a poster is of this drawing, at the student's size and line weight, and on their paper,
+// margins and overlap. Half of the overlap is on each side of a seam, so it can lose a micrometre.
+pub spec fn is_as_asked(poster: Poster, drawing: Drawing, settings: Settings) -> Bool {
+  poster.artwork.is_of(drawing, settings.size, settings.pen)
+    and poster.grid.format.paper == settings.paper
+    and poster.grid.format.printer_margins == settings.margins
+    and settings.overlap - 1 <= 2 * poster.grid.bleed() <= settings.overlap
+}
 
 pub fn Plan.new(drawing: Drawing, settings: Settings) -> Plan fails Unusable {
+  claim succeeds == (bounds_of(drawing.segments()) is some(crop) and can_have(crop, settings.size))
+  claim if succeeds { is_as_asked(result.best(:portrait), drawing, settings) }
+  claim if succeeds { is_as_asked(result.best(:landscape), drawing, settings) }
+
   artwork = enlarge(drawing, settings.size, settings.pen)
   detail = Detail(artwork)
   portrait =
@@ -38,8 +53,25 @@ pub fn Plan.best(self, orientation: Orientation) -> read Poster {
 
 // The poster to print, given what the student has chosen by hand.
 pub fn Plan.poster(self, orientation: Orientation?, shift: Point?) -> Poster {
+  spec planned = @best(orientation else @better)
+  claim result.artwork == planned.artwork and result.grid.is_slide_of(planned.grid)
+  claim result.grid.format.orientation == (orientation else @better)
+  claim if shift is some(chosen) { result.grid.is_slid_to(chosen) } else { result == planned }
+
   best = @best(orientation else @better)
   if shift is some(chosen) { Poster(best.artwork, best.grid.slid_to(chosen)) } else { best }
+}
+
+// Whichever way up the student hangs the sheets, and wherever they slide them, it's their poster.
+pub proof fn poster_is_as_asked(
+  drawing: Drawing,
+  settings: Settings,
+  orientation: Orientation?,
+  shift: Point?,
+) {
+  claim if Plan(drawing, settings) returns plan and plan.poster(orientation, shift) returns poster {
+    is_as_asked(poster, drawing, settings)
+  }
 }
 
 pub type DetailChange = no_detail | same | less(percent: Int) | more

@@ -63,6 +63,8 @@ fn Prices.of(self, sheets: Int, detail: F64) -> Int {
 
 // The plain grid begins at the artwork's corner. It's always tried, so the best is never worse.
 pub fn best_poster(artwork: Artwork, detail: Detail, plain: Grid, priority: Priority) -> Poster {
+  claim result.artwork == artwork and result.grid.is_slide_of(plain)
+
   var best = Poster(artwork, plain)
   var best_rating = rate(best, detail, priority)
   for tries, guess in guesses(artwork.zones, detail, plain, priority) {
@@ -91,6 +93,8 @@ data Guess { grid: Grid, rating: Rating }
 
 // A quick and hopeful rating for each pair of slides, with the best first.
 fn guesses(zones: [Rect], detail: Detail, plain: Grid, priority: Priority) -> List<Guess> {
+  claim every guess in result { guess.grid.is_slide_of(plain) }
+
   across_choices = slides(plain.across, zones.map(zone => (zone.left, zone.right)))
   down_choices = slides(plain.down, zones.map(zone => (zone.top, zone.bottom)))
   tally = Tally(detail.specks, across_choices, down_choices)
@@ -98,8 +102,12 @@ fn guesses(zones: [Rect], detail: Detail, plain: Grid, priority: Priority) -> Li
   level_detail = down_choices.map(down => detail.on_level_seams(down))
   var found = List<Guess>()
   for across in across_choices {
+    invariant every guess in found { guess.grid.is_slide_of(plain) }
+
     upright_detail = detail.on_upright_seams(across)
     for i, down in down_choices {
+      invariant every guess in found { guess.grid.is_slide_of(plain) }
+
       // The sheets have to reach across every column and down every row, if only with blanks.
       sheets = max(tally.inked_tiles(across, down), across.count + down.count - 1)
       grid = plain.slid_to(Point { x: across.shift, y: down.shift })
