@@ -4,45 +4,77 @@ import /site/src/rules/geometry { Point, Rect, Segment }
 import /site/src/rules/poster { Poster }
 import /site/src/rules/sheet { edge, ink, mark_radius, marks }
 import /site/src/rules/units { System, inch, mm }
+import ./page_rules { is_cut_line, is_layered, is_page_for, may_go_over, shows_edge }
 import ./printout { Label, Printout, Ring, Shape, Strokes, hairline, line, text }
 
 const small_print = 2400
 
 pub fn sheet_page(poster: Poster, number: Int, units: System) -> Printout {
+  require 1 <= number <= poster.sheets.size
+  claim is_page_for(result, poster, poster.sheets[number - 1])
+
   cell = poster.sheets[number - 1]
-  frame = Frame {
-    seams: poster.grid.seams_round(cell).measured_from(poster.grid.corner(cell)),
-    printable: poster.grid.format.printable(),
-  }
+  drawing: Shape =
+    :lines(Strokes { segments: ink(poster, cell), tone: :ink, weight: 2 * poster.artwork.reach })
 
   // The big number and the glue are under the drawing. What has to be read exactly is over it.
-  var shapes = [
-    text(frame.seams.left + 4 * mm, frame.seams.top + 12 * mm, "{number}", 11 * mm, :faint),
-  ]
-    + Side.all
-      .filter(side => edge(poster, cell, side) is :glue(_))
-      .map(side => Shape.patch(frame.strip(side), :glue))
-  shapes.push(:lines(Strokes {
-    segments: ink(poster, cell),
-    tone: :ink,
-    weight: 2 * poster.artwork.reach,
-  }))
+  under = underlay(poster, cell, number)
+  over = overlay(poster, cell, number, units)
+  spec at = under.size
+  shapes = under + [drawing] + over
+  prove is_layered(shapes, at, poster, cell)
+  Printout { format: poster.grid.format, shapes }
+}
 
-  for side in Side.all {
-    shapes.extend(instruction(poster, cell, side, frame))
-    for middle in marks(poster, cell, side) {
-      shapes.extend(mark(middle, mark_radius(poster.grid)))
-    }
-  }
+fn underlay(poster: Poster, cell: Cell, number: Int) -> List<Shape> {
+  claim every shape in result { shape is :label(_) | :patch(_, :glue) }
 
+  frame = Frame(poster, cell)
+  glued = Side.all.filter(side => edge(poster, cell, side) is :glue(_))
+  [text(frame.seams.left + 4 * mm, frame.seams.top + 12 * mm, "{number}", 11 * mm, :faint)]
+    + glued.map(side => Shape.patch(frame.strip(side), :glue))
+}
+
+fn overlay(poster: Poster, cell: Cell, number: Int, units: System) -> List<Shape> {
+  proved require poster.grid.has(cell)
+  claim every shape in result { may_go_over(shape, poster, cell) }
+  claim every side: Side { shows_edge(result, poster, cell, side) }
+
+  along_edge(poster, cell, :top)
+    + along_edge(poster, cell, :left)
+    + along_edge(poster, cell, :right)
+    + along_edge(poster, cell, :bottom)
+    + captions(poster, cell, number, units)
+}
+
+fn along_edge(poster: Poster, cell: Cell, side: Side) -> List<Shape> {
+  proved require poster.grid.has(cell)
+  claim every shape in result { may_go_over(shape, poster, cell) }
+  claim shows_edge(result, poster, cell, side)
+
+  notes = instruction(poster, cell, side)
+  [first, second] = marks(poster, cell, side) else return notes
+  notes + mark(first, mark_radius(poster.grid)) + mark(second, mark_radius(poster.grid))
+}
+
+fn captions(poster: Poster, cell: Cell, number: Int, units: System) -> List<Shape> {
+  claim every shape in result { may_go_over(shape, poster, cell) }
+
+  frame = Frame(poster, cell)
   place = "Sheet {number} of {poster.sheets.size} · row {cell.row + 1}, column {cell.column + 1}"
-  shapes.push(frame.note(:bottom, frame.last_free() - 45 * mm, place))
-  Printout { format: poster.grid.format, shapes: shapes + scale_bar(frame, units) }
+  [frame.note(:bottom, frame.last_free() - 45 * mm, place)] + scale_bar(frame, units)
 }
 
 // Notes go in the strips between the seams and the edge of the printable area, which are cut off
 // or covered wherever there's a neighbour.
 data Frame { seams: Rect, printable: Rect }
+
+fn Frame.new(poster: Poster, cell: Cell) -> Frame {
+  Frame {
+    seams: poster.grid.seams_round(cell).measured_from(poster.grid.corner(cell)),
+    printable: poster.grid.format.printable(),
+  }
+}
 
 fn Frame.strip(self, side: Side) -> Rect {
   match side {
@@ -80,7 +112,13 @@ fn Frame.note(self, side: Side, start: Int, words: Str) -> Shape {
   :label(Label { at, text: words, size: small_print, tone: :guide, is_turned })
 }
 
-fn instruction(poster: Poster, cell: Cell, side: Side, frame: Frame) -> List<Shape> {
+fn instruction(poster: Poster, cell: Cell, side: Side) -> List<Shape> {
+  claim every shape in result { may_go_over(shape, poster, cell) }
+  claim if edge(poster, cell, side) is :cut(_) {
+    result.size > 0 and is_cut_line(result[0], poster, cell, side)
+  }
+
+  frame = Frame(poster, cell)
   Segment { from, to } = frame.seam(side)
   (seam_line, words) = match edge(poster, cell, side) {
     :outer => return []
