@@ -3,7 +3,7 @@ import /site/src/rules/cell { Cell, Side }
 import /site/src/rules/geometry { Point, Segment }
 import /site/src/rules/grid { Grid }
 import /site/src/rules/poster { Poster }
-import /site/src/rules/sheet { edge, ink, mark_radius, marks }
+import /site/src/rules/sheet { edge, is_ink_for, mark_radius, marks }
 import /site/src/rules/units { mm }
 import ./printout { Printout, Ring, Shape, hairline }
 
@@ -29,7 +29,7 @@ spec fn is_drawing(shape: Shape, poster: Poster, cell: Cell) -> Bool {
     and it.tone == :ink
     and not it.is_dashed
     and it.weight == 2 * poster.artwork.reach
-    and it.segments == ink(poster, cell)
+    and is_ink_for(it.segments, poster, cell)
 }
 
 // Only small print and fine coloured lines may, and no dashed line or mark that shouldn't be there.

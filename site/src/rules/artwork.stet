@@ -27,8 +27,13 @@ pub type Unusable = empty | no_width | no_height | too_wide | too_tall
 // `on_board` units of the drawing become `on_paper` micrometres, both across and down.
 pub data Scale { on_paper: Int, on_board: Int } where on_paper > 0 and on_board > 0
 
+// Whether a length on the board becomes this one on paper, rounded down to a micrometre.
+pub spec fn Scale.turns(self, length: Int, scaled: Int) -> Bool {
+  scaled * @on_board <= length * @on_paper < (scaled + 1) * @on_board
+}
+
 pub fn Scale.of_length(self, length: Int) -> Int {
-  claim result * @on_board <= length * @on_paper < (result + 1) * @on_board
+  claim @turns(length, result)
 
   (length * @on_paper).floor_div(@on_board)
 }
@@ -45,9 +50,18 @@ pub fn Enlargement.area(self) -> Rect {
   Rect { left: 0, top: 0, right: @width() + 2 * @reach, bottom: @height() + 2 * @reach }
 }
 
+// Whether a point of the board goes to this one on the poster, by the same scale across and down.
+pub spec fn Enlargement.moves(self, drawn: Point, placed: Point) -> Bool {
+  @scale.turns(drawn.x - @crop.left, placed.x - @reach)
+    and @scale.turns(drawn.y - @crop.top, placed.y - @reach)
+}
+
+pub spec fn Enlargement.moves_line(self, drawn: Segment, placed: Segment) -> Bool {
+  @moves(drawn.from, placed.from) and @moves(drawn.to, placed.to)
+}
+
 pub fn Enlargement.point(self, point: Point) -> Point {
-  claim result.x == @reach + @scale.of_length(point.x - @crop.left)
-  claim result.y == @reach + @scale.of_length(point.y - @crop.top)
+  claim @moves(point, result)
 
   // Scaling keeps lengths in order, so what was inside the crop stays inside the area.
   claim if @crop.has(point) and @area() returns area { has_room(area, @reach, result) }
@@ -129,21 +143,46 @@ pub spec fn can_have(crop: Rect, size: FinishedSize) -> Bool {
 // Whether this is the whole of a drawing and nothing more, at one scale, and at this size and pen.
 // The crop is tight, so the size is that of the lines themselves.
 pub spec fn Artwork.is_of(self, drawing: Drawing, size: FinishedSize, pen: Pen) -> Bool {
-  @segments == drawing.segments().map(line => @enlargement.segment(line))
-    and is_tight_round(@enlargement.crop, drawing.segments())
+  lines = drawing.segments()
+  @segments.size == lines.size
+    and (every i, line in lines { @enlargement.moves_line(line, @segments[i]) })
+    and is_tight_round(@enlargement.crop, lines)
     and @enlargement.has_size(size)
     and pen <= 2 * @reach <= pen + 1
 }
 
 pub spec fn Enlargement.has_size(self, size: FinishedSize) -> Bool {
   match size {
-    :wide(width) => @width() == width
-    :tall(height) => @height() == height
+    :wide(width) => @scale.turns(@crop.right - @crop.left, width)
+    :tall(height) => @scale.turns(@crop.bottom - @crop.top, height)
+  }
+}
+
+// Each of the drawing's lines is in the artwork, where the enlargement moves it to.
+pub proof fn line_is_in_artwork(
+  artwork: Artwork,
+  drawing: Drawing,
+  size: FinishedSize,
+  pen: Pen,
+  drawn: Segment,
+  placed: Segment,
+) {
+  require artwork.is_of(drawing, size, pen) and drawing.segments().has(drawn)
+  require artwork.enlargement.moves_line(drawn, placed)
+  claim artwork.segments.has(placed)
+
+  prove every line in artwork.segments {
+    if artwork.enlargement.moves_line(drawn, line) { line == placed }
+  } by {
+    has_one_place(artwork.enlargement, drawn.from, line.from, placed.from)
+    has_one_place(artwork.enlargement, drawn.to, line.to, placed.to)
   }
 }
 
 pub fn enlarge(drawing: Drawing, size: FinishedSize, pen: Pen) -> Artwork fails Unusable {
   claim if succeeds { result.is_of(drawing, size, pen) }
+  claim if succeeds and size is :wide(width) { result.enlargement.width() == width }
+  claim if succeeds and size is :tall(height) { result.enlargement.height() == height }
 
   // A drawing is only refused if it's empty, or can't have that size.
   claim succeeds == (bounds_of(drawing.segments()) is some(crop) and can_have(crop, size))

@@ -125,19 +125,23 @@ pub proof fn marks_coincide(poster: Poster, cell: Cell, side: Side, index: Int) 
 // The lines that reach a sheet's printable area, measured from its paper's corner. They're moved
 // there and nothing more, so every sheet has the artwork's scale.
 pub fn ink(poster: Poster, cell: Cell) -> List<Segment> {
-  claim every line in poster.artwork.segments {
-    if line.touches(poster.grid.printable(cell).grown(poster.artwork.reach)) {
-      result.has(line.measured_from(poster.grid.corner(cell)))
-    }
-  }
-
-  claim every printed in result {
-    any line in poster.artwork.segments { printed == line.measured_from(poster.grid.corner(cell)) }
-  }
+  claim is_ink_for(result, poster, cell)
 
   near = poster.grid.printable(cell).grown(poster.artwork.reach)
   corner = poster.grid.corner(cell)
   poster.artwork.segments.filter(line => line.touches(near)).map(line => line.measured_from(corner))
+}
+
+// Whether these are the artwork's lines and no others, moved to a sheet, with each that reaches it.
+pub spec fn is_ink_for(printed: [Segment], poster: Poster, cell: Cell) -> Bool {
+  (lines, corner) = (poster.artwork.segments, poster.grid.corner(cell))
+  near = poster.grid.printable(cell).grown(poster.artwork.reach)
+  (every line in lines {
+    if line.touches(near) { printed.has(line.measured_from(corner)) }
+  })
+    and (every moved in printed {
+      any line in lines { moved == line.measured_from(corner) }
+    })
 }
 
 // Wherever the pen marks the poster, some sheet has that spot on its paper and clear of the
