@@ -100,6 +100,18 @@ fn expect_joins(sheets: [Glued]) {
   }
 }
 
+// Two sheets that are joined at their marks can both print a strip that's as wide as the overlap.
+fn expect_overlaps(sheets: [Glued], overlap: Int) {
+  for sheet in sheets {
+    for other in named(sheet.page, [" over "]) {
+      size = sheet.page.clip.high - sheet.page.clip.low
+      apart = sheet.corner - sheets[other - 1].corner
+      shared = min(size.x - apart.x.abs(), size.y - apart.y.abs())
+      expect shared.is_near(in_mm(overlap), 0.002)
+    }
+  }
+}
+
 fn expect_paper(page: Printed, settings: Settings) {
   (paper, margins) = (settings.paper, settings.margins)
   size = Vector { x: in_mm(paper.width), y: in_mm(paper.height) }
@@ -134,6 +146,7 @@ pub fn expect_poster(file: Str, drawing: Drawing, settings: Settings, orientatio
   for page in pages { expect_paper(page, settings) }
   sheets = assemble(pages[1..])
   expect_joins(sheets)
+  expect_overlaps(sheets, settings.overlap)
 
   origin = sheets[0].page.ink[0].line.from
   lines = finished(drawing, settings, orientation)
@@ -155,5 +168,15 @@ pub fn expect_poster(file: Str, drawing: Drawing, settings: Settings, orientatio
         expect shows_ink(sheets, middle + Vector { x, y })
       }
     }
+  }
+}
+
+// Where sheet 1's printable area begins as it hangs, measured from the drawing's first point.
+pub fn first_corner(file: Str, orientation: Orientation) -> Vector {
+  Printed { clip, ink, .. } = read_pages(file)[1]
+  origin = ink[0].line.from
+  match orientation {
+    :portrait => clip.low - origin
+    :landscape => Vector { x: clip.low.y - origin.y, y: origin.x - clip.high.x }
   }
 }
