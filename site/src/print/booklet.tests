@@ -1,4 +1,5 @@
-import /site/src/rules/fixtures { drawing_of }
+import /site/src/rules/drawing { Zone, board }
+import /site/src/rules/fixtures { drawing_of, stroke }
 import /site/src/rules/geometry { Rect }
 import /site/src/rules/paper { Margins, Orientation }
 import /site/src/rules/plan { Plan }
@@ -58,5 +59,49 @@ test "whichever way up the sheets hang, the margins are where the printer has th
   for page in read_pages(file) {
     expect Rect.between((page.clip.low * 10.0).rounded(), (page.clip.high * 10.0).rounded())
       == Rect { left: 10, top: 20, right: 2070, bottom: 2830 }
+  }
+}
+
+type Across = Int where 0 <= it <= 120_000
+type Down = Int where 0 <= it <= 90_000
+type Places = List<(Across, Down)> where 1 <= it.size <= 4
+
+// The proofs say nothing about a call that panics. A speck that's enlarged to 5 m, beside a
+// protected area that's as wide as the board, makes the largest numbers.
+test "any drawing that can have its size gives a PDF" (
+  strokes: List<Places>,
+  boxes: List<(Across, Down, Across, Down)>,
+  settings: Settings,
+  slide: Point?,
+) {
+  set_time_limit(120s)
+  zones = boxes.filter_map(
+    ((a, b, c, d)) => Zone.of(Rect.between(Point { x: a, y: b }, Point { x: c, y: d }))
+  )
+  drawing = Drawing {
+    strokes: strokes.map(places => stroke(places.map(((x, y)) => (Int(x), Int(y))))),
+    zones,
+  }
+
+  plan = Plan(drawing, settings) catch _ { return }
+  poster = plan.poster(settings.orientation, slide)
+  expect as_pdf(poster, settings.units).count("/Type /Page ") == poster.sheets.size + 1
+}
+
+test "a speck can be enlarged to the longest side, on the least printable area" {
+  set_time_limit(120s)
+  drawing = Drawing { ..drawing_of([[(0, 0), (1, 1), (0, 1)]]), zones: [board] }
+  settings = Settings {
+    size: :wide(5000 * mm),
+    pen: 10 * mm,
+    paper: :letter,
+    margins: Margins.all(26 * mm),
+    overlap: 30 * mm,
+  }
+
+  for orientation in Orientation.all {
+    poster =
+      Plan(drawing, settings).poster(orientation, Point { x: Int.max_value(), y: Int.min_value() })
+    expect_poster(as_pdf(poster, settings.units), drawing, settings, orientation)
   }
 }

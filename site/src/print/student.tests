@@ -123,6 +123,17 @@ fn expect_paper(page: Printed, settings: Settings) {
   )
 }
 
+// The only black lines on the guide are the scale check's, which all have to be printed.
+fn expect_scale_check(guide: Printed) {
+  box = Area.round(guide.ink.flat_map(ink => [ink.line.from, ink.line.to]))
+  said = guide.words.first_where(note => note.starts_with("This box should"))
+    else panic("there's no scale check")
+  numbers = said.words().list().filter_map(word => word.to_float())
+  unit = if said.ends_with(" in.") { 25.4 } else { 1.0 }
+  expect is_same(box.high - box.low, Vector { x: numbers[0], y: numbers[1] } * unit)
+  expect guide.clip.has(box.low) and guide.clip.has(box.high)
+}
+
 // The drawing's lines at their finished size, from its first point, with the paper upright.
 fn finished(drawing: Drawing, settings: Settings, orientation: Orientation) -> List<Line> {
   strokes = drawing.strokes.map(stroke => stroke.points.map(point => Vector.of(point)))
@@ -144,6 +155,7 @@ fn finished(drawing: Drawing, settings: Settings, orientation: Orientation) -> L
 pub fn expect_poster(file: Str, drawing: Drawing, settings: Settings, orientation: Orientation) {
   pages = read_pages(file)
   for page in pages { expect_paper(page, settings) }
+  expect_scale_check(pages[0])
   sheets = assemble(pages[1..])
   expect_joins(sheets)
   expect_overlaps(sheets, settings.overlap)

@@ -1,5 +1,5 @@
 import ./drawing { Drawing, Zone }
-import ./fixtures { artwork_in_mm, drawing_of, upright_a4 }
+import ./fixtures { artwork_in_mm, drawing_of, in_mm, upright_a4 }
 import ./units { mm }
 
 fn plain_grid(artwork: Artwork) -> Grid {
@@ -99,4 +99,38 @@ test "with paper first, no even slide takes fewer sheets, counting the blanks th
 test "the grid with the fewest inked sheets loses if it needs more blanks" {
   dots = drawing_of([[(0, 0)], [(700, 700)], [(193, 421)], [(0, 557)]])
   expect best(dots, priority: :paper).sheets.size == 6
+}
+
+test "protected areas that one slide leaves whole are left whole by the search, across and down" (
+  areas: List<(Place, Place, Extent, Extent)>,
+  slide: (Place, Place),
+  priority: Priority,
+) {
+  set_time_limit(120s)
+  lines = drawing_of([[(0, 0), (700, 700)], [(700, 0), (0, 700)]])
+  known = plain_grid(artwork_in_mm(lines)).slid_to(Point { x: slide.0 * mm, y: slide.1 * mm })
+  var zones = List<Zone>()
+  for (left, top, width, height) in areas {
+    zone = Rect { left, top, right: left + width, bottom: top + height }
+    if is_in_one_tile(known, artwork_in_mm(lines).enlargement.rect(zone)) { zones.push(zone) }
+  }
+
+  poster = best(Drawing { ..lines, zones }, priority: priority)
+  expect poster.artwork.zones.all(zone => is_in_one_tile(poster.grid, zone))
+    and zones_cut(poster) == 0
+}
+
+// It leaves out any part of the area that's off the sheets.
+fn is_in_one_tile(grid: Grid, zone: Rect) -> Bool {
+  grid.cells().count(cell => grid.tile(cell).overlaps(zone)) <= 1
+}
+
+test "an area counts as cut just if it's on more than one tile" (
+  area: (Place, Place, Extent, Extent),
+  slide: (Place, Place),
+) {
+  plain = plain_grid(artwork_in_mm(drawing_of([[(0, 0), (700, 700)]])))
+  grid = plain.slid_to(Point { x: slide.0 * mm, y: slide.1 * mm })
+  zone = in_mm(area.0, area.1, area.0 + area.2, area.1 + area.3)
+  expect cuts_zone(grid, zone) == not is_in_one_tile(grid, zone)
 }
