@@ -26,6 +26,14 @@ test "a group's transform comes after its children's, and ends with the group" {
   expect boxes(`<line x1="20" x2="30" transform="rotate(90 20 0)"/>`) == [(20, 0, 20, 10)]
   expect boxes(`<line x2="10" transform="matrix(1 2 3 4 5 6)"/>`) == [(5, 6, 15, 26)]
   expect boxes(`<line y2="10" transform="skewX(45)"/>`) == [(0, 0, 10, 10)]
+  expect boxes(`<line x2="10" transform="skewY(45)"/>`) == [(0, 0, 10, 10)]
+  expect boxes(`<line x2="10" y2="2" transform="translate(5) scale(3)"/>`) == [(5, 0, 35, 6)]
+}
+
+test "a polygon is closed, and a polyline isn't" {
+  file = `<svg><polygon points="1,1 9,1 5,7"/><polyline points="1,1 9,1 5,7"/></svg>`
+  expect read(file).drawing.strokes.map(stroke => stroke.points.last() == stroke.points[0])
+    == [true, false]
 }
 
 test "definitions and hidden layers aren't drawn" {

@@ -74,3 +74,11 @@ test "the map has the drawing, shrunk with the sheets" {
       and it.segments.has(sides.side(:right))
   })
 }
+
+test "the map shades just the blank that joins two dots" {
+  poster = poster_of([[(0, 0)], [(500, 0)]])
+  shapes =
+    assembly_map(poster, Miniature(poster, Rect { left: 0, top: 0, right: 58_000, bottom: 28_700 }))
+  expect shapes.filter_map(shape => if shape is :patch(box, :blank) { box } else { none })
+    == [Rect { left: 19_500, top: 0, right: 38_500, bottom: 28_700 }]
+}

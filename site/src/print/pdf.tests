@@ -26,3 +26,7 @@ test "a page is the size of its paper, and is clipped to the printable area" {
 test "text is escaped" {
   expect contents(page).ends_with(`/F1 4 Tf 1 0 0 -1 10 20.5 Tm (5 \327 7 \050cm\051) Tj ET`)
 }
+
+test "the file asks to be printed at its actual size, on one side" {
+  expect document([page]).contains("/ViewerPreferences << /PrintScaling /None /Duplex /Simplex >>")
+}

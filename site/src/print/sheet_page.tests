@@ -1,4 +1,6 @@
 import /site/src/rules/fixtures { in_mm, poster_of }
+import /site/src/rules/grid { Grid }
+import /site/src/rules/paper { Format, Overlap }
 
 const ring = poster_of([[(0, 0), (500, 0), (500, 700), (0, 700), (0, 0)]])
 
@@ -33,4 +35,20 @@ test "the drawing is printed in ink, as thick as the pen" {
   cell = ring.sheets[1]
   expect sheet_page(ring, 2, :metric).shapes
     .has(:lines(Strokes { segments: ink(ring, cell), tone: :ink, weight: 2 * mm }))
+}
+
+test "on any paper, the printer can reach each scale bar, line and start of a note" (
+  format: Format,
+  overlap: Overlap,
+  units: System,
+) {
+  poster = Poster(ring.artwork, Grid(ring.artwork.area, format, overlap, Point { x: 0, y: 0 }))
+  for number in 1..=poster.sheets.size {
+    for shape in sheet_page(poster, number, units).shapes {
+      if shape is :label(it) { expect format.printable().has(it.at) }
+      if shape is :lines(it) and it.tone != :ink {
+        expect it.segments.all(each => format.printable().holds(Rect.between(each.from, each.to)))
+      }
+    }
+  }
 }

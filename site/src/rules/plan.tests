@@ -25,3 +25,13 @@ test "any settings give a poster" (settings: Settings) {
   cross = drawing_of([[(0, 0), (90, 90)], [(0, 90), (90, 0)]])
   expect Plan(cross, settings).poster(settings.orientation, none).sheets.size >= 1
 }
+
+test "a slide by hand that puts a seam along a line is said to have more detail" {
+  // A plain portrait grid's seam is at 192 mm, and this slide brings it to the upright line.
+  plan = Plan(drawing_of([[(0, 0), (300, 0)], [(150, 0), (150, 200)]]), Settings {
+    size: :wide(30 * cm),
+  })
+
+  expect plan.detail_change(plan.poster(:portrait, Point { x: 41_000, y: 0 }).grid) == :more
+  expect plan.detail_change(plan.poster(:portrait, Point { x: 0, y: 0 }).grid) == :same
+}

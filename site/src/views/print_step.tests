@@ -66,3 +66,19 @@ test "the preview and the PDF have their scale checks in the chosen units" {
   expect previewed(tab).last() == "2 in"
   expect tab.downloads()[0].text().contains(`(This box should measure 4 \327 1.5 in.)`)
 }
+
+test "the preview has the pen's weight, dashes only its cuts, and is clipped at the margins" {
+  tab = on_print_step()
+  enter(tab, "Line weight", "3")
+  enter(tab, "Top", "9")
+  tab.click(css(".pick:last-of-type"))
+  (ink, clip) = (css(".printout .tone-ink"), css(".printout svg"))
+  expect tab.attribute(ink, "stroke-width") == "3000"
+    and tab.attribute(ink, "stroke-dasharray") == "0"
+  expect tab.count(css(`.printout path[stroke-dasharray="1200"]`)) == 2
+  expect tab.count(css(`.printout .tone-cut[stroke-dasharray="1200"]`)) == 2
+
+  // The printer's top margin is on the left of a landscape sheet.
+  expect ["x", "y", "width", "height", "viewBox"].map(name => tab.attribute(clip, name) else "")
+    == ["9", "6", "282", "198", "9 6 282 198"]
+}
