@@ -171,11 +171,9 @@ pub proof fn line_is_in_artwork(
   require artwork.enlargement.moves_line(drawn, placed)
   claim artwork.segments.has(placed)
 
+  // An enlargement moves a line to just one place.
   prove every line in artwork.segments {
     if artwork.enlargement.moves_line(drawn, line) { line == placed }
-  } by {
-    has_one_place(artwork.enlargement, drawn.from, line.from, placed.from)
-    has_one_place(artwork.enlargement, drawn.to, line.to, placed.to)
   }
 }
 

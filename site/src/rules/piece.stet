@@ -2,6 +2,8 @@
 import ./cell { Cell, Side, share_an_edge }
 import ./grid { Grid }
 
+part proofs/piece
+
 // Sheets that glue into one piece. They're listed so that each shares an edge with an earlier one.
 pub type Piece { pub readonly cells: List<Cell> }
   claim @cells.size > 0
@@ -183,24 +185,4 @@ fn reachable(start: Cell, allowed: [Cell]) -> Piece {
   }
 
   piece
-}
-
-proof fn stays_inside(piece: Piece, region: [Cell]) {
-  require any cell in piece.cells { region.has(cell) }
-  require every inside in region {
-    every cell in piece.cells {
-      if share_an_edge(inside, cell) { region.has(cell) }
-    }
-  }
-
-  claim has_all(region, piece.cells)
-}
-
-proof fn is_beside(cell: Cell, other: Cell) {
-  claim if share_an_edge(cell, other) {
-    other == cell.beside(:top)
-      or other == cell.beside(:left)
-      or other == cell.beside(:right)
-      or other == cell.beside(:bottom)
-  }
 }

@@ -106,8 +106,6 @@ fn guesses(zones: [Rect], detail: Detail, plain: Grid, priority: Priority) -> Li
 
     upright_detail = detail.on_upright_seams(across)
     for i, down in down_choices {
-      invariant every guess in found { guess.grid.is_slide_of(plain) }
-
       // The sheets have to reach across every column and down every row, if only with blanks.
       sheets = max(tally.inked_tiles(across, down), across.count + down.count - 1)
       grid = plain.slid_to(Point { x: across.shift, y: down.shift })

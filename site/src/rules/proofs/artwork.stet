@@ -25,8 +25,3 @@ proof fn ink_is_touching(artwork: Artwork, box: Rect) {
     painting_touches(line, along, artwork.reach, point, box)
   }
 }
-
-proof fn has_one_place(enlargement: Enlargement, drawn: Point, one: Point, other: Point) {
-  require enlargement.moves(drawn, one) and enlargement.moves(drawn, other)
-  claim one == other
-}

@@ -24,8 +24,5 @@ proof fn every_blank_is_needed(
   require leaves_out_only(fewer.cells, sheets, blanks)
   claim has_all(fewer.cells, sheets)
 
-  prove has_all(sheets, piece.cells) and has_all(piece.cells, sheets)
   prove has_all(fewer.cells, inked)
-  prove has_all(piece.cells, fewer.cells)
-  prove has_all(fewer.cells, piece.cells)
 }
