@@ -52,3 +52,10 @@ test "on any paper, the printer can reach each scale bar, line and start of a no
     }
   }
 }
+
+test "a mark's cross is slanted, meets at its middle and is inside its ring" {
+  [_, :lines(falling), :lines(rising)] =
+    mark(Point { x: 5000, y: 9000 }, 4000) else panic("a mark is a ring and a cross")
+  expect (falling.segments + rising.segments).map(it => (it.from.x, it.from.y, it.to.x, it.to.y))
+    == [(2200, 6200, 7800, 11_800), (7800, 6200, 2200, 11_800)]
+}
