@@ -36,11 +36,14 @@ pub fn zones_cut(poster: Poster) -> Int {
 }
 
 pub fn cuts_zone(grid: Grid, zone: Rect) -> Bool {
-  cuts(grid.across, (zone.left, zone.right)) or cuts(grid.down, (zone.top, zone.bottom))
+  cuts(grid.across, span_across(zone)) or cuts(grid.down, span_down(zone))
 }
 
 // Where a protected area begins and ends, in one direction.
 type Span = (Int, Int)
+
+fn span_across(zone: Rect) -> Span { (zone.left, zone.right) }
+fn span_down(zone: Rect) -> Span { (zone.top, zone.bottom) }
 
 fn cuts(axis: Axis, span: Span) -> Bool { axis.seams().any(seam => span.0 < seam < span.1) }
 
@@ -95,8 +98,10 @@ data Guess { grid: Grid, rating: Rating }
 fn guesses(zones: [Rect], detail: Detail, plain: Grid, priority: Priority) -> List<Guess> {
   claim every guess in result { guess.grid.is_slide_of(plain) }
 
-  across_choices = slides(plain.across, zones.map(zone => (zone.left, zone.right)))
-  down_choices = slides(plain.down, zones.map(zone => (zone.top, zone.bottom)))
+  sparable = zones.filter(zone => can_spare(plain, zone))
+  lost = zones.filter(zone => not can_spare(plain, zone))
+  across_choices = slides(plain.across, sparable.map(span_across), lost: lost.map(span_across))
+  down_choices = slides(plain.down, sparable.map(span_down), lost: lost.map(span_down))
   tally = Tally(detail.specks, across_choices, down_choices)
   prices = Prices(plain, detail, priority)
   level_detail = down_choices.map(down => detail.on_level_seams(down))
@@ -120,15 +125,25 @@ fn guesses(zones: [Rect], detail: Detail, plain: Grid, priority: Priority) -> Li
   found.sorted_by(guess => guess.rating)
 }
 
-// The slides to try in one direction, which all cut as few protected areas as any slide can.
+// Whether any slide leaves an area whole.
+fn can_spare(grid: Grid, zone: Rect) -> Bool {
+  (across, down) = (span_across(zone), span_down(zone))
+  not cuts(slides(grid.across, [across])[0], across)
+    and not cuts(slides(grid.down, [down])[0], down)
+}
+
+// The slides to try in one direction, which all cut as few protected areas as any slide can. An
+// area that's `lost`, since some seam has to cut it, only counts after the others.
 //
 // Even steps could miss a narrow gap between two areas. But as the grid slides, an area only stops
 // being cut when a seam reaches its edge, so trying each edge finds every gap. The centred slide is
 // first, so that it wins a tie.
-fn slides(axis: Axis, spans: [Span]) -> List<Axis> {
+fn slides(axis: Axis, spans: [Span], lost: [Span] = []) -> List<Axis> {
   even = List.filled_by(slides_in_a_step, i => axis.step * i / slides_in_a_step)
-  to_edges = spans.flat_map(((start, end)) => [axis.bleed - start, axis.bleed - end])
+  to_edges = (spans + lost).flat_map(((start, end)) => [axis.bleed - start, axis.bleed - end])
   all = ([axis.centring_shift()] + even + to_edges).map(shift => axis.slid_to(shift))
-  fewest = all.map(slid => spans.count(span => cuts(slid, span))).min()
-  all.filter(slid => spans.count(span => cuts(slid, span)) == fewest)
+  fewest = all.map(slid => (count_cut(slid, spans), count_cut(slid, lost))).min()
+  all.filter(slid => (count_cut(slid, spans), count_cut(slid, lost)) == fewest)
 }
+
+fn count_cut(axis: Axis, spans: [Span]) -> Int { spans.count(span => cuts(axis, span)) }

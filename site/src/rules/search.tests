@@ -51,6 +51,21 @@ test "an area that's too big to spare doesn't stop a small one from being spared
   expect poster.artwork.zones.map(zone => cuts_zone(poster.grid, zone)) == [true, false]
 }
 
+test "areas that are too wide to spare don't bring a level seam through a small one" {
+  bands = [
+    Rect { left: 0, top: 0, right: 700, bottom: 270 },
+    Rect { left: 0, top: 5, right: 700, bottom: 272 },
+  ]
+  small = Rect { left: 10, top: 250, right: 60, bottom: 320 }
+  cross = drawing_of([[(0, 0), (700, 700)], [(700, 0), (0, 700)]])
+  poster = best(Drawing { ..cross, zones: [bands[0], bands[1], small] })
+  expect poster.artwork.zones.map(zone => cuts_zone(poster.grid, zone)) == [true, true, false]
+
+  // With nothing else to spare, they're still kept clear of the level seams.
+  banded = best(Drawing { ..cross, zones: [bands[0], bands[1]] })
+  expect banded.grid.down.seams().all(seam => seam >= 273 * mm)
+}
+
 type Place = Int where 0 <= it <= 700
 type Extent = Int where 1 <= it <= 200
 
