@@ -66,6 +66,21 @@ test "areas that are too wide to spare don't bring a level seam through a small 
   expect banded.grid.down.seams().all(seam => seam >= 273 * mm)
 }
 
+test "a column of areas that can't be spared together doesn't bring a seam through a row that can" {
+  column = [(0, 200), (370, 570), (739, 939)].map(((top, bottom)) => Rect {
+    left: 10,
+    top,
+    right: 180,
+    bottom,
+  })
+
+  row = [(290, 460), (480, 650)].map(((left, right)) => Rect { left, top: 105, right, bottom: 372 })
+  cross = drawing_of([[(0, 0), (1000, 1000)], [(1000, 0), (0, 1000)]])
+  poster = best(Drawing { ..cross, zones: (column + row).filter_map(box => Zone.of(box)) })
+  expect poster.artwork.zones.map(zone => cuts_zone(poster.grid, zone))
+    == [true, true, true, false, false]
+}
+
 type Place = Int where 0 <= it <= 700
 type Extent = Int where 1 <= it <= 200
 
