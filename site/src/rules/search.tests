@@ -1,3 +1,4 @@
+import random
 import ./drawing { Drawing, Zone }
 import ./fixtures { artwork_in_mm, drawing_of, in_mm, upright_a4 }
 import ./units { mm }
@@ -148,6 +149,33 @@ test "protected areas that one slide leaves whole are left whole by the search, 
   poster = best(Drawing { ..lines, zones }, priority: priority)
   expect poster.artwork.zones.all(zone => is_in_one_tile(poster.grid, zone))
     and zones_cut(poster) == 0
+}
+
+// Drawn numbers lean to small ones, which seldom compete for a slide, so a seed places these.
+test "no slide leaves more protected areas whole than the search does" (
+  seed: u64,
+  priority: Priority,
+) {
+  set_time_limit(120s)
+  var rng = random.new(seed), zones = List<Zone>()
+  for _ in 0..2 + rng.below(10) {
+    (left, top) = (rng.below(500), rng.below(430))
+    (width, height) = (100 + rng.below(100), 150 + rng.below(135))
+    zones.push(Rect { left, top, right: left + width, bottom: top + height })
+  }
+
+  cross = drawing_of([[(0, 0), (700, 700)], [(700, 0), (0, 700)]])
+  poster = best(Drawing { ..cross, zones }, priority: priority)
+
+  // Areas that some slide leaves whole stay whole as it's slid on, until a seam meets one of them.
+  (areas, bleed) = (poster.artwork.zones, poster.grid.bleed())
+  for x in [0] + areas.map(area => bleed - area.left) {
+    for y in [0] + areas.map(area => bleed - area.top) {
+      other = poster.grid.slid_to(Point { x, y })
+      expect areas.count(area => is_in_one_tile(poster.grid, area))
+        >= areas.count(area => is_in_one_tile(other, area))
+    }
+  }
 }
 
 // It leaves out any part of the area that's off the sheets.
