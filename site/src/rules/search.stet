@@ -94,56 +94,74 @@ fn most_tries(artwork: Artwork, grid: Grid) -> Int {
 
 data Guess { grid: Grid, rating: Rating }
 
-// A quick and hopeful rating for each pair of slides, with the best first.
+// A quick and hopeful rating for each of the clearest pairs of slides, with the best first.
 fn guesses(zones: [Rect], detail: Detail, plain: Grid, priority: Priority) -> List<Guess> {
   claim every guess in result { guess.grid.is_slide_of(plain) }
 
-  sparable = zones.filter(zone => can_spare(plain, zone))
-  lost = zones.filter(zone => not can_spare(plain, zone))
-  across_choices = slides(plain.across, sparable.map(span_across), lost: lost.map(span_across))
-  down_choices = slides(plain.down, sparable.map(span_down), lost: lost.map(span_down))
-  tally = Tally(detail.specks, across_choices, down_choices)
+  pairs = clearest_pairs(zones, plain)
+  tally = Tally(detail.specks, distinct(pairs.map(it => it.0)), distinct(pairs.map(it => it.1)))
   prices = Prices(plain, detail, priority)
-  level_detail = down_choices.map(down => detail.on_level_seams(down))
   var found = List<Guess>()
-  for across in across_choices {
+  for (across, down) in pairs {
     invariant every guess in found { guess.grid.is_slide_of(plain) }
 
-    upright_detail = detail.on_upright_seams(across)
-    for i, down in down_choices {
-      // The sheets have to reach across every column and down every row, if only with blanks.
-      sheets = max(tally.inked_tiles(across, down), across.count + down.count - 1)
-      grid = plain.slid_to(Point { x: across.shift, y: down.shift })
-      cost = prices.of(sheets, upright_detail + level_detail[i])
-      found.push(Guess {
-        grid,
-        rating: Rating { zones_cut: zones.count(zone => cuts_zone(grid, zone)), cost },
-      })
-    }
+    // The sheets have to reach across every column and down every row, if only with blanks.
+    sheets = max(tally.inked_tiles(across, down), across.count + down.count - 1)
+    grid = plain.slid_to(Point { x: across.shift, y: down.shift })
+    cost = prices.of(sheets, detail.on_all_seams(grid))
+    found.push(Guess {
+      grid,
+      rating: Rating { zones_cut: zones.count(zone => cuts_zone(grid, zone)), cost },
+    })
   }
 
   found.sorted_by(guess => guess.rating)
 }
 
-// Whether any slide leaves an area whole.
-fn can_spare(grid: Grid, zone: Rect) -> Bool {
-  (across, down) = (span_across(zone), span_down(zone))
-  not cuts(slides(grid.across, [across])[0], across)
-    and not cuts(slides(grid.down, [down])[0], down)
+fn distinct(axes: [Axis]) -> List<Axis> { Set.of(axes).keys() }
+
+// The slides across and down that cut as few protected areas as any can. An area is only whole if
+// both spare it, so they're judged together. After that, one that's lost, since some seam has to
+// cut it, is better cut one way than both.
+fn clearest_pairs(zones: [Rect], plain: Grid) -> List<(Axis, Axis)> {
+  is_lost = zones.map(zone => not can_spare(plain, zone))
+  downs = slides(plain.down, zones.map(span_down))
+  var pairs = List<(Axis, Axis)>(), fewest = (Int.max_value(), 0)
+  for across in slides(plain.across, zones.map(span_across)) {
+    for down in downs {
+      var cut = 0, cut_both_ways = 0
+      for i, lost in is_lost {
+        if across.cuts[i] or down.cuts[i] { cut += 1 }
+        if lost and across.cuts[i] and down.cuts[i] { cut_both_ways += 1 }
+      }
+
+      if (cut, cut_both_ways) < fewest { (pairs, fewest) = ([], (cut, cut_both_ways)) }
+      if (cut, cut_both_ways) == fewest { pairs.push((across.axis, down.axis)) }
+    }
+  }
+
+  pairs
 }
 
-// The slides to try in one direction, which all cut as few protected areas as any slide can. An
-// area that's `lost`, since some seam has to cut it, only counts after the others.
+// Whether any slide leaves an area whole.
+fn can_spare(grid: Grid, zone: Rect) -> Bool {
+  slides(grid.across, [span_across(zone)]).any(slide => not slide.cuts[0])
+    and slides(grid.down, [span_down(zone)]).any(slide => not slide.cuts[0])
+}
+
+// A place for the seams in one direction, and whether they cut each protected area.
+data Slide { axis: Axis, cuts: List<Bool> }
+
+// The slides to try in one direction.
 //
 // Even steps could miss a narrow gap between two areas. But as the grid slides, an area only stops
 // being cut when a seam reaches its edge, so trying each edge finds every gap. The centred slide is
 // first, so that it wins a tie.
-fn slides(axis: Axis, spans: [Span], lost: [Span] = []) -> List<Axis> {
+fn slides(axis: Axis, spans: [Span]) -> List<Slide> {
   even = List.filled_by(slides_in_a_step, i => axis.step * i / slides_in_a_step)
-  to_edges = (spans + lost).flat_map(((start, end)) => [axis.bleed - start, axis.bleed - end])
-  all = ([axis.centring_shift()] + even + to_edges).map(shift => axis.slid_to(shift))
-  fewest = all.map(slid => (count_cut(slid, spans), count_cut(slid, lost))).min()
-  all.filter(slid => (count_cut(slid, spans), count_cut(slid, lost)) == fewest)
+  to_edges = spans.flat_map(((start, end)) => [axis.bleed - start, axis.bleed - end])
+  ([axis.centring_shift()] + even + to_edges).map(shift => {
+    slid = axis.slid_to(shift)
+    Slide { axis: slid, cuts: spans.map(span => cuts(slid, span)) }
+  })
 }
-
-fn count_cut(axis: Axis, spans: [Span]) -> Int { spans.count(span => cuts(axis, span)) }
