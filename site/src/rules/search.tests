@@ -193,3 +193,15 @@ test "an area counts as cut just if it's on more than one tile" (
   zone = in_mm(area.0, area.1, area.0 + area.2, area.1 + area.3)
   expect cuts_zone(grid, zone) == not is_in_one_tile(grid, zone)
 }
+
+// Each guess is rated cell by cell, after every change to the drawing and whenever the page opens.
+fn guess_count(zones: List<Zone>) -> Int {
+  cross = drawing_of([[(0, 0), (2000, 2000)], [(2000, 0), (0, 2000)]])
+  artwork = artwork_in_mm(Drawing { ..cross, zones })
+  guesses(artwork.zones, Detail(artwork), plain_grid(artwork), :balanced).size
+}
+
+test "areas that every slide cuts give the search no more to do" {
+  large = List.filled_by(60, i => Rect { left: 7 * i, top: 5 * i, right: 900 + i, bottom: 900 + i })
+  expect guess_count(large.filter_map(box => Zone.of(box))) == guess_count([])
+}
