@@ -205,3 +205,21 @@ test "areas that every slide cuts give the search no more to do" {
   large = List.filled_by(60, i => Rect { left: 7 * i, top: 5 * i, right: 900 + i, bottom: 900 + i })
   expect guess_count(large.filter_map(box => Zone.of(box))) == guess_count([])
 }
+
+type Reach = Int where 1 <= it <= 1000
+
+test "however large or crowded sixty areas are, they don't double the search's work" (
+  seed: u64,
+  spread: Reach,
+  side: Reach,
+) {
+  set_time_limit(120s)
+  var rng = random.new(seed), zones = List<Zone>()
+  for _ in 0..60 {
+    (left, top) = (rng.below(spread), rng.below(spread))
+    (width, height) = (side + rng.below(40), side + rng.below(40))
+    zones.push(Rect { left, top, right: left + width, bottom: top + height })
+  }
+
+  expect guess_count(zones) <= 2 * guess_count([])
+}
