@@ -152,16 +152,27 @@ fn can_spare(grid: Grid, zone: Rect) -> Bool {
 // A place for the seams in one direction, and whether they cut each protected area.
 data Slide { axis: Axis, cuts: List<Bool> }
 
+fn Slide.new(axis: Axis, spans: [Span]) -> Slide {
+  Slide { axis, cuts: spans.map(span => cuts(axis, span)) }
+}
+
 // The slides to try in one direction.
 //
 // Even steps could miss a narrow gap between two areas. But as the grid slides, an area only stops
-// being cut when a seam reaches its edge, so trying each edge finds every gap. The centred slide is
-// first, so that it wins a tie.
+// being cut when a seam reaches its edge, so trying each edge that spares its area finds every gap.
+// A gap has two ends, so two edges are enough of those that spare just the same areas. The centred
+// slide is first, so that it wins a tie.
 fn slides(axis: Axis, spans: [Span]) -> List<Slide> {
+  var to_edges = List<Slide>()
+  for i, span in spans {
+    for edge in [span.0, span.1] {
+      slide = Slide(axis.slid_to(axis.bleed - edge), spans)
+      if not slide.cuts[i] and to_edges.count(other => other.cuts == slide.cuts) < 2 {
+        to_edges.push(slide)
+      }
+    }
+  }
+
   even = List.filled_by(slides_in_a_step, i => axis.step * i / slides_in_a_step)
-  to_edges = spans.flat_map(((start, end)) => [axis.bleed - start, axis.bleed - end])
-  ([axis.centring_shift()] + even + to_edges).map(shift => {
-    slid = axis.slid_to(shift)
-    Slide { axis: slid, cuts: spans.map(span => cuts(slid, span)) }
-  })
+  ([axis.centring_shift()] + even).map(shift => Slide(axis.slid_to(shift), spans)) + to_edges
 }
