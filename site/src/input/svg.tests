@@ -42,6 +42,23 @@ test "definitions and hidden layers aren't drawn" {
     .is_empty()
 }
 
+test "the frame round Inkscape's flowed text isn't drawn, and the text is counted" {
+  flowed = `<flowRoot><flowRegion><rect width="30" height="9"/></flowRegion><flowPara>Hi</flowPara></flowRoot>`
+  expect boxes(flowed) == []
+  expect read("<svg>{flowed}<line x2='9'/></svg>").left_out == 1
+}
+
+test "a shape that's invisible or has no size isn't drawn" {
+  expect boxes(
+    each(
+      `<line x2="9" visibility="hidden"/>`,
+      `<line x2="9" style="opacity:0"/>`,
+      `<rect/>`,
+      `<circle r="0"/>`,
+    )
+  ) == []
+}
+
 test "what can't be traced is counted" {
   shapes =
     `<text>A<tspan>B</tspan></text><rect width="100%" height="9"/><use href="#a"/><line x2="9"/>`
