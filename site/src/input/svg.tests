@@ -59,6 +59,73 @@ test "a shape that's invisible or has no size isn't drawn" {
   ) == []
 }
 
+// Only the first three show what's in them. Chromium agrees with these tables.
+table Element | tag: Str             | shows_inside: Bool {
+  group       | "g"                  | true
+  link        | "a"                  | true
+  choice      | "switch"             | true
+  definitions | "defs"               | false
+  symbol      | "symbol"             | false
+  filter      | "filter"             | false
+  glyph       | "glyph"              | false
+  metadata    | "metadata"           | false
+  shape       | "path"               | false
+  editors     | "sodipodi:namedview" | false
+  unheard_of  | "layer9"             | false
+}
+
+// Visibility can be turned back on further in, which the others can't.
+table Look     | attributes: Str                         | is_gone: Bool | is_visible: Bool? {
+  plain        | ""                                      | false         | none
+  faded        | `opacity="0.5" style="fill-opacity:0"`  | false         | none
+  off          | `display="none"`                        | true          | none
+  styled_off   | "style='fill:red;\n display :\tNone !important'" | true | none
+  styled_on    | `display="none" style="display:inline"` | false         | none
+  clear        | `opacity="0.0"`                         | true          | none
+  styled_clear | `style="opacity: 0"`                    | true          | none
+  hidden       | `visibility="hidden"`                   | false         | false
+  collapsed    | `style="visibility:collapse"`           | false         | false
+  visible      | `visibility="visible"`                  | false         | true
+}
+
+type Wrappers = List<(Element, Look)> where it.size <= 3
+
+test "a line is traced just if a browser would show it, whatever it's inside" (
+  wrappers: Wrappers,
+  own: Look,
+) {
+  var file = "<line x2='9' {own.attributes}/>"
+  for (element, look) in reverse wrappers {
+    file = "<{element.tag} {look.attributes}>{file}</{element.tag}>"
+  }
+
+  looks = wrappers.map(it => it.1) + [own]
+  is_shown = wrappers.all(it => it.0.shows_inside)
+    and looks.all(look => not look.is_gone)
+    and (looks.filter_map(look => look.is_visible).last() else true)
+  expect boxes(file + "<line y2='5'/>")
+    == if is_shown { [(0, 0, 9, 0), (0, 0, 0, 5)] } else { [(0, 0, 0, 5)] }
+}
+
+type Length = Int where -2 <= it <= 5
+
+test "a box or an oval is traced just if it has a size both ways" (a: Length, b: Length) {
+  expect boxes("<rect x='9' y='9' width='{2 * a}' height='{2 * b}' rx='{b}'/>")
+    == box_round(9 + a, 9 + b, a, b)
+  expect boxes("<rect x='4' y='4' width='10' height='10' rx='{a}' ry='{b}'/>")
+    == box_round(9, 9, 5, 5)
+  expect boxes("<circle cx='9' cy='9' r='{a}'/>") == box_round(9, 9, a, a)
+
+  // A radius that's missing or negative is taken from the other one.
+  expect boxes("<ellipse cx='9' cy='9' ry='{a}'/>") == box_round(9, 9, a, a)
+  expect boxes("<ellipse cx='9' cy='9' rx='{a}' ry='{b}'/>")
+    == box_round(9, 9, if a < 0 { b } else { a }, if b < 0 { a } else { b })
+}
+
+fn box_round(x: Int, y: Int, across: Int, down: Int) -> List<(Int, Int, Int, Int)> {
+  if across > 0 and down > 0 { [(x - across, y - down, x + across, y + down)] } else { [] }
+}
+
 test "what can't be traced is counted" {
   shapes =
     `<text>A<tspan>B</tspan></text><rect width="100%" height="9"/><use href="#a"/><line x2="9"/>`
