@@ -14,8 +14,13 @@ const curve_tolerance = 8.0
 // `left_out` counts the things that would show, but that have no outline to take.
 pub data Imported { drawing: Drawing, left_out: Int }
 
-// What an element inherits.
-data Context { transform: Transform = Transform {}, is_hidden: Bool = false }
+// What an element inherits. Nothing inside one that's skipped can show, while one that's only
+// invisible can have visible parts.
+data Context {
+  transform: Transform = Transform {},
+  is_skipped: Bool = false,
+  is_visible: Bool = true,
+}
 
 pub fn read(text: Str) -> Imported fails Unreadable {
   var outlines = List<Outline>(), places = 0, left_out = 0
@@ -24,12 +29,12 @@ pub fn read(text: Str) -> Imported fails Unreadable {
     if token is :end(_) { _ = open.pop() }
     :start(tag) = token else continue
     var context = (open.last() else Context {}).inside(tag)
-    if not context.is_hidden and is_beyond_us(tag, open.size) {
-      left_out += 1
-      context.is_hidden = true
+    if is_beyond_us(tag, open.size) {
+      if context.is_shown() { left_out += 1 }
+      context.is_skipped = true
     }
 
-    if not context.is_hidden {
+    if context.is_shown() {
       for outline in shape(tag) {
         places += outline.size
         check_room(places)
@@ -37,6 +42,8 @@ pub fn read(text: Str) -> Imported fails Unreadable {
       }
     }
 
+    // Only these show what's inside them. The rest hold definitions, or an editor's own data.
+    if tag.name is not "svg" | "g" | "a" | "switch" { context.is_skipped = true }
     if not tag.is_self_closing { open.push(context) }
   }
 
@@ -47,15 +54,35 @@ fn thinned(stroke: Stroke) -> Stroke {
   stroke_through(simplified(stroke.points.map(point => Vector.of(point)), curve_tolerance))
 }
 
+fn Context.is_shown(self) -> Bool { @is_visible and not @is_skipped }
+
 fn Context.inside(self, tag: Tag) -> Context fails Unreadable {
-  is_definition =
-    tag.name.lower_ascii() is "defs" | "clippath" | "mask" | "marker" | "pattern" | "symbol"
-  is_switched_off = tag.get("display") == "none"
-    or (tag.get("style") else "").replace(" ", "").contains("display:none")
   Context {
     transform: @transform.after(Transform.read(tag.get("transform") else "")),
-    is_hidden: @is_hidden or is_definition or is_switched_off,
+    is_skipped: @is_skipped
+      or property(tag, "display") == "none"
+      or property(tag, "opacity").to_float() == 0.0,
+    is_visible: match property(tag, "visibility") {
+      "visible" => true
+      "hidden" | "collapse" => false
+      else => @is_visible
+    },
   }
+}
+
+// It's empty if it isn't set. An element's style overrules its attribute.
+fn property(tag: Tag, name: Str) -> Text {
+  (styled(tag, name) else tag.get(name) else "").trim().lower_ascii()
+}
+
+fn styled(tag: Tag, name: Str) -> Str? {
+  var found: Str? = none
+  for declaration in (try tag.get("style")).split(';') {
+    (key, some(value)) = declaration.cut(':') else continue
+    if key.trim().equals_no_case_ascii(name) { found = value.cut('!').0 }
+  }
+
+  found
 }
 
 const length_names = [
@@ -63,8 +90,8 @@ const length_names = [
 ]
 
 fn is_beyond_us(tag: Tag, depth: Int) -> Bool {
-  match tag.name.lower_ascii() {
-    "text" | "image" | "use" | "foreignobject" => true
+  match tag.name {
+    "text" | "flowroot" | "image" | "use" | "foreignobject" => true
     "svg" => depth > 0
     "line" | "rect" | "circle" | "ellipse" => length_names.any(name => length(tag, name) is none)
     else => false
@@ -91,22 +118,28 @@ fn shape(tag: Tag) -> List<Outline> fails Unreadable {
     "polyline" if points != "" => svg_path.outlines("M{points}")
     "polygon" if points != "" => svg_path.outlines("M{points}Z")
     "line" => [[pair(tag, "x1", "y1"), pair(tag, "x2", "y2")]]
-    "circle" => [ellipse(pair(tag, "cx", "cy"), pair(tag, "r", "r"))]
-    "ellipse" => [ellipse(pair(tag, "cx", "cy"), pair(tag, "rx", "ry"))]
+    "circle" => oval(tag, pair(tag, "r", "r"))
+    "ellipse" => oval(tag, radii_of(tag))
     "rect" => rectangle(tag)
     else => []
   }
 }
 
-fn rectangle(tag: Tag) -> List<Outline> fails Unreadable {
-  (corner, size) = (pair(tag, "x", "y"), pair(tag, "width", "height"))
+// A radius that's missing or negative is taken from the other one.
+fn radii_of(tag: Tag) -> Vector {
+  given = ["rx", "ry"].filter(name => tag.get(name) is not none and pair(tag, name, name).x >= 0.0)
+  if given.is_empty() { Vector {} } else { pair(tag, given[0], given[given.size - 1]) }
+}
 
-  // If only one radius is given, it's used both ways.
-  radii = pair(
-    tag,
-    if tag.get("rx") is none { "ry" } else { "rx" },
-    if tag.get("ry") is none { "rx" } else { "ry" },
-  )
+fn has_area(size: Vector) -> Bool { size.x > 0.0 and size.y > 0.0 }
+
+fn oval(tag: Tag, radii: Vector) -> List<Outline> {
+  if has_area(radii) { [ellipse(pair(tag, "cx", "cy"), radii)] } else { [] }
+}
+
+fn rectangle(tag: Tag) -> List<Outline> fails Unreadable {
+  (corner, size, radii) = (pair(tag, "x", "y"), pair(tag, "width", "height"), radii_of(tag))
+  if not has_area(size) { return [] }
   (rx, ry) = (min(radii.x, size.x / 2.0), min(radii.y, size.y / 2.0))
   (across, down, turn) = (size.x - 2.0 * rx, size.y - 2.0 * ry, "a{rx} {ry} 0 0 1")
   svg_path.outlines(
