@@ -133,6 +133,18 @@ test "what can't be traced is counted" {
   expect imported.left_out == 3 and imported.drawing.strokes.size == 1
 }
 
+test "a shape that's placed by its style is left out and counted, and not put in the wrong place" {
+  imported =
+    read(`<svg><line x2="9"/><line y2="9" style="transform: translate(20px, 20px)"/></svg>`)
+  expect imported.left_out == 1 and imported.drawing.strokes.size == 1
+}
+
+test "a file that's all text says that the text was left out" {
+  expect read("<svg><text>A</text><text>B</text></svg>") fails Unreadable {
+    reason: "2 items are left out. Convert text and clones to paths first.",
+  }
+}
+
 test "a file with nothing to trace is refused" {
   expect read(
     each("<svg/>", "<svg><path d='M0 0 L'/></svg>", "<svg><g transform='spin(1)'/></svg>")
