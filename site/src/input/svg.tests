@@ -145,6 +145,47 @@ test "a file that's all text says that the text was left out" {
   }
 }
 
+// Where a browser puts the line from (10, 0) to (20, 0), and whether we're expected to follow.
+table Placing   | attributes: Str                                        | box: (Int, Int, Int, Int) | is_traced: Bool {
+  still         | `style="transform: none" transform-origin="30 30"`     | (10, 0, 20, 0)            | true
+  turned        | `transform="rotate(90)"`                               | (0, 10, 0, 20)            | true
+  about_zero    | `transform="rotate(90)" style="transform-origin: 0px 0px"` | (0, 10, 0, 20)        | true
+  about_a_point | `transform="rotate(90)" transform-origin="30 30"`      | (60, 10, 60, 20)          | false
+  about_itself  | `transform="scale(2)" style="transform-box: fill-box"` | (10, 0, 30, 0)            | false
+  styled        | `style="transform: translate(20px, 20px)"`             | (30, 20, 40, 20)          | false
+  overruled     | `transform="rotate(90)" style="transform: none"`       | (10, 0, 20, 0)            | true
+}
+
+test "each shape is either traced where a browser puts it, or counted as left out" (
+  shapes: List<(Placing, Bool)>,
+) {
+  marked_up = shapes
+    .map(((placing, is_grouped)) => {
+      if is_grouped {
+        "<g {placing.attributes}><line x1='10' x2='20'/></g>"
+      } else {
+        "<line x1='10' x2='20' {placing.attributes}/>"
+      }
+    })
+    .join("")
+
+  traced = shapes.filter(it => it.0.is_traced).map(it => it.0.box)
+  expect boxes(marked_up) == traced
+
+  // The count reaches the student even if there's nothing else.
+  left_out = shapes.size - traced.size
+  imported = read("<svg>{marked_up}</svg>") catch problem {
+    expect traced.is_empty() and (left_out == 0 or problem.reason.starts_with("{left_out} item"))
+    return
+  }
+
+  expect imported.left_out == left_out
+}
+
+test "a style that moves the whole picture doesn't stop it from being traced" {
+  expect read(`<svg style="transform: rotate(360deg)"><line x2="9"/></svg>`).left_out == 0
+}
+
 test "a file with nothing to trace is refused" {
   expect read(
     each("<svg/>", "<svg><path d='M0 0 L'/></svg>", "<svg><g transform='spin(1)'/></svg>")
