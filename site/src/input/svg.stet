@@ -11,7 +11,7 @@ import ./vector { Vector }
 // the board's units, which is half a millimetre on the largest poster.
 const curve_tolerance = 8.0
 
-// `left_out` counts the things that would show, but that have no outline to take.
+// `left_out` counts the things that would show, but that have no outline or place that we can take.
 pub data Imported { drawing: Drawing, left_out: Int }
 
 // What an element inherits. Nothing inside one that's skipped can show, while one that's only
@@ -47,7 +47,12 @@ pub fn read(text: Str) -> Imported fails Unreadable {
     if not tag.is_self_closing { open.push(context) }
   }
 
+  if outlines.is_empty() and left_out > 0 { fail Unreadable { reason: left_out_notice(left_out) } }
   Imported { drawing: drawing_with(fitted(outlines).map(thinned)), left_out }
+}
+
+pub fn left_out_notice(count: Int) -> Text {
+  "{count.with_noun("item is", "items are")} left out. Convert text and clones to paths first."
 }
 
 fn thinned(stroke: Stroke) -> Stroke {
@@ -58,7 +63,7 @@ fn Context.is_shown(self) -> Bool { @is_visible and not @is_skipped }
 
 fn Context.inside(self, tag: Tag) -> Context fails Unreadable {
   Context {
-    transform: @transform.after(Transform.read(tag.get("transform") else "")),
+    transform: @transform.after(Transform.read(plain_transform(tag))),
     is_skipped: @is_skipped
       or property(tag, "display") == "none"
       or property(tag, "opacity").to_float() == 0.0,
@@ -68,6 +73,19 @@ fn Context.inside(self, tag: Tag) -> Context fails Unreadable {
       else => @is_visible
     },
   }
+}
+
+// The transform attribute, unless the style overrules it.
+fn plain_transform(tag: Tag) -> Str {
+  if styled(tag, "transform") is none { tag.get("transform") else "" } else { "" }
+}
+
+// Whether it would take CSS's units and boxes to know where an element goes.
+fn is_placed_by_css(tag: Tag) -> Bool {
+  if styled(tag, "transform") is not none { return property(tag, "transform") != "none" }
+  is_about_origin = property(tag, "transform-origin") is "" | "0 0" | "0px 0px"
+    and property(tag, "transform-box") is "" | "view-box"
+  not plain_transform(tag).is_blank() and not is_about_origin
 }
 
 // It's empty if it isn't set. An element's style overrules its attribute.
@@ -93,6 +111,7 @@ fn is_beyond_us(tag: Tag, depth: Int) -> Bool {
   match tag.name {
     "text" | "flowroot" | "image" | "use" | "foreignobject" => true
     "svg" => depth > 0
+    _ if is_placed_by_css(tag) => true
     "line" | "rect" | "circle" | "ellipse" => length_names.any(name => length(tag, name) is none)
     else => false
   }

@@ -119,9 +119,7 @@ view Preview(reading: Reading) {
           "{drawing.strokes.size.with_noun("stroke", "strokes")}, {drawing.point_count().with_noun("point", "points")}"
         </p>
         if left_out > 0 {
-          <p class="warning">
-            "{left_out.with_noun("item is", "items are")} left out. Convert text and clones to paths first."
-          </p>
+          <p class="warning">{svg.left_out_notice(left_out)}</p>
         }
       }
     }
