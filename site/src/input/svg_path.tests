@@ -34,6 +34,8 @@ test "an arc can be tilted, and its radii grow if they don't reach" {
   expect passes("M0 0A10 5 90 0 1 10 0", 5.0, -10.0)
 }
 
+test "a shallow arc keeps its bow" { expect passes("M0 0A10000 10000 0 0 1 390 0", 195.0, -1.9) }
+
 test "damaged data is refused" {
   expect outlines(
     each("1 2", "M0", "M0 0L1 x", "M0 0z 1 1", "M0 0B1 1", "M0 0 é")
