@@ -18,3 +18,21 @@ test "a simplified line stays near every place" (places: List<(Small, Small)>) {
     expect gaps.any(gap => gap <= 2.0)
   }
 }
+
+type Thousandths = Int where 1 <= it <= 6280
+
+// That's a millimetre on the widest poster, if the arc is all of the drawing.
+test "however far an arc turns, its lines stray by under a 5,000th of its span" (
+  thousandths: Thousandths,
+  is_clockwise: Bool,
+) {
+  turn = F64(thousandths) / 1000.0
+  (from, to) = (Vector.polar(1.0, 0.0), Vector.polar(1.0, if is_clockwise { turn } else { -turn }))
+  arc = Arc { radii: Vector { x: 1.0, y: 1.0 }, tilt: 0.0, is_large: turn > pi, is_clockwise }
+  places = [from] + arc.between(from, to)
+  span = if turn > pi { 2.0 } else { (to - from).length() }
+  expect (places[places.size - 1] - to).length() < span / 5000.0
+  for i in 1..places.size {
+    expect ((places[i - 1] + places[i]) / 2.0).length().is_near(1.0, span / 5000.0)
+  }
+}
