@@ -24,7 +24,8 @@ pub fn ellipse(middle: Vector, radii: Vector, tilt: F64 = 0.0) -> Outline {
 }
 
 fn part_of_ellipse(middle: Vector, radii: Vector, tilt: F64, start: F64, turn: F64) -> Outline {
-  steps = (turn.abs() / tau * steps_in_a_turn).ceil().to_int_clamped(1, 1000)
+  // An arc that hardly turns can still be as long as the drawing.
+  steps = (turn.abs() / tau * steps_in_a_turn).ceil().to_int_clamped(steps_in_a_curve, 1000)
   List.filled_by(steps + 1, i => {
     middle + (Vector.polar(1.0, start + turn * F64(i) / F64(steps)) * radii).turned(tilt)
   })
