@@ -205,3 +205,10 @@ test "a file that would be millions of places is refused, in one shape or in man
     }
   }
 }
+
+test "a long zigzag is refused for its points without a long wait" {
+  set_time_limit(30s)
+  expect read("<svg><path d='M0 0{"l1 9000l1-9000".repeat(50_000)}'/></svg>") fails Unreadable {
+    ..,
+  }
+}
