@@ -36,3 +36,20 @@ test "however far an arc turns, its lines stray by under a 5,000th of its span" 
     expect ((places[i - 1] + places[i]) / 2.0).length().is_near(1.0, span / 5000.0)
   }
 }
+
+// In each of these, the furthest place from a run's chord is near one of its ends.
+test "simplifying takes no long wait, however a line repeats, grows or shrinks" {
+  set_time_limit(30s)
+  motif = each(
+    outline_of([(0, 0), (0, 9)]),
+    outline_of([(0, 0), (9, 0), (9, 9), (0, 9)]),
+    outline_of([(0, 0), (0, 20), (0, 0), (0, 5), (0, 0)]),
+  )
+
+  (drift, growth) = each((0.0, 0.0), (1.0, 0.0), (0.0, 1e-3), (1.0, -4e-6))
+  outline = List.filled_by(200_000, i => {
+    motif[i % motif.size] * (1.0 + growth * F64(i)) + Vector { x: drift * F64(i) }
+  })
+
+  expect simplified(outline, 0.1).last() == outline.last()
+}
