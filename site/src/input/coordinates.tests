@@ -42,4 +42,9 @@ test "what's written reads back, and dots stay apart" {
     == drawing.strokes.map(stroke => stroke.points.last())
 }
 
+test "a stippled drawing that fits the board can be opened once it's saved" {
+  dots = drawing_of(List.filled_by(15_001, i => [(7 * i, i % 9 * 1000)]))
+  expect reason(write(dots)) == "none"
+}
+
 test "no text is a crash" (text: Text) { _ = reason(text) }

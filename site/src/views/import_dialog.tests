@@ -1,4 +1,4 @@
-import test_tabs { BrowserTab, css }
+import test_tabs { BrowserTab, css, open_tab }
 import /site/src/helpers { frame, open_with, shown_points }
 
 with test_tabs
@@ -63,4 +63,13 @@ test "the drawing can be saved as coordinates" {
   tab.click("Save coordinates")
   expect tab.downloads().map(file => file.text())
     == ["20000,20000 100000,20000 100000,60000 20000,60000 20000,20000"]
+}
+
+test "the moth still has its protected areas once it's saved and opened" {
+  tab = open_tab("/")
+  tab.click("Save coordinates")
+  tab.click("Paste or open")
+  tab.paste("Coordinates", tab.downloads()[0].text())
+  tab.click("Replace the drawing")
+  expect tab.count(css(".board .zone")) == 4
 }
