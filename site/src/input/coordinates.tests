@@ -1,4 +1,6 @@
+import /site/src/rules/drawing { Zone }
 import /site/src/rules/fixtures { drawing_of }
+import /site/src/rules/geometry { Point, Rect }
 
 fn numbers(text: Str) -> List<List<(F64, F64)>> {
   outlines(text).map(outline => outline.map(place => (place.x, place.y)))
@@ -40,6 +42,29 @@ test "what's written reads back, and dots stay apart" {
   drawing = drawing_of([[(6000, 40_000), (114_000, 50_000)], [(7000, 45_000)], [(8000, 45_000)]])
   expect read(write(drawing), false).strokes.map(stroke => stroke.points.last())
     == drawing.strokes.map(stroke => stroke.points.last())
+}
+
+// The part of the board that coordinates are fitted to.
+type Across = Int where 6000 <= it <= 114_000
+type Down = Int where 4500 <= it <= 85_500
+type Places = List<(Across, Down)> where 1 <= it.size <= 4
+
+test "any drawing that fills the board reads back just as it was written" (
+  strokes: List<Places>,
+  boxes: List<(Across, Down, Across, Down)>,
+) {
+  var lines: List<List<(Int, Int)>> = [[(6000, 4500), (114_000, 85_500)]]
+  for places in strokes {
+    var line = places.map(((x, y)) => (Int(x), Int(y)))
+    line.dedup()
+    lines.push(line)
+  }
+
+  zones = boxes.filter_map(
+    ((a, b, c, d)) => Zone.of(Rect.between(Point { x: a, y: b }, Point { x: c, y: d }))
+  )
+  drawing = Drawing { ..drawing_of(lines), zones }
+  expect read(write(drawing), false) == drawing
 }
 
 test "a stippled drawing that fits the board can be opened once it's saved" {
