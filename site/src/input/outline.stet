@@ -43,9 +43,11 @@ pub fn fitted(outlines: [Outline]) -> List<Stroke> fails Unreadable {
   })
 }
 
-// Places that are off the board are brought back to its edge.
+// Places that are off the board are brought back to its edge, and one that's repeated counts once.
 pub fn stroke_through(places: [Vector]) -> Stroke {
-  Stroke { points: places.map(place => board.nearest_to(place.rounded())) }
+  var points = places.map(place => board.nearest_to(place.rounded()))
+  points.dedup()
+  Stroke { points }
 }
 
 pub fn drawing_with(take strokes: List<Stroke>) -> Drawing fails Unreadable {
