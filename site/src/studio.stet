@@ -4,7 +4,7 @@ import extra/undo
 import widgets/toasts
 import ./input/samples { Sample }
 import ./rules/artwork { Unusable }
-import ./rules/drawing { Drawing, most_points }
+import ./rules/drawing { Drawing, most_points, most_zones }
 import ./rules/geometry { Point }
 import ./rules/plan { Plan }
 import ./rules/poster { Poster }
@@ -29,6 +29,10 @@ pub fn set_drawing(next: Drawing) {
   if next == @drawing { return }
   if next.point_count() > most_points {
     return toasts.show("The drawing has no room for more lines. Erase some first.", kind: :warning)
+  }
+
+  if next.zones.size > max(most_zones, @drawing.zones.size) {
+    return toasts.show("The drawing has no room for more protected areas.", kind: :warning)
   }
 
   @history.record(@drawing)

@@ -1,8 +1,10 @@
 // Line coordinates as text.
 //
 // A row with several x,y pairs is a stroke. Rows with one pair each, as from a spreadsheet, join
-// into a stroke that ends at a blank row. Anything after a # is a comment.
-import /site/src/rules/drawing { Drawing }
+// into a stroke that ends at a blank row. A row that begins with "protect" has two opposite corners
+// of a protected area. Anything after a # is a comment.
+import /site/src/rules/drawing { Drawing, Stroke, Zone }
+import /site/src/rules/geometry { Rect }
 import ./outline { Outline, Unreadable, drawing_with, fitted }
 import ./vector { Vector }
 
@@ -10,13 +12,43 @@ const punctuation = [",", ";", "(", ")", "[", "]"]
 
 pub fn read(text: Str, is_y_up: Bool) -> Drawing fails Unreadable {
   flip = Vector { x: 1.0, y: if is_y_up { -1.0 } else { 1.0 } }
-  drawing_with(fitted(outlines(text).map(outline => outline.map(place => place * flip))))
+  lines = outlines(text)
+
+  // The areas are fitted along with the lines, so that they stay over the same part of the drawing.
+  areas = if lines.is_empty() { [] } else { area_corners(text) }
+  placed = fitted((lines + areas).map(outline => outline.map(place => place * flip)))
+  drawing_with(placed[..lines.size], zones: placed[lines.size..].map(zone_across))
+}
+
+// An area that has no width or height is given the least that there is.
+fn zone_across(diagonal: Stroke) -> Zone {
+  box = Rect.between(diagonal.points[0], diagonal.points[diagonal.points.size - 1])
+  Rect { ..box, right: max(box.right, box.left + 1), bottom: max(box.bottom, box.top + 1) }
+}
+
+// The rest of a row that's a protected area.
+fn after_protect(row: Str) -> Text? { "{try row.trim().lower_ascii().strip_prefix("protect")}" }
+
+fn area_corners(text: Str) -> List<Outline> fails Unreadable {
+  var found = List<Outline>()
+  for index, row in text.lines() {
+    rest = after_protect(row) else continue
+    corners = pairs_in(rest.cut('#').0, index + 1)
+    if corners.size != 2 {
+      fail Unreadable { reason: "Line {index + 1}: a protected area needs two opposite corners." }
+    }
+
+    found.push(corners)
+  }
+
+  found
 }
 
 fn outlines(text: Str) -> List<Outline> fails Unreadable {
   var found = List<Outline>(), column = List<Vector>()
   for index, row in text.lines() {
     if row.trim().starts_with("#") or (index == 0 and is_heading(row)) { continue }
+    if after_protect(row) is not none { continue }
     pairs = pairs_in(row.cut('#').0, index + 1)
     if pairs.size == 1 {
       column.push(pairs[0])
@@ -59,5 +91,6 @@ pub fn write(drawing: Drawing) -> Text {
     if pairs.size == 1 { "{pairs[0]} {pairs[0]}" } else { pairs.join(" ") }
   })
 
-  rows.join("\n")
+  areas = drawing.zones.map(zone => "protect {zone.left},{zone.top} {zone.right},{zone.bottom}")
+  (rows + areas).join("\n")
 }

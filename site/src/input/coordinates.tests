@@ -1,4 +1,4 @@
-import /site/src/rules/drawing { Zone }
+import /site/src/rules/drawing { Zone, most_zones }
 import /site/src/rules/fixtures { drawing_of }
 import /site/src/rules/geometry { Point, Rect }
 
@@ -23,6 +23,20 @@ test "lines are centred on the board in their own proportions, either way up" {
     == drawing_of([[(6000, 58_500), (114_000, 58_500), (114_000, 31_500)]])
 }
 
+test "a protected area stays over its part of the lines, either way up" {
+  text = "0,0\n Protect (3, 1) (1, 0.5)  # the eye\n4,0\n4,1"
+  expect read(text, false).strokes == read("0,0 4,0 4,1", false).strokes
+  expect read(text, false).zones
+    == [Rect { left: 33_000, top: 45_000, right: 87_000, bottom: 58_500 }]
+  expect read(text, true).zones
+    == [Rect { left: 33_000, top: 31_500, right: 87_000, bottom: 45_000 }]
+}
+
+test "a protected area can be as small as a point, even in the far corner" {
+  expect read("0,0 4,3\nprotect 4,3 4,3", false).zones
+    == [Rect { left: 114_000, top: 85_500, right: 114_001, bottom: 85_501 }]
+}
+
 fn reason(text: Str) -> Text {
   _ = read(text, false) catch e { return e.reason }
   "none"
@@ -32,6 +46,11 @@ test "a mistake is explained" {
   expect reason("0,0 1,1\n2,2 3,oops") == "Line 2: “oops” isn't a number."
   expect reason("0,0 1,1\n\n2,2 3") == "Line 3 has an x with no y."
   expect reason(" \n# nothing") == "There are no lines in that."
+  expect reason("protect 0,0 1,1") == "There are no lines in that."
+  expect reason("0,0 1,1\nprotect 0,0") == "Line 2: a protected area needs two opposite corners."
+  expect reason("0,0 1,1" + "\nprotect 0,0 1,1".repeat(200)) == "none"
+  expect reason("0,0 1,1" + "\nprotect 0,0 1,1".repeat(201))
+    == "That has 201 protected areas, and a drawing can have 200."
   expect reason("5,5 5,5") == "Those points are all in the same place."
   expect reason("0,0 1e300,1") == "Some of those numbers are too large."
   expect reason("0,0 1,1\n".repeat(15_001))
@@ -48,10 +67,11 @@ test "what's written reads back, and dots stay apart" {
 type Across = Int where 6000 <= it <= 114_000
 type Down = Int where 4500 <= it <= 85_500
 type Places = List<(Across, Down)> where 1 <= it.size <= 4
+type Boxes = List<(Across, Down, Across, Down)> where it.size <= most_zones
 
 test "any drawing that fills the board reads back just as it was written" (
   strokes: List<Places>,
-  boxes: List<(Across, Down, Across, Down)>,
+  boxes: Boxes,
 ) {
   var lines: List<List<(Int, Int)>> = [[(6000, 4500), (114_000, 85_500)]]
   for places in strokes {

@@ -1,5 +1,5 @@
 // Lines from outside, in any units, and how they get onto the board.
-import /site/src/rules/drawing { Drawing, Stroke, board, most_points }
+import /site/src/rules/drawing { Drawing, Stroke, Zone, board, most_points, most_zones }
 import ./vector { Vector }
 
 pub type Outline = List<Vector>
@@ -50,8 +50,14 @@ pub fn stroke_through(places: [Vector]) -> Stroke {
   Stroke { points }
 }
 
-pub fn drawing_with(take strokes: List<Stroke>) -> Drawing fails Unreadable {
-  drawing = Drawing { strokes }
+pub fn drawing_with(take strokes: List<Stroke>, take zones: List<Zone> = []) -> Drawing fails Unreadable {
+  if zones.size > most_zones {
+    fail Unreadable {
+      reason: "That has {zones.size.with_commas()} protected areas, and a drawing can have {most_zones}.",
+    }
+  }
+
+  drawing = Drawing { strokes, zones }
   if drawing.point_count() > most_points {
     count = drawing.point_count().with_commas()
     fail Unreadable {

@@ -8,6 +8,9 @@ pub const board = Rect { left: 0, top: 0, right: 120_000, bottom: 90_000 }
 // A drawing with more than this would be slow to plan, and might not fit in the browser's storage.
 pub const most_points = 30_000
 
+// Finding the slide that spares the most of these takes time that grows as the cube of their number.
+pub const most_zones = 200
+
 // Straight lines from each point to the next. A single point is a dot.
 pub data Stroke is Json { points: List<Point> }
   where points.size > 0 and points.all(point => board.has(point))

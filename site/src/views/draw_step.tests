@@ -1,7 +1,8 @@
 import test_tabs { css, open_tab }
 import /site/src/helpers { drag_on_board, open_with, press_at, shown_points }
-import /site/src/rules/drawing { most_points }
+import /site/src/rules/drawing { Zone, most_points, most_zones }
 import /site/src/rules/fixtures { drawing_of }
+import /site/src/rules/geometry { Rect }
 import /site/src/rules/settings { Settings }
 
 with test_tabs
@@ -99,6 +100,17 @@ test "a full drawing takes no more lines, and says so" {
   drag_on_board(tab, (60.0, 20.0), (100.0, 20.0))
   expect tab.is_visible("The drawing has no room for more lines. Erase some first.")
   expect tab.is_disabled("Undo")
+}
+
+test "a drawing with all the protected areas that it can have takes no more, but can lose them" {
+  zone: Zone = Rect { left: 0, top: 0, right: 9000, bottom: 9000 }
+  tab = open_with(Drawing { zones: List.filled(most_zones, zone) })
+  tab.click("Protect")
+  drag_on_board(tab, (60.0, 20.0), (100.0, 40.0))
+  expect tab.is_visible("The drawing has no room for more protected areas.")
+  expect tab.count(css(".zone")) == most_zones
+  drag_on_board(tab, (5.0, 5.0), (5.0, 5.0))
+  expect tab.count(css(".zone")) == 0
 }
 
 test "a sheet lies under the drawing at the drawing's scale, with its number" {

@@ -6,7 +6,7 @@ import /site/src/input/outline { Unreadable }
 import /site/src/input/svg { Imported }
 import /site/src/rules/drawing { board }
 import /site/src/studio
-import ./shapes { Lines, view_box }
+import ./shapes { Box, Lines, view_box }
 
 const largest_file = 4_000_000
 
@@ -76,7 +76,8 @@ pub view ImportDialog() {
       <h2>"Paste or open a drawing"</h2>
       <p class="muted">
         "Put each stroke on a line, as x,y pairs in any units. Two columns from a spreadsheet work"
-        " too, with a blank row between strokes, and so does an SVG."
+        " too, with a blank row between strokes, and so does an SVG. To keep seams out of a box,"
+        " add a line with two of its corners, such as “protect 30,65 50,100”."
       </p>
       <uploads.DropZone class="import-panes" on.files={open_files(value)}>
         <textarea
@@ -113,6 +114,7 @@ view Preview(reading: Reading) {
       :refused(reason) => <p class="danger">{reason}</p>
       :found(Imported { drawing, left_out }) => {
         <svg viewBox={view_box(board)} aria-hidden="true">
+          for i, zone in drawing.zones key i { <Box class="zone" box={zone}/> }
           <Lines class="ink" lines={drawing.segments()}/>
         </svg>
         <p>

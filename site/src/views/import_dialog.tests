@@ -23,6 +23,16 @@ test "pasted coordinates replace the drawing, and that can be undone" {
   expect shown_points(tab).size == 5
 }
 
+test "an area can be protected with just the keyboard" {
+  tab = open_with(frame)
+  tab.press_in("Paste or open", "enter")
+  tab.type("Coordinates", "0,0 18,0 18,5\nprotect 1,0 3,2")
+  expect tab.count(css(".import-preview .zone")) == 1
+  tab.press_in("Replace the drawing", "enter")
+  expect ["x", "y", "width", "height"].map(name => tab.attribute(css(".board .zone"), name) else "")
+    == ["12", "30", "12", "12"]
+}
+
 test "the example is a drawing" {
   tab = with_dialog_open()
   tab.click("Try the example")
