@@ -68,7 +68,7 @@ pub fn simplified(outline: [Vector], tolerance: F64) -> Outline {
       kept.push(end)
       _ = ends.pop()
     } else {
-      // If each split took just a place or two off a long run, the work would be its length squared.
+      // Taking just a place or two off a long run each time would square the work.
       margin = (end - start) / 32
       ends.push(furthest.clamp(start + margin, end - margin))
     }

@@ -50,7 +50,8 @@ pub fn stroke_through(places: [Vector]) -> Stroke {
   Stroke { points }
 }
 
-pub fn drawing_with(take strokes: List<Stroke>, take zones: List<Zone> = []) -> Drawing fails Unreadable {
+pub fn drawing_with(take strokes: List<Stroke>, take zones: List<Zone> = []) -> Drawing
+    fails Unreadable {
   if zones.size > most_zones {
     fail Unreadable {
       reason: "That has {zones.size.with_commas()} protected areas, and a drawing can have {most_zones}.",

@@ -8,7 +8,7 @@ pub const board = Rect { left: 0, top: 0, right: 120_000, bottom: 90_000 }
 // A drawing with more than this would be slow to plan, and might not fit in the browser's storage.
 pub const most_points = 30_000
 
-// Finding the slide that spares the most of these takes time that grows as the cube of their number.
+// The time that it takes to spare the most of them grows as the cube of their number.
 pub const most_zones = 200
 
 // Straight lines from each point to the next. A single point is a dot.
