@@ -18,7 +18,7 @@ pub spec fn is_page_for(page: Printout, poster: Poster, cell: Cell) -> Bool {
 pub spec fn is_layered(shapes: [Shape], at: Int, poster: Poster, cell: Cell) -> Bool {
   0 <= at < shapes.size
     and is_drawing(shapes[at], poster, cell)
-    and (every shape in shapes[..at] { shape is :label(_) | :patch(_, :glue) })
+    and (every shape in shapes[..at] { may_go_under(shape) })
     and (every shape in shapes[at + 1..] { may_go_over(shape, poster, cell) })
     and (every side: Side { shows_edge(shapes[at + 1..], poster, cell, side) })
 }
@@ -32,14 +32,20 @@ spec fn is_drawing(shape: Shape, poster: Poster, cell: Cell) -> Bool {
     and is_ink_for(it.segments, poster, cell)
 }
 
-// Only small print and fine coloured lines may, and no dashed line or mark that shouldn't be there.
+// Only what's pale may, so that the ink shows against it.
+pub spec fn may_go_under(shape: Shape) -> Bool {
+  shape is :patch(_, :glue) or (shape is :label(it) and it.tone == :faint)
+}
+
+// Only small print and fine lines may, and no dashed line or mark that shouldn't be there. They're
+// blue, since black would pass for the drawing and white would rub it out.
 pub spec fn may_go_over(shape: Shape, poster: Poster, cell: Cell) -> Bool {
   match shape {
     :lines(it) if it.is_dashed => any side: Side { is_cut_line(shape, poster, cell, side) }
-    :lines(it) => it.tone != :ink and it.weight <= mm / 4
+    :lines(it) => it.tone is :guide | :faint and it.weight <= mm / 4
     :ring(it) => shape == ring_round(it.middle, mark_radius(poster.grid))
       and any side: Side { marks(poster, cell, side).has(it.middle) }
-    :label(it) => it.size <= 3 * mm
+    :label(it) => it.tone == :guide and it.size <= 3 * mm
     :patch(_, _) => false
   }
 }

@@ -4,7 +4,7 @@ import /site/src/rules/geometry { Point, Rect, Segment }
 import /site/src/rules/poster { Poster }
 import /site/src/rules/sheet { edge, ink, mark_radius, marks }
 import /site/src/rules/units { System, inch, mm }
-import ./page_rules { is_cut_line, is_layered, is_page_for, may_go_over, shows_edge }
+import ./page_rules { is_cut_line, is_layered, is_page_for, may_go_over, may_go_under, shows_edge }
 import ./printout { Label, Printout, Ring, Shape, Strokes, hairline, line, text }
 
 const small_print = 2400
@@ -27,7 +27,7 @@ pub fn sheet_page(poster: Poster, number: Int, units: System) -> Printout {
 }
 
 fn underlay(poster: Poster, cell: Cell, number: Int) -> List<Shape> {
-  claim every shape in result { shape is :label(_) | :patch(_, :glue) }
+  claim every shape in result { may_go_under(shape) }
 
   frame = Frame(poster, cell)
   glued = Side.all.filter(side => edge(poster, cell, side) is :glue(_))

@@ -46,11 +46,12 @@ pub proof fn edges_agree(poster: Poster, earlier: Int, later: Int, side: Side) {
 // The part of the poster that a sheet's paper covers once it's cut, margins and all.
 spec fn trimmed_paper(poster: Poster, cell: Cell) -> Rect {
   (corner, seams) = (poster.grid.corner(cell), poster.grid.seams_round(cell))
+  (width, height) = (poster.grid.format.width(), poster.grid.format.height())
   Rect {
     left: if edge(poster, cell, :left) is :cut(_) { seams.left } else { corner.x },
     top: if edge(poster, cell, :top) is :cut(_) { seams.top } else { corner.y },
-    right: corner.x + poster.grid.format.width(),
-    bottom: corner.y + poster.grid.format.height(),
+    right: if edge(poster, cell, :right) is :cut(_) { seams.right } else { corner.x + width },
+    bottom: if edge(poster, cell, :bottom) is :cut(_) { seams.bottom } else { corner.y + height },
   }
 }
 
