@@ -1,5 +1,7 @@
-import test_tabs { BrowserTab, open_tab }
+import random
+import test_tabs { BrowserTab, open_tab, wait }
 import ./helpers { drag_on_board, summary }
+import ./input/coordinates
 
 with test_tabs
 
@@ -27,8 +29,10 @@ fn offers_previous(tab: BrowserTab) -> Bool {
 // All of the drawing, to the last unit. It's empty for a board with no lines.
 fn coordinates_in(tab: BrowserTab) -> Text {
   if tab.is_disabled("Save coordinates") { return "" }
+  earlier = tab.downloads().size
+  wait(2s)  // Chromium drops the downloads after the tenth of a burst.
   tab.click("Save coordinates")
-  tab.downloads().last()?.text() else panic("nothing was saved")
+  tab.downloads()[earlier].text()
 }
 
 fn size_in(tab: BrowserTab) -> Text { "{summary(tab)[1].cut_text(" on ").0}" }
@@ -74,4 +78,92 @@ test "a sample that's been drawn on is the student's own" {
   tab.reload()
   choose(tab, "Previous drawing")
   expect coordinates_in(tab) == drawn_on
+}
+
+type Move =
+  | paste(Text)
+  | empty
+  | sample(Sample)
+  | previous
+  | draw
+  | undo
+  | redo
+  | reload
+  | other_tab
+
+const every_move: List<Move> = [
+  :paste(corner), :paste(square_corner), :empty, :sample(:moth), :sample(:fern), :sample(:sky),
+  :previous, :draw, :undo, :redo, :reload, :other_tab,
+]
+
+// The two drawings as coordinates, and whether the student has had a hand in the board's.
+data Model { board: Text, is_own: Bool, kept: Text? = none }
+
+fn Model.replaced_by(self, board: Text, is_own: Bool) -> Model {
+  if board == @board { return self }
+  Model { board, is_own, kept: if @is_own { @board } else { @kept } }
+}
+
+test "whatever is done in two tabs, the last of the student's drawings to be replaced is kept" {
+  set_time_limit(120s)
+
+  // A session is slow, so there are just a few, and each makes every move twice in its own order.
+  // Undo and Redo come in extra pairs, since they'd seldom have a step to take.
+  var rng = random.new(each(1, 2, 3, 4))
+  var runs = (every_move + every_move).map(move => List<Move>.filled(1, move))
+  runs.extend(List.filled(3, [:undo, :redo]))
+  rng.shuffle(edit runs)
+
+  tabs = [open_tab("/"), open_tab("/")]
+  var model = Model { board: coordinates_in(tabs[0]), is_own: false }
+  var past = [List<Model>(), []], future = [List<Model>(), []], at = 0
+  for turn, move in runs.flat_map(run => run) {
+    (tab, before) = (tabs[at], copy model)
+    match move {
+      :paste(text) => {
+        paste(tab, text)
+        model = model.replaced_by(coordinates.write(coordinates.read(text, false)), true)
+      }
+      :empty => {
+        choose(tab, "Empty board")
+        model = model.replaced_by("", false)
+      }
+      :sample(sample) => {
+        choose(tab, sample.label)
+        model = model.replaced_by(coordinates.write(sample.drawing()), false)
+      }
+      :previous => if model.kept is some(kept) and kept != model.board {
+        choose(tab, "Previous drawing")
+        model = model.replaced_by(kept, true)
+      }
+      :draw => {
+        drag_on_board(tab, (10.0, 20.0 + F64(turn)), (100.0, 20.0))
+        model = Model { ..model, board: coordinates_in(tab), is_own: true }
+      }
+      :undo => if past[at].pop() is some(earlier) {
+        tab.click("Undo")
+        future[at].push(replace(edit model, earlier))
+      }
+      :redo => if future[at].pop() is some(later) {
+        tab.click("Redo")
+        past[at].push(replace(edit model, later))
+      }
+      :reload => {
+        tab.reload()
+        (past[at], future[at]) = ([], [])
+      }
+      :other_tab => at = 1 - at
+    }
+
+    if model != before {
+      (past[1 - at], future[1 - at]) = ([], [])
+      if move is not :undo | :redo {
+        past[at].push(before)
+        future[at].clear()
+      }
+    }
+
+    expect coordinates_in(tabs[at]) == model.board
+    expect offers_previous(tabs[at]) == (model.kept is some(kept) and kept != model.board)
+  }
 }
