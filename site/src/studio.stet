@@ -4,28 +4,34 @@ import extra/undo
 import widgets/toasts
 import ./input/samples { Sample }
 import ./rules/artwork { Unusable }
+import ./rules/desk { Desk }
 import ./rules/drawing { Drawing, most_points, most_zones }
 import ./rules/geometry { Point }
 import ./rules/plan { Plan }
 import ./rules/poster { Poster }
 import ./rules/settings { Settings }
 
-live saved_drawing =
-  storage.slot("drawing", Sample.moth.drawing(), on.outside_change: @history.clear())
+live saved_desk = storage.slot(
+  "drawing",
+  Desk {}.with_drawing(Sample.moth.drawing()),
+  on.outside_change: @history.clear(),
+)
 
 live saved_settings = storage.slot("settings", Settings {})
 live saved_slide = storage.slot<Point?>("slide", none)
 
-pub live drawing = @saved_drawing.value
+live desk = @saved_desk.value
+
+pub live drawing = @desk.drawing()
 pub live settings = @saved_settings.value
 
-// Only the drawing has a history, since a setting is as easily set back.
-var history = undo.History<Drawing>.new(max_steps: 100)
+// Only the drawings have a history, since a setting is as easily set back.
+var history = undo.History<Desk>.new(max_steps: 100)
 
 pub live can_undo = @history.can_undo()
 pub live can_redo = @history.can_redo()
 
-pub fn set_drawing(next: Drawing) {
+pub fn edit_drawing(next: Drawing) {
   if next == @drawing { return }
   if next.point_count() > most_points {
     return toasts.show("The drawing has no room for more lines. Erase some first.", kind: :warning)
@@ -35,23 +41,43 @@ pub fn set_drawing(next: Drawing) {
     return toasts.show("The drawing has no room for more protected areas.", kind: :warning)
   }
 
-  @history.record(@drawing)
-  save_drawing(next)
+  before = newest_desk()
+  @history.record(before)
+  save_desk(before.with_drawing(next))
+}
+
+pub fn replace_drawing(next: Drawing) {
+  before = newest_desk()
+  if next == before.drawing() { return }
+  @history.record(before)
+  save_desk(before.replaced_by(next, Sample.all.map(sample => sample.drawing())))
+}
+
+pub live has_previous = @desk.kept is some(kept) and kept != @drawing
+
+pub fn bring_back_previous() {
+  if newest_desk().kept is some(kept) { replace_drawing(kept) }
 }
 
 pub fn undo_change() {
-  var current = copy @drawing
-  if @history.undo(edit current) { save_drawing(current) }
+  var current = newest_desk()
+  if @history.undo(edit current) { save_desk(current) }
 }
 
 pub fn redo_change() {
-  var current = copy @drawing
-  if @history.redo(edit current) { save_drawing(current) }
+  var current = newest_desk()
+  if @history.redo(edit current) { save_desk(current) }
 }
 
-fn save_drawing(next: Drawing) {
+// A tab that was frozen may not have heard of a drawing that another has kept since.
+fn newest_desk() -> Desk {
+  @saved_desk.read_again()
+  @desk
+}
+
+fn save_desk(next: Desk) {
   forget_slide()
-  @saved_drawing.set(next)
+  @saved_desk.set(next)
 }
 
 pub fn set_settings(next: Settings) {

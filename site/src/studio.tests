@@ -1,7 +1,10 @@
+import json
 import random
-import test_tabs { BrowserTab, open_tab, wait }
-import ./helpers { drag_on_board, summary }
+import test_tabs { BrowserTab, css, open_tab, wait }
+import ./helpers { drag_on_board, enter, frame, open_with, summary }
 import ./input/coordinates
+import ./rules/drawing { Zone }
+import ./rules/geometry { Rect }
 
 with test_tabs
 
@@ -78,6 +81,59 @@ test "a sample that's been drawn on is the student's own" {
   tab.reload()
   choose(tab, "Previous drawing")
   expect coordinates_in(tab) == drawn_on
+}
+
+test "bringing a drawing back leaves the settings as they are now" {
+  tab = open_with(frame)
+  choose(tab, "Moon moth")
+  enter(tab, "Width", "80")
+  choose(tab, "Previous drawing")
+  expect size_in(tab) == "80 × 40 cm"
+}
+
+test "a board that has only protected areas isn't kept" {
+  tab = open_with(frame)
+  choose(tab, "Empty board")
+  tab.click("Protect")
+  drag_on_board(tab, (60.0, 20.0), (100.0, 40.0))
+  expect tab.count(css(".board .zone")) == 1
+  choose(tab, "Previous drawing")
+  expect coordinates_in(tab) == coordinates.write(frame) and not offers_previous(tab)
+}
+
+test "a drawing that was saved with more protected areas than can be made now comes back whole" {
+  zone: Zone = Rect { left: 0, top: 0, right: 9000, bottom: 9000 }
+  tab = open_with(Drawing { ..frame, zones: List.filled(most_zones + 1, zone) })
+  choose(tab, "Empty board")
+  choose(tab, "Previous drawing")
+  expect tab.count(css(".board .zone")) == most_zones + 1
+}
+
+test "a replacement that can't be saved still works, and loses no drawing at a reload" {
+  tab = open_with(frame)
+  tab.set_storage_full(true)
+  paste(tab, square_corner)
+  choose(tab, "Previous drawing")
+  expect size_in(tab) == "120 × 60 cm"
+  choose(tab, "Previous drawing")
+  expect size_in(tab) == "120 × 120 cm"
+  tab.reload()
+  expect coordinates_in(tab) == coordinates.write(frame)
+}
+
+test "a tab that missed another's replacement doesn't save over the kept drawing" {
+  tab = open_tab("/")
+  choose(tab, "Fern")
+  tab.store(:local, "drawing", json.encode(Desk { kept: frame }), is_heard: false)
+  match each(0..3) {
+    0 => choose(tab, "Night sky")
+    1 => tab.click("Undo")
+    else => drag_on_board(tab, (10.0, 20.0), (100.0, 20.0))
+  }
+
+  tab.reload()
+  choose(tab, "Previous drawing")
+  expect coordinates_in(tab) == coordinates.write(frame)
 }
 
 type Move =

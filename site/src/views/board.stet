@@ -36,7 +36,7 @@ pub view Board(tool: Tool, is_mirrored: Bool) {
     var drawing = copy (@remains else studio.drawing)
     held.finish(edit drawing)
     abandon()
-    studio.set_drawing(drawing)
+    studio.edit_drawing(drawing)
   }
 
   fn abandon() {

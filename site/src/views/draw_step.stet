@@ -104,12 +104,15 @@ view ToolIcon(tool: Tool) {
 view NewMenu() {
   <menus.Menu class="end">
     view label() { "New" <Icon name={icons.chevron_down}/> }
-    <menus.MenuItem on.click={studio.set_drawing(Drawing {})}>"Empty board"</menus.MenuItem>
+    <menus.MenuItem on.click={studio.replace_drawing(Drawing {})}>"Empty board"</menus.MenuItem>
     for sample in Sample.all {
-      <menus.MenuItem aria-label={sample.label} on.click={studio.set_drawing(sample.drawing())}>
+      <menus.MenuItem aria-label={sample.label} on.click={studio.replace_drawing(sample.drawing())}>
         {sample.label}
         <small class="muted">{sample.purpose}</small>
       </menus.MenuItem>
     }
+    <menus.MenuItem disabled={not studio.has_previous} on.click={studio.bring_back_previous()}>
+      "Previous drawing"
+    </menus.MenuItem>
   </menus.Menu>
 }

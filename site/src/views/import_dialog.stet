@@ -67,7 +67,7 @@ pub view ImportDialog() {
 
   fn accept() {
     :found(imported) = @reading else return
-    studio.set_drawing(imported.drawing)
+    studio.replace_drawing(imported.drawing)
     @is_open = false
   }
 
