@@ -1,5 +1,5 @@
 import test_tabs { BrowserTab, css, open_tab }
-import /site/src/helpers { frame, open_with, shown_points }
+import /site/src/helpers { frame, open_with, shown_points, summary }
 
 with test_tabs
 
@@ -57,6 +57,40 @@ test "an SVG can be dropped on the mat, and the dialog says what's left out" {
     == ["1 stroke, 3 points", "1 item is left out. Convert text and clones to paths first."]
   tab.click("Replace the drawing")
   expect shown_points(tab) == [(6, 30), (114, 30), (114, 60)]
+}
+
+// What the preview says of some text, and then the size that it comes to.
+fn brought_in(tab: BrowserTab, text: Str) -> List<Text> {
+  tab.type("Coordinates", text)
+  preview = said(tab)
+  tab.click("Replace the drawing")
+  preview + ["{summary(tab)[1].cut_text(" on ").0}"]
+}
+
+const framed_oblong =
+  `<svg viewBox="0 0 24 24"><path d="M0 0h24v24H0z" fill="none"/><path d="M6 9h12v6H6z"/></svg>`
+
+const grouped_frame = `<svg fill="none" stroke="black"><g style="stroke:none"><path d="M0 0h24v24H0z"/></g><path d="M6 9h12v6H6z"/></svg>`
+
+test "an SVG's unpainted frame isn't printed, and doesn't shrink the drawing" {
+  tab = with_dialog_open()
+  expect brought_in(tab, each(framed_oblong, grouped_frame))
+    == ["1 stroke, 5 points", "120 × 60 cm"]
+  expect summary(tab)[0] == "14 sheets of A4"
+}
+
+test "a frame is traced if it has paint, even white, or if a style sheet might paint it" {
+  file = each(
+    grouped_frame.replace(`<path d="M0`, `<path stroke="red" d="M0`),
+    framed_oblong.replace("</svg>", `<style>path{stroke:black}</style></svg>`),
+    framed_oblong.replace("none", "white"),
+  )
+  expect brought_in(with_dialog_open(), file) == ["2 strokes, 10 points", "120 × 120 cm"]
+}
+
+test "an unpainted frame is traced if it's all that there is" {
+  expect brought_in(with_dialog_open(), `<svg><path d="M0 0h24v24H0z" fill="none"/></svg>`)
+    == ["1 stroke, 5 points", "120 × 120 cm"]
 }
 
 test "a photo is refused, and earlier text can't be taken for it" {
