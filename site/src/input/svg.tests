@@ -107,6 +107,117 @@ test "a line is traced just if a browser would show it, whatever it's inside" (
     == if is_shown { [(0, 0, 9, 0), (0, 0, 0, 5)] } else { [(0, 0, 0, 5)] }
 }
 
+// Ways to give an element's fill or its stroke, and whether that's paint. With none it's inherited.
+table Paint   | attribute: Str? | style: Str?        | is_paint: Bool? {
+  unset       | none            | none               | none
+  inherited   | "inherit"       | none               | none
+  off         | "none"          | none               | false
+  white       | "white"         | none               | true
+  styled_off  | "red"           | " None !important" | false
+  styled_on   | "none"          | "url(#shading)"    | true
+  handed_down | "none"          | "inherit"          | none
+  blank_style | "red"           | ""                 | true
+}
+
+data Paints { fill: Paint, stroke: Paint }
+
+fn Paints.attributes(self) -> Text {
+  var attributes = "", style = "stroke-width:2"
+  for (name, paint) in [("fill", @fill), ("stroke", @stroke)] {
+    if paint.attribute is some(value) { attributes.add("{name}='{value}' ") }
+    if paint.style is some(value) { style.add(";{name}:{value}") }
+  }
+
+  "{attributes}style='{style}'"
+}
+
+type Groups = List<Paints> where it.size <= 3
+
+test "a shape is traced just if it has a fill or a stroke, wherever they're set" (
+  root: Paints,
+  groups: Groups,
+  own: Paints,
+) {
+  var shape = "<rect width='9' height='5' {own.attributes()}/>"
+  for group in reverse groups { shape = "<g {group.attributes()}>{shape}</g>" }
+  imported = read("<svg {root.attributes()}>{shape}<line x2='4' stroke='black'/></svg>")
+
+  all = [root] + groups + [own]
+  has_fill = all.filter_map(it => it.fill.is_paint).last() else true
+  has_stroke = all.filter_map(it => it.stroke.is_paint).last() else false
+  expect imported.drawing.strokes.map(stroke => Int(stroke.points.size))
+    == if has_fill or has_stroke { [5, 2] } else { [2] }
+}
+
+// Each of these would move the drawing, be counted as left out or be refused, if it had paint.
+table Shape | markup: Str {
+  frame     | "path d='M-50-50h200v200h-200z'"
+  line      | "line x1='-70' y2='300'"
+  circle    | "circle r='400'"
+  ellipse   | "ellipse rx='90' ry='500'"
+  polygon   | "polygon points='0,0 600,0 0,9'"
+  polyline  | "polyline points='0,0 0,-600 9,9'"
+  backdrop  | "rect width='100%' height='100%'"
+  placed    | "rect width='9' height='9' transform='scale(2)' transform-origin='3 3'"
+  damaged   | "path d='M0 0L'"
+  spun      | "line x2='9' transform='spin(1)'"
+  vast      | "line x2='1e300'"
+}
+
+// The pieces of a file, each of which is a shape that has a fill or not, or else some text.
+type Pieces = List<(Shape?, Bool)> where it.size <= 5
+
+fn markup_of(pieces: [(Shape?, Bool)]) -> Text {
+  pieces
+    .map(((shape, has_fill)) => match shape {
+      some(it) => "<{it.markup} fill='{if has_fill { "black" } else { "none" }}'/>"
+      none => "<text fill='none'><tspan fill='black'>A</tspan></text>"
+    })
+    .join("")
+}
+
+type Outcome = imported(Imported) | refused(Text)
+
+fn outcome_of(shapes: Str) -> Outcome {
+  :imported(read("<svg>{shapes}</svg>") catch problem { return :refused(problem.reason) })
+}
+
+const oblong = "<path d='M6 9h12v6H6z'/>"
+
+test "adding unpainted shapes to a file that has lines changes nothing" (
+  before: Pieces,
+  after: Pieces,
+) {
+  expect outcome_of(markup_of(before) + oblong + markup_of(after)) == outcome_of(
+    markup_of(without_unpainted(before)) + oblong + markup_of(without_unpainted(after))
+  )
+}
+
+fn without_unpainted(pieces: [(Shape?, Bool)]) -> List<(Shape?, Bool)> {
+  pieces.filter(((shape, has_fill)) => shape is none or has_fill)
+}
+
+test "paint makes no difference in a file with a style sheet, wherever that is" (pieces: Pieces) {
+  sheet = each("<style/>", "<defs><style><![CDATA[.a\{stroke:red}]]></style></defs>")
+  painted = outcome_of(markup_of(pieces.map(it => (it.0, true))) + oblong)
+  expect outcome_of(sheet + markup_of(pieces) + oblong) == painted
+  expect outcome_of(markup_of(pieces) + oblong + sheet) == painted
+}
+
+test "paint makes no difference in a file that would give no lines" (shapes: List<Shape?>) {
+  rest = each("", "<path d='M5 5z'/>", "<line x2='9' display='none'/>")
+  expect outcome_of(rest + markup_of(shapes.map(shape => (shape, false))))
+    == outcome_of(rest + markup_of(shapes.map(shape => (shape, true))))
+}
+
+test "a style sheet that's commented out doesn't bring unpainted shapes back" {
+  expect outcome_of("<!-- <style/> --><circle r='99' fill='none'/>{oblong}") == outcome_of(oblong)
+}
+
+test "unpainted curves don't count toward the limits" {
+  expect outcome_of("<circle r='9' fill='none'/>".repeat(8000) + oblong) == outcome_of(oblong)
+}
+
 type Length = Int where -2 <= it <= 5
 
 test "a box or an oval is traced just if it has a size both ways" (a: Length, b: Length) {
