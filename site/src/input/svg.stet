@@ -1,5 +1,5 @@
-// Takes the outlines of the shapes in an SVG file. Their colours and fills make no difference.
-import html { Tag }
+// Takes the outlines of the shapes in an SVG file. Their colours make no difference.
+import html { Tag, Token }
 import /site/src/rules/drawing { Drawing, Stroke }
 import ./curves { ellipse, simplified }
 import ./outline { Outline, Unreadable, check_room, drawing_with, fitted, stroke_through }
@@ -20,15 +20,39 @@ data Context {
   transform: Transform = Transform {},
   is_skipped: Bool = false,
   is_visible: Bool = true,
+  has_fill: Bool = true,
+  has_stroke: Bool = false,
 }
 
 pub fn read(text: Str) -> Imported fails Unreadable {
+  tokens = html.tokens(text)
+
+  // We can't tell what a style sheet paints, and unpainted lines are better than none.
+  has_style_sheet = tokens.any(token => token is :start(tag) and tag.name == "style")
+  var found = traced(tokens, takes_unpainted: has_style_sheet)
+  if not has_style_sheet and not found.has_lines() { found = traced(tokens, takes_unpainted: true) }
+
+  Tracing { outlines, left_out } = found
+  if outlines.is_empty() and left_out > 0 { fail Unreadable { reason: left_out_notice(left_out) } }
+  Imported { drawing: drawing_with(fitted(outlines).map(thinned)), left_out }
+}
+
+// What's been taken from a file, in its own units.
+data Tracing { outlines: List<Outline>, left_out: Int }
+
+// A stray point by itself can't be enlarged, so it's no line.
+fn Tracing.has_lines(self) -> Bool {
+  first = @outlines.first()?.first()
+  @outlines.any(outline => outline.any(place => place != first))
+}
+
+fn traced(tokens: [Token], takes_unpainted: Bool = false) -> Tracing fails Unreadable {
   var outlines = List<Outline>(), places = 0, left_out = 0
   var open = List<Context>()
-  for token in html.tokens(text) {
+  for token in tokens {
     if token is :end(_) { _ = open.pop() }
     :start(tag) = token else continue
-    var context = (open.last() else Context {}).inside(tag)
+    var context = (open.last() else Context {}).inside(tag, takes_unpainted)
     if is_beyond_us(tag, open.size) {
       if context.is_shown() { left_out += 1 }
       context.is_skipped = true
@@ -47,8 +71,7 @@ pub fn read(text: Str) -> Imported fails Unreadable {
     if not tag.is_self_closing { open.push(context) }
   }
 
-  if outlines.is_empty() and left_out > 0 { fail Unreadable { reason: left_out_notice(left_out) } }
-  Imported { drawing: drawing_with(fitted(outlines).map(thinned)), left_out }
+  Tracing { outlines, left_out }
 }
 
 pub fn left_out_notice(count: Int) -> Text {
@@ -61,7 +84,15 @@ fn thinned(stroke: Stroke) -> Stroke {
 
 fn Context.is_shown(self) -> Bool { @is_visible and not @is_skipped }
 
-fn Context.inside(self, tag: Tag) -> Context fails Unreadable {
+fn Context.inside(self, tag: Tag, takes_unpainted: Bool) -> Context fails Unreadable {
+  has_fill = has_paint(tag, "fill") else @has_fill
+  has_stroke = has_paint(tag, "stroke") else @has_stroke
+
+  // No more of an unpainted shape is read, so a mistake in it can't get the file refused.
+  if is_shape(tag) and not (has_fill or has_stroke or takes_unpainted) {
+    return Context { is_skipped: true }
+  }
+
   Context {
     transform: @transform.after(Transform.read(plain_transform(tag))),
     is_skipped: @is_skipped
@@ -72,6 +103,17 @@ fn Context.inside(self, tag: Tag) -> Context fails Unreadable {
       "hidden" | "collapse" => false
       else => @is_visible
     },
+    has_fill,
+    has_stroke,
+  }
+}
+
+// It's none if the element leaves that to the one round it.
+fn has_paint(tag: Tag, name: Str) -> Bool? {
+  match property(tag, name) {
+    "" | "inherit" => none
+    "none" => false
+    else => true
   }
 }
 
@@ -97,7 +139,7 @@ fn styled(tag: Tag, name: Str) -> Str? {
   var found: Str? = none
   for declaration in (try tag.get("style")).split(';') {
     (key, some(value)) = declaration.cut(':') else continue
-    if key.trim().equals_no_case_ascii(name) { found = value.cut('!').0 }
+    if key.trim().equals_no_case_ascii(name) and not value.is_blank() { found = value.cut('!').0 }
   }
 
   found
@@ -128,6 +170,10 @@ fn pair(tag: Tag, x: Str, y: Str) -> Vector {
     x: length(tag, x) else panic("it was checked"),
     y: length(tag, y) else panic("it was checked"),
   }
+}
+
+fn is_shape(tag: Tag) -> Bool {
+  tag.name is "path" | "polyline" | "polygon" | "line" | "circle" | "ellipse" | "rect"
 }
 
 fn shape(tag: Tag) -> List<Outline> fails Unreadable {
