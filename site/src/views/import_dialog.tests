@@ -93,6 +93,52 @@ test "an unpainted frame is traced if it's all that there is" {
     == ["1 stroke, 5 points", "120 × 120 cm"]
 }
 
+const decimal_commas = "Commas are decimal points"
+
+test "a spreadsheet's decimal commas are read as that once the student says so" {
+  rows = "1,5;2,5\n11,5;2,5\n11,5;7,5"
+  tab = with_dialog_open()
+  tab.type("Coordinates", rows)
+  expect said(tab) == ["3 strokes, 6 points"] and not tab.is_checked(decimal_commas)
+  tab.click(decimal_commas)
+  expect brought_in(tab, each(rows, rows.replace(";", "\t"), rows.replace("11,5;7", "11.5;7")))
+    == ["1 stroke, 3 points", "120 × 60 cm"]
+}
+
+test "a number with two marks is refused, and a file turns decimal commas off" {
+  tab = with_dialog_open()
+  tab.click(decimal_commas)
+  tab.type("Coordinates", "1.234,5;2")
+  expect said(tab) == ["Line 1: “1.234,5” isn't a number."]
+  tab.add_file("drawing.txt", "text/plain", "0,0 100,0 100,50")
+  match each("opened", "dropped on the dialog", "dropped on the mat") {
+    "opened" => tab.type(css("dialog input[type=file]"), "drawing.txt")
+    "dropped on the dialog" => tab.drop_files(css(".import-panes"), ["drawing.txt"])
+    else => {
+      tab.click("Cancel")
+      tab.drop_files(css(".mat"), ["drawing.txt"])
+    }
+  }
+
+  expect said(tab) == ["1 stroke, 3 points"] and not tab.is_checked(decimal_commas)
+  tab.click(decimal_commas)
+  expect said(tab) == ["Line 1 has an x with no y."]
+}
+
+test "decimal commas can't be chosen for an SVG, and make no difference to it" {
+  tab = with_dialog_open()
+  tab.click(decimal_commas)
+  tab.type("Coordinates", "<svg><path d='M0,0 18,0 18,5'/></svg>")
+  expect tab.is_disabled(decimal_commas) and said(tab) == ["1 stroke, 3 points"]
+}
+
+test "the example is the same house if decimal commas were on" {
+  tab = with_dialog_open()
+  tab.click(decimal_commas)
+  tab.click("Try the example")
+  expect said(tab) == ["2 strokes, 10 points"] and not tab.is_checked(decimal_commas)
+}
+
 test "a photo is refused, and earlier text can't be taken for it" {
   tab = with_dialog_open()
   tab.type("Coordinates", "0,0 1,1")
