@@ -10,7 +10,8 @@ import ./vector { Vector }
 
 const punctuation = [",", ";", "(", ")", "[", "]"]
 
-pub fn read(text: Str, is_y_up: Bool) -> Drawing fails Unreadable {
+pub fn read(text: Str, is_y_up: Bool, has_decimal_commas: Bool = false) -> Drawing
+    fails Unreadable {
   flip = Vector { x: 1.0, y: if is_y_up { -1.0 } else { 1.0 } }
   lines = outlines(text)
 

@@ -92,4 +92,72 @@ test "a stippled drawing that fits the board can be opened once it's saved" {
   expect reason(write(dots)) == "none"
 }
 
-test "no text is a crash" (text: Text) { _ = reason(text) }
+table Layout | open: Str | between: Str | close: Str {
+  tabs       | ""        | "\t"         | ""
+  semicolons | ""        | ";"          | ""
+  spaces     | " "       | "  "         | " # 1,5 cm, or so"
+  round      | "("       | ")("         | ")"
+  square     | "["       | "; "         | "]"
+}
+
+type Hundredths = Int where -5000 <= it <= 5000
+data Number { value: Hundredths, form: Form }
+type Form = whole | with_mark | with_point | with_exponent
+data Pair { x: Number, y: Number }
+type Row = blank | point(Pair) | line(Pair, Pair) | area(Pair, Pair)
+
+fn Number.written(self, mark: Str) -> Text {
+  decimal = (F64(@value) / 100.0).to_fixed(2)
+  match @form {
+    :whole => "{@value / 100}"
+    :with_mark => decimal.replace(".", mark)
+    :with_point => decimal
+    :with_exponent => decimal.replace(".", mark) + "E-01"
+  }
+}
+
+fn Layout.written(self, pairs: [Pair], mark: Str) -> Text {
+  cells = pairs.flat_map(pair => [pair.x.written(mark), pair.y.written(mark)])
+  "{@open}{cells.join(@between)}{@close}"
+}
+
+fn sheet_of(rows: [Row], layout: Layout, mark: Str) -> Text {
+  rows
+    .map(row => match row {
+      :blank => ""
+      :point(pair) => layout.written([pair], mark)
+      :line(from, to) => layout.written([from, to], mark)
+      :area(from, to) => "protect " + layout.written([from, to], mark)
+    })
+    .join("\n")
+}
+
+test "decimal commas give just the drawing that decimal points do" (
+  rows: List<Row>,
+  layout: Layout,
+  is_y_up: Bool,
+) {
+  heading = each("", "X;Y\n", "x,y\n")
+  with_commas = heading + sheet_of(rows, layout, ",")
+  expected = read(heading + sheet_of(rows, layout, "."), is_y_up) catch problem {
+    expect read(with_commas, is_y_up, has_decimal_commas: true) fails Unreadable {
+      reason: problem.reason,
+    }
+
+    return
+  }
+
+  expect read(with_commas, is_y_up, has_decimal_commas: true) == expected
+}
+
+test "with decimal commas, a number that has two marks is refused as it was written" {
+  number = "1{each(",", ".")}{each("234", "")}{each(",", ".")}{each("5", "")}"
+  row = each("{number};2", "protect 0;0 1;{number}")
+  expect read("0;0 9;9\n{row}", false, has_decimal_commas: true) fails Unreadable {
+    reason: "Line 2: “{number}” isn't a number.",
+  }
+}
+
+test "no text is a crash" (text: Text, has_decimal_commas: Bool) {
+  _ = read(text, false, has_decimal_commas) catch _ { return }
+}
