@@ -371,6 +371,7 @@ dialog.import footer .end { margin-inline-start: auto }
 }
 
 .import-preview p { margin: 0; font-size: 0.85rem }
+.import-options { display: flex; flex-wrap: wrap; gap: 0.5rem 1.5rem }
 
 /* Narrow screens */
 

@@ -2,21 +2,22 @@
 //
 // A row with several x,y pairs is a stroke. Rows with one pair each, as from a spreadsheet, join
 // into a stroke that ends at a blank row. A row that begins with "protect" has two opposite corners
-// of a protected area. Anything after a # is a comment.
+// of a protected area. Anything after a # is a comment. A comma separates numbers, unless the
+// student says that it's a decimal point, which the text alone can't tell us.
 import /site/src/rules/drawing { Drawing, Stroke, Zone }
 import /site/src/rules/geometry { Rect }
 import ./outline { Outline, Unreadable, drawing_with, fitted }
 import ./vector { Vector }
 
-const punctuation = [",", ";", "(", ")", "[", "]"]
+const punctuation = [";", "(", ")", "[", "]"]
 
 pub fn read(text: Str, is_y_up: Bool, has_decimal_commas: Bool = false) -> Drawing
     fails Unreadable {
   flip = Vector { x: 1.0, y: if is_y_up { -1.0 } else { 1.0 } }
-  lines = outlines(text)
+  lines = outlines(text, has_decimal_commas)
 
   // The areas are fitted along with the lines, so that they stay over the same part of the drawing.
-  areas = if lines.is_empty() { [] } else { area_corners(text) }
+  areas = if lines.is_empty() { [] } else { area_corners(text, has_decimal_commas) }
   placed = fitted((lines + areas).map(outline => outline.map(place => place * flip)))
   drawing_with(placed[..lines.size], zones: placed[lines.size..].map(zone_across))
 }
@@ -30,11 +31,11 @@ fn zone_across(diagonal: Stroke) -> Zone {
 // The rest of a row that's a protected area.
 fn after_protect(row: Str) -> Text? { "{try row.trim().lower_ascii().strip_prefix("protect")}" }
 
-fn area_corners(text: Str) -> List<Outline> fails Unreadable {
+fn area_corners(text: Str, has_decimal_commas: Bool) -> List<Outline> fails Unreadable {
   var found = List<Outline>()
   for index, row in text.lines() {
     rest = after_protect(row) else continue
-    corners = pairs_in(rest.cut('#').0, index + 1)
+    corners = pairs_in(rest.cut('#').0, index + 1, has_decimal_commas)
     if corners.size != 2 {
       fail Unreadable { reason: "Line {index + 1}: a protected area needs two opposite corners." }
     }
@@ -45,12 +46,12 @@ fn area_corners(text: Str) -> List<Outline> fails Unreadable {
   found
 }
 
-fn outlines(text: Str) -> List<Outline> fails Unreadable {
+fn outlines(text: Str, has_decimal_commas: Bool) -> List<Outline> fails Unreadable {
   var found = List<Outline>(), column = List<Vector>()
   for index, row in text.lines() {
     if row.trim().starts_with("#") or (index == 0 and is_heading(row)) { continue }
     if after_protect(row) is not none { continue }
-    pairs = pairs_in(row.cut('#').0, index + 1)
+    pairs = pairs_in(row.cut('#').0, index + 1, has_decimal_commas)
     if pairs.size == 1 {
       column.push(pairs[0])
     } else {
@@ -63,17 +64,17 @@ fn outlines(text: Str) -> List<Outline> fails Unreadable {
   found.filter(outline => not outline.is_empty())
 }
 
-fn is_heading(row: Str) -> Bool { words_in(row.lower_ascii()) == ["x", "y"] }
+fn is_heading(row: Str) -> Bool { words_in(row.lower_ascii(), false) == ["x", "y"] }
 
-fn words_in(row: Str) -> List<Text> {
-  var spaced: Text = row
+fn words_in(row: Str, keeps_commas: Bool) -> List<Text> {
+  var spaced: Text = if keeps_commas { row } else { row.replace(",", " ") }
   for mark in punctuation { spaced = spaced.replace(mark, " ") }
   spaced.words().list().map(word => "{word}")
 }
 
-fn pairs_in(row: Str, line_number: Int) -> List<Vector> fails Unreadable {
-  numbers = words_in(row).map(word => {
-    word.to_float() else fail Unreadable {
+fn pairs_in(row: Str, line_number: Int, has_decimal_commas: Bool) -> List<Vector> fails Unreadable {
+  numbers = words_in(row, has_decimal_commas).map(word => {
+    word.replace(",", ".").to_float() else fail Unreadable {
       reason: "Line {line_number}: “{word.first_bytes(20)}” isn't a number.",
     }
   })

@@ -3,7 +3,7 @@ import /site/src/rules/fixtures { drawing_of }
 import /site/src/rules/geometry { Point, Rect }
 
 fn numbers(text: Str) -> List<List<(F64, F64)>> {
-  outlines(text).map(outline => outline.map(place => (place.x, place.y)))
+  outlines(text, false).map(outline => outline.map(place => (place.x, place.y)))
 }
 
 test "each row of pairs is a stroke" {

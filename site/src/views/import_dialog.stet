@@ -16,6 +16,7 @@ const example =
 // These outlast the dialog, so that a stray click outside it loses nothing.
 var text = ""
 var is_y_up = false
+var has_decimal_commas = false
 var file_problem: Text? = none
 
 pub var is_open = false
@@ -30,6 +31,9 @@ pub action open_files(files: List<File>) {
 
   file = files.first() else return
   open()
+
+  // Saved coordinates have commas between their numbers.
+  @has_decimal_commas = false
   if Files.size(file) > largest_file {
     @file_problem = "{Files.name(file)} is over 4 MB, which is too large."
   } else if await Files.read_text(file) is some(contents) {
@@ -39,17 +43,22 @@ pub action open_files(files: List<File>) {
   }
 }
 
+fn try_example() {
+  @text = example
+  @has_decimal_commas = false
+}
+
 type Reading = nothing | refused(Text) | found(Imported)
 
 fn is_svg(text: Str) -> Bool { text.trim().starts_with("<") }
 
-fn reading_of(text: Str, is_y_up: Bool) -> Reading {
+fn reading_of(text: Str, is_y_up: Bool, has_decimal_commas: Bool) -> Reading {
   if text.is_blank() { return :nothing }
   imported = {
     if is_svg(text) {
       svg.read(text)
     } else {
-      Imported { drawing: coordinates.read(text, is_y_up), left_out: 0 }
+      Imported { drawing: coordinates.read(text, is_y_up, has_decimal_commas), left_out: 0 }
     }
   } catch Unreadable(problem) {
     return :refused(problem.reason)
@@ -62,7 +71,7 @@ pub view ImportDialog() {
   live reading = if @file_problem is some(problem) {
     Reading.refused(problem)
   } else {
-    reading_of(@text, @is_y_up)
+    reading_of(@text, @is_y_up, @has_decimal_commas)
   }
 
   fn accept() {
@@ -90,10 +99,16 @@ pub view ImportDialog() {
         ></textarea>
         <Preview reading={@reading}/>
       </uploads.DropZone>
-      <label>
-        <input type="checkbox" checked={edit @is_y_up} disabled={is_svg(@text)}/>
-        "y points up, as on a graph"
-      </label>
+      <div class="import-options">
+        <label>
+          <input type="checkbox" checked={edit @is_y_up} disabled={is_svg(@text)}/>
+          "y points up, as on a graph"
+        </label>
+        <label>
+          <input type="checkbox" checked={edit @has_decimal_commas} disabled={is_svg(@text)}/>
+          "Commas are decimal points"
+        </label>
+      </div>
       <footer>
         <uploads.FileButton accept=".svg,.txt,.csv" multiple={false} on.files={open_files(value)}>
           "Open a file"
@@ -108,7 +123,7 @@ pub view ImportDialog() {
 view Preview(reading: Reading) {
   <div class="import-preview" role="status">
     match reading {
-      :nothing => <button type="button" class="link" on.click={@text = example}>
+      :nothing => <button type="button" class="link" on.click={try_example()}>
         "Try the example"
       </button>
       :refused(reason) => <p class="danger">{reason}</p>
