@@ -13,6 +13,7 @@ pub fn Vector.polar(length: F64, angle: F64) -> Vector {
 pub fn Vector.length(self) -> F64 { @x.hypot(@y) }
 pub fn Vector.angle(self) -> F64 { @y.atan2(@x) }
 pub fn Vector.dot(self, other: Vector) -> F64 { @x * other.x + @y * other.y }
+pub fn Vector.cross(self, other: Vector) -> F64 { @x * other.y - @y * other.x }
 pub fn Vector.times(self, other: Vector) -> Vector { Vector { x: @x * other.x, y: @y * other.y } }
 pub fn Vector.over(self, other: Vector) -> Vector { Vector { x: @x / other.x, y: @y / other.y } }
 
