@@ -1,0 +1,70 @@
+// A set of a picture's pixels.
+import /site/src/input/vector { Vector }
+import /site/src/rules/geometry { Point }
+
+// A pixel's index among a mask's cells.
+pub type Spot = Int
+
+// The cells are 1 for a pixel that's in the set. They have an empty border all round, so that every
+// pixel has eight neighbours to look at.
+pub data Mask { width: Size, height: Size, cells: List<u8> }
+
+pub fn Mask.empty(width: Size, height: Size) -> Mask {
+  Mask { width, height, cells: List.filled((width + 2) * (height + 2), u8(0)) }
+}
+
+pub fn Mask.stride(self) -> Int { @width + 2 }
+pub fn Mask.spot(self, x: Int, y: Int) -> Spot { (y + 1) * @stride() + x + 1 }
+
+pub fn Mask.pixel(self, spot: Spot) -> Point {
+  Point { x: spot % @stride() - 1, y: spot / @stride() - 1 }
+}
+
+pub fn Mask.middle_of(self, spot: Spot) -> Vector {
+  Vector.of(@pixel(spot)) + Vector { x: 0.5, y: 0.5 }
+}
+
+pub fn Mask.covers(self, pixel: Point) -> Bool { 0 <= pixel.x < @width and 0 <= pixel.y < @height }
+pub fn Mask.has(self, spot: Spot) -> Bool { @cells[spot] != 0 }
+pub fn Mask.add(edit self, spot: Spot) { @cells[spot] = 1 }
+pub fn Mask.remove(edit self, spot: Spot) { @cells[spot] = 0 }
+
+pub fn Mask.has_pixel(self, pixel: Point) -> Bool {
+  @covers(pixel) and @has(@spot(pixel.x, pixel.y))
+}
+
+pub fn Mask.spots(self) -> List<Spot> {
+  var found = List<Spot>()
+  for spot, cell in @cells {
+    if cell != 0 { found.push(spot) }
+  }
+
+  found
+}
+
+// What to add to a spot to reach each neighbour, clockwise from the one above.
+pub fn Mask.steps(self) -> [Int; 8] {
+  down = @stride()
+  [-down, 1 - down, 1, down + 1, down, down - 1, -1, -down - 1]
+}
+
+pub fn Mask.side_steps(self) -> [Int; 4] { [-@stride(), @stride(), -1, 1] }
+
+// Removes a pixel and all that's joined to it, even at a corner, and returns those.
+pub fn Mask.take_patch(edit self, start: Spot) -> List<Spot> {
+  steps = @steps()
+  var patch: List<Spot> = [start], done = 0
+  @remove(start)
+  while done < patch.size {
+    spot = patch[done]
+    done += 1
+    for step in steps {
+      if @has(spot + step) {
+        @remove(spot + step)
+        patch.push(spot + step)
+      }
+    }
+  }
+
+  patch
+}
