@@ -1,0 +1,84 @@
+// How far pixels are from the edge of the ink, and which ink is thick enough to be outlined.
+import ./mask { Mask, Spot }
+
+// Distances are in thirds of a pixel, so that a step to a corner can be a whole number too. That
+// puts them within 6% of the truth. They stop at 255, which is further than anything here looks.
+pub const side_step = 3
+const corner_step = 4
+
+// No line of 16 pixels is this deep, and no two together are as deep as a filled shape.
+const broad_depth = 10 * side_step
+const filled_depth = 18 * side_step
+
+// The furthest that the point of a filled shape is followed.
+const longest_point = 40 * side_step
+
+// For each cell, the distance to the nearest pixel that isn't in the mask.
+pub fn depths_in(mask: Mask) -> List<u8> { distances(mask, mask.cells.map(cell => cell * 255)) }
+
+fn distances_to(mask: Mask) -> List<u8> { distances(mask, mask.cells.map(cell => 255 - cell * 255)) }
+
+// Spreads out from the cells that are 0, in a sweep down the picture and another back up.
+fn distances(mask: Mask, take cells: List<u8>) -> List<u8> {
+  down = mask.stride()
+  for y in 0..mask.height {
+    for spot in mask.spot(0, y)..mask.spot(mask.width, y) { shorten(edit cells, spot, -1, -down) }
+  }
+
+  for y in reverse 0..mask.height {
+    for spot in reverse mask.spot(0, y)..mask.spot(mask.width, y) {
+      shorten(edit cells, spot, 1, down)
+    }
+  }
+
+  cells
+}
+
+fn shorten(edit cells: List<u8>, spot: Spot, across: Int, down: Int) {
+  if cells[spot] == 0 { return }
+  by_side = Int(min(cells[spot + across], cells[spot + down])) + side_step
+  by_corner = Int(min(cells[spot + down - 1], cells[spot + down + 1])) + corner_step
+  cells[spot] = u8(min(Int(cells[spot]), min(by_side, by_corner)))
+}
+
+// The ink that's to be outlined, if there is any. It spreads from the deepest ink for as far as the
+// ink is broader than a line, so a shape of uneven thickness has one outline.
+pub fn filled_shapes(ink: Mask, depths: [u8]) -> Mask? {
+  if not depths.any(depth => depth >= filled_depth) { return none }
+  var broad = Mask { ..ink, cells: depths.map(depth => if depth >= broad_depth { 1 } else { 0 }) }
+  var cores = Mask.empty(ink.width, ink.height)
+  for spot, depth in depths {
+    if depth >= filled_depth and broad.has(spot) {
+      for it in broad.take_patch(spot) { cores.add(it) }
+    }
+  }
+
+  gaps = distances_to(cores)
+  var shapes = Mask { ..ink, cells: gaps.map(gap => if gap < broad_depth { 1 } else { 0 }) }
+
+  // Growing the cores again has rounded them, so their corners are among the ink that's left.
+  var rest = Mask { ..ink, cells: List.filled_by(gaps.size, i => ink.cells[i] - shapes.cells[i]) }
+  for start in rest.spots() {
+    if not rest.has(start) { continue }
+    patch = rest.take_patch(start)
+    if is_corner(patch, gaps, edit rest) {
+      for spot in patch { shapes.add(spot) }
+    }
+  }
+
+  shapes
+}
+
+// A corner meets its shape in one place, and sticks out little further than it's wide there. A line
+// is longer, or joins at both ends. The patch has just been taken from `rest`, which is used to
+// follow the join and is left as it was.
+fn is_corner(patch: [Spot], gaps: [u8], edit rest: Mask) -> Bool {
+  join = patch.filter(spot => gaps[spot] < broad_depth + corner_step)
+  reach = Int(patch.map(spot => gaps[spot]).max() else 0) - broad_depth
+  if reach > min(longest_point, join.size * side_step) { return false }
+  first = join.first() else return false
+  for spot in join { rest.add(spot) }
+  is_one_place = rest.take_patch(first).size == join.size
+  for spot in join { rest.remove(spot) }
+  is_one_place
+}
