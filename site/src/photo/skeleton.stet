@@ -1,4 +1,5 @@
 // Ink that's been worn down to lines one pixel wide: the middles of lines, and the rims of shapes.
+import /site/src/input/vector { Vector }
 import ./depth { depths_in, filled_shapes, side_step }
 import ./mask { Mask, Spot }
 
@@ -21,6 +22,9 @@ pub fn Skeleton.of(ink: Mask) -> Skeleton {
   thin(edit mask, depths, mask.spots())
   Skeleton { mask, depths }
 }
+
+pub fn Skeleton.place(self, spot: Spot) -> Vector { @mask.middle_of(spot) }
+pub fn Skeleton.distance(self, a: Spot, b: Spot) -> F64 { (@place(a) - @place(b)).length() }
 
 // Half the ink's thickness there, in pixels.
 pub fn Skeleton.radius_at(self, spot: Spot) -> F64 { F64(@depths[spot]) / F64(side_step) }

@@ -1,5 +1,4 @@
 import random
-import /site/src/input/vector { Vector }
 import /site/src/rules/geometry { Point }
 import ./ink { ink_of }
 import ./picture { Picture }

@@ -1,0 +1,123 @@
+// A skeleton as runs of pixels, each from an end or a junction to the next.
+import ./mask { Mask, Spot }
+import ./skeleton { Skeleton }
+
+// Each spot touches the one before. A ring is a loop that meets nothing, and ends where it began.
+pub data Run { spots: List<Spot>, is_ring: Bool = false } where spots.size > 0
+
+pub fn Run.first(self) -> Spot { @spots[0] }
+pub fn Run.last(self) -> Spot { @spots[@spots.size - 1] }
+
+// One end of a run, which is given by its index.
+pub data End { run: Int, is_first: Bool }
+
+pub fn End.opposite(self) -> End { End { run: @run, is_first: not @is_first } }
+
+// The spot that's this far in from an end.
+pub fn End.spot(self, runs: [Run], index: Int = 0) -> Spot {
+  spots = runs[@run].spots
+  spots[if @is_first { index } else { spots.size - 1 - index }]
+}
+
+// The ends that are at each spot.
+pub fn ends_of(runs: [Run]) -> Map<Spot, List<End>> {
+  var ends = Map<Spot, List<End>>()
+  for index, run in runs {
+    if run.is_ring { continue }
+    ends.get_or_insert(run.first(), []).push(End { run: index, is_first: true })
+    ends.get_or_insert(run.last(), []).push(End { run: index, is_first: false })
+  }
+
+  ends
+}
+
+pub fn runs_in(skeleton: Skeleton) -> List<Run> {
+  var mask = copy skeleton.mask
+  loop {
+    runs = walked(mask)
+    whiskers = runs.filter_map(run => whisker(run, mask, skeleton))
+    if whiskers.is_empty() { return runs.map(run => trimmed(run, mask, skeleton)) }
+    for spot in whiskers.flatten() { mask.remove(spot) }
+  }
+}
+
+// A pixel isn't linked to one at its corner if there's a way round by a side.
+fn links(mask: Mask, spot: Spot) -> List<Spot> {
+  steps = mask.steps()
+  var found = List<Spot>()
+  for i, step in steps {
+    if not mask.has(spot + step) { continue }
+    if i % 2 == 0 or not (mask.has(spot + steps[i - 1]) or mask.has(spot + steps[(i + 1) % 8])) {
+      found.push(spot + step)
+    }
+  }
+
+  found
+}
+
+fn walked(mask: Mask) -> List<Run> {
+  var unwalked = copy mask, runs = List<Run>()
+  for start in mask.spots() {
+    ways = links(mask, start)
+    if ways.size == 2 { continue }
+    unwalked.remove(start)
+    if ways.is_empty() { runs.push(Run { spots: [start] }) }
+    for next in ways {
+      if unwalked.has(next) {
+        runs.push(Run { spots: followed(start, next, mask, edit unwalked) })
+      }
+    }
+  }
+
+  for start in unwalked.spots() {
+    if not unwalked.has(start) { continue }
+    spots = followed(start, links(mask, start)[0], mask, edit unwalked)
+    runs.push(Run { spots, is_ring: true })
+  }
+
+  runs
+}
+
+fn followed(start: Spot, next: Spot, mask: Mask, edit unwalked: Mask) -> List<Spot> {
+  var spots: List<Spot> = [start, next]
+  loop {
+    (before, spot) = (spots[spots.size - 2], spots[spots.size - 1])
+    [a, b] = links(mask, spot) else return spots
+    if spot == start { return spots }
+    unwalked.remove(spot)
+    spots.push(if a == before { b } else { a })
+  }
+}
+
+// A bump or a corner on a line's edge grows a branch that hardly leaves the line. This gives such a
+// branch's pixels, but for its junction.
+fn whisker(run: Run, mask: Mask, skeleton: Skeleton) -> List<Spot>? {
+  root = match (links(mask, run.first()).size, links(mask, run.last()).size) {
+    (1, 3..=8) => run.last()
+    (3..=8, 1) => run.first()
+    else => return none
+  }
+
+  radius = skeleton.radius_at(root)
+  reach = radius + max(0.75 * radius, 3.0)
+  if run.spots.any(spot => skeleton.distance(root, spot) + skeleton.radius_at(spot) > reach) {
+    return none
+  }
+
+  run.spots.filter(spot => spot != root)
+}
+
+// A blunt end can thin to a hook that runs out to one of its corners.
+fn trimmed(run: Run, mask: Mask, skeleton: Skeleton) -> Run {
+  from = if links(mask, run.first()).size == 1 { hook(run.spots, skeleton) } else { 0 }
+  rest = run.spots[from..]
+  cut = if links(mask, run.last()).size == 1 { hook(rest.reversed(), skeleton) } else { 0 }
+  Run { ..run, spots: rest[..rest.size - cut].list() }
+}
+
+// Along a hook the ink deepens by over half of each step, which it doesn't on a line that tapers.
+fn hook(spots: [Spot], skeleton: Skeleton) -> Int {
+  spots.first_items(30).find_max_by(spot => {
+    skeleton.radius_at(spot) - 0.5 * skeleton.distance(spots[0], spot)
+  }) else 0
+}
