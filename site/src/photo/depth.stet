@@ -10,9 +10,6 @@ const corner_step = 4
 const broad_depth = 10 * side_step
 const filled_depth = 18 * side_step
 
-// The furthest that the point of a filled shape is followed.
-const longest_point = 40 * side_step
-
 // For each cell, the distance to the nearest pixel that isn't in the mask.
 pub fn depths_in(mask: Mask) -> List<u8> { distances(mask, mask.cells.map(cell => cell * 255)) }
 
@@ -41,10 +38,10 @@ fn shorten(edit cells: List<u8>, spot: Spot, across: Int, down: Int) {
   cells[spot] = u8(min(Int(cells[spot]), min(by_side, by_corner)))
 }
 
-// The ink that's to be outlined, if there is any. It spreads from the deepest ink for as far as the
+// The ink that's to be outlined. It spreads from the deepest ink for as far as the
 // ink is broader than a line, so a shape of uneven thickness has one outline.
-pub fn filled_shapes(ink: Mask, depths: [u8]) -> Mask? {
-  if not depths.any(depth => depth >= filled_depth) { return none }
+pub fn filled_shapes(ink: Mask, depths: [u8]) -> Mask {
+  if not depths.any(depth => depth >= filled_depth) { return Mask.empty(ink.width, ink.height) }
   var broad = Mask { ..ink, cells: depths.map(depth => if depth >= broad_depth { 1 } else { 0 }) }
   var cores = Mask.empty(ink.width, ink.height)
   for spot, depth in depths {
@@ -69,13 +66,14 @@ pub fn filled_shapes(ink: Mask, depths: [u8]) -> Mask? {
   shapes
 }
 
-// A corner meets its shape in one place, and sticks out little further than it's wide there. A line
-// is longer, or joins at both ends. The patch has just been taken from `rest`, which is used to
-// follow the join and is left as it was.
+// A corner meets its shape in one place, and is stubby or tapers. A line does neither, or joins at
+// both ends. The patch has just been taken from `rest`, which is borrowed to follow the join.
 fn is_corner(patch: [Spot], gaps: [u8], edit rest: Mask) -> Bool {
   join = patch.filter(spot => gaps[spot] < broad_depth + corner_step)
-  reach = Int(patch.map(spot => gaps[spot]).max() else 0) - broad_depth
-  if reach > min(longest_point, join.size * side_step) { return false }
+  furthest = Int(patch.map(spot => gaps[spot]).max() else 0)
+  is_stubby = 2 * (furthest - broad_depth) <= join.size * side_step
+  tapers = 3 * patch.count(spot => gaps[spot] > (broad_depth + furthest) / 2) <= patch.size
+  if furthest == 255 or not (is_stubby or tapers) { return false }
   first = join.first() else return false
   for spot in join { rest.add(spot) }
   is_one_place = rest.take_patch(first).size == join.size

@@ -12,21 +12,27 @@ pub fn with_crossings(take runs: List<Run>, skeleton: Skeleton) -> List<Run> {
   var ends = ends_of(runs), is_gone = List.filled(runs.size, false)
   for index in 0..runs.size {
     (first, last, size) = (runs[index].first(), runs[index].last(), runs[index].spots.size)
-    if (ends.get(first)?.size else 0) < 3 or (ends.get(last)?.size else 0) < 3 { continue }
-    overlap = skeleton.radius_at(first) + skeleton.radius_at(last)
-    if if first == last { size > longest_knot } else { F64(size - 1) > overlap } { continue }
-
+    if first == last or count_at(ends, first) < 3 or count_at(ends, last) < 3 { continue }
+    if F64(size - 1) > skeleton.radius_at(first) + skeleton.radius_at(last) { continue }
     bridge = copy runs[index].spots
-    middle = if first == last { 0 } else { size / 2 }
     is_gone[index] = true
-    move_ends(edit runs, edit ends, bridge[..middle + 1], index)
-    if first != last {
-      move_ends(edit runs, edit ends, bridge[middle..].reversed(), index)
+    move_ends(edit runs, edit ends, bridge[..size / 2 + 1], index)
+    move_ends(edit runs, edit ends, bridge[size / 2..].reversed(), index)
+  }
+
+  // Where there were two ways between the forks, the other is now a knot.
+  for index, run in runs {
+    if is_gone[index] or run.first() != run.last() or run.spots.size > longest_knot { continue }
+    if edit ends.get(run.first()) is some(met) and met.size > 2 {
+      met.retain(end => end.run != index)
+      is_gone[index] = true
     }
   }
 
   without(runs, is_gone)
 }
+
+fn count_at(ends: Map<Spot, List<End>>, spot: Spot) -> Int { ends.get(spot)?.size else 0 }
 
 // Where two lines meet in a sharp point, they thin to a fork with a tail. This takes both lines on
 // to the tail's tip, which leaves just a corner.
@@ -35,7 +41,7 @@ pub fn with_points(take runs: List<Run>, skeleton: Skeleton) -> List<Run> {
   for fork in ends.keys() {
     [a, b, c] = copy (ends.get(fork) else continue) else continue
     for (tail, left, right) in [(a, b, c), (b, c, a), (c, a, b)] {
-      if ends.get(tail.opposite().spot(runs))?.size != 1 { continue }
+      if count_at(ends, tail.opposite().spot(runs)) != 1 { continue }
       if not is_point(tail, left, right, runs, skeleton) { continue }
       spots = List.filled_by(runs[tail.run].spots.size, i => tail.spot(runs, index: i))
       is_gone[tail.run] = true
@@ -48,7 +54,8 @@ pub fn with_points(take runs: List<Run>, skeleton: Skeleton) -> List<Run> {
   without(runs, is_gone)
 }
 
-// The tail has to lead away from both lines, and be no longer than their edges take to close in.
+// The tail has to lead away from both lines, taper evenly, and be no longer than their edges take
+// to close in.
 fn is_point(tail: End, left: End, right: End, runs: [Run], skeleton: Skeleton) -> Bool {
   (fork, tip) = (tail.spot(runs), tail.opposite().spot(runs))
   if min(runs[left.run].spots.size, runs[right.run].spots.size) <= runs[tail.run].spots.size {
@@ -61,7 +68,9 @@ fn is_point(tail: End, left: End, right: End, runs: [Run], skeleton: Skeleton) -
 
   // The two radii are only known to the nearest pixel or so.
   narrowing = skeleton.radius_at(fork) - skeleton.radius_at(tip) + 1.5
+  waist = skeleton.radius_at(tail.spot(runs, index: runs[tail.run].spots.size / 2))
   one.dot(other) > 0.0
+    and waist + 1.5 >= (skeleton.radius_at(fork) + skeleton.radius_at(tip)) / 2.0
     and (one + other).unit().dot(back) > 0.8
     and skeleton.distance(fork, tip) <= narrowing / taper + 3.0
 }

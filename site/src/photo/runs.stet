@@ -33,11 +33,21 @@ pub fn ends_of(runs: [Run]) -> Map<Spot, List<End>> {
 
 pub fn runs_in(skeleton: Skeleton) -> List<Run> {
   var mask = copy skeleton.mask
+
+  // How far the whiskers that were cut from a spot reached. Without it, a real branch could be
+  // taken a whisker at a time.
+  var reaches = Map<Spot, F64>()
   loop {
     runs = walked(mask)
-    whiskers = runs.filter_map(run => whisker(run, mask, skeleton))
-    if whiskers.is_empty() { return runs.map(run => trimmed(run, mask, skeleton)) }
-    for spot in whiskers.flatten() { mask.remove(spot) }
+    whiskers = runs.filter_map(run => whisker(run, mask, skeleton, reaches))
+    if whiskers.is_empty() {
+      return runs.map(run => trimmed(run, mask, skeleton, reaches))
+    }
+
+    for Whisker { root, spots, reach } in whiskers {
+      for spot in spots { mask.remove(spot) }
+      reaches[root] = max(reach, reaches.get(root) else 0.0)
+    }
   }
 }
 
@@ -89,35 +99,56 @@ fn followed(start: Spot, next: Spot, mask: Mask, edit unwalked: Mask) -> List<Sp
   }
 }
 
-// A bump or a corner on a line's edge grows a branch that hardly leaves the line. This gives such a
-// branch's pixels, but for its junction.
-fn whisker(run: Run, mask: Mask, skeleton: Skeleton) -> List<Spot>? {
+// A bump or a corner on a line's edge grows a branch that hardly leaves the line.
+data Whisker { root: Spot, spots: List<Spot>, reach: F64 }
+
+fn whisker(run: Run, mask: Mask, skeleton: Skeleton, reaches: Map<Spot, F64>) -> Whisker? {
   root = match (links(mask, run.first()).size, links(mask, run.last()).size) {
     (1, 3..=8) => run.last()
     (3..=8, 1) => run.first()
     else => return none
   }
 
-  radius = skeleton.radius_at(root)
-  reach = radius + max(0.75 * radius, 3.0)
-  if run.spots.any(spot => skeleton.distance(root, spot) + skeleton.radius_at(spot) > reach) {
-    return none
-  }
+  spots = run.spots.filter(spot => spot != root)
+  reach = reach_of(spots, root, skeleton, reaches)
+  if reach > corner_reach(root, skeleton) { none } else { Whisker { root, spots, reach } }
+}
 
-  run.spots.filter(spot => spot != root)
+// How far the ink round some spots reaches from another.
+fn reach_of(spots: [Spot], root: Spot, skeleton: Skeleton, reaches: Map<Spot, F64>) -> F64 {
+  spots
+      .map(
+        spot => skeleton.distance(root, spot) + (reaches.get(spot) else skeleton.radius_at(spot))
+      )
+      .max()
+    else 0.0
+}
+
+// The furthest that a corner of a line reaches from a spot in its middle.
+fn corner_reach(spot: Spot, skeleton: Skeleton) -> F64 {
+  radius = skeleton.radius_at(spot)
+  radius + max(0.5 * radius + 1.5, 3.0)
 }
 
 // A blunt end can thin to a hook that runs out to one of its corners.
-fn trimmed(run: Run, mask: Mask, skeleton: Skeleton) -> Run {
-  from = if links(mask, run.first()).size == 1 { hook(run.spots, skeleton) } else { 0 }
+fn trimmed(run: Run, mask: Mask, skeleton: Skeleton, reaches: Map<Spot, F64>) -> Run {
+  from = if links(mask, run.first()).size == 1 { hook(run.spots, skeleton, reaches) } else { 0 }
   rest = run.spots[from..]
-  cut = if links(mask, run.last()).size == 1 { hook(rest.reversed(), skeleton) } else { 0 }
+  cut = if links(mask, run.last()).size == 1 { hook(rest.reversed(), skeleton, reaches) } else { 0 }
   Run { ..run, spots: rest[..rest.size - cut].list() }
 }
 
-// Along a hook the ink deepens by over half of each step, which it doesn't on a line that tapers.
-fn hook(spots: [Spot], skeleton: Skeleton) -> Int {
-  spots.first_items(30).find_max_by(spot => {
-    skeleton.radius_at(spot) - 0.5 * skeleton.distance(spots[0], spot)
-  }) else 0
+// Along a hook the ink deepens much faster than it does on a line that tapers.
+fn hook(spots: [Spot], skeleton: Skeleton, reaches: Map<Spot, F64>) -> Int {
+  var length = 0.0, best = 0, best_gain = skeleton.radius_at(spots[0])
+  for i in 1..min(spots.size, 30) {
+    length += skeleton.distance(spots[i - 1], spots[i])
+    gain = skeleton.radius_at(spots[i]) - 0.4 * length
+    if gain > best_gain
+        and reach_of(spots[..i], spots[i], skeleton, reaches) <= corner_reach(spots[i], skeleton) {
+      (best, best_gain) = (i, gain)
+    }
+  }
+
+  best
 }

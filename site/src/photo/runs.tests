@@ -27,6 +27,13 @@ test "a line with square ends is one run, which has no hooks" {
   expect skeleton.distance(run.first(), run.last()) > 90.0 - 2.0 * half - 2.0
 }
 
+test "a line that turns back on itself isn't taken for a hook" {
+  var picture = drawn([line([(60, 30), (20, 38)])], thickness: 12.0)
+  draw(edit picture, line([(34, 21), (19, 25), (20, 38)]), thickness: 5.0)
+  skeleton = Skeleton.of(ink_of(picture))
+  expect runs_in(skeleton).any(run => run.spots.any(spot => skeleton.place(spot).x < 24.0))
+}
+
 test "a bump on a line is no branch, but a short tick is" {
   var picture = drawn([line([(100, 100), (700, 100)])])
   fill_box(edit picture, at(200.0, 104.0), at(3.0, 2.0))

@@ -10,17 +10,27 @@ pub data Skeleton { mask: Mask, depths: List<u8> }
 pub fn Skeleton.of(ink: Mask) -> Skeleton {
   var mask = without_pinholes(ink)
   depths = depths_in(mask)
-  if filled_shapes(mask, depths) is some(shapes) {
-    for spot in shapes.spots() {
-      if mask.side_steps().all(step => shapes.has(spot + step)) { mask.remove(spot) }
-    }
-
-    // The rims stay where they are until the lines that meet them have been thinned.
-    thin(edit mask, depths, mask.spots().filter(spot => not shapes.has(spot)))
+  shapes = filled_shapes(mask, depths)
+  for spot in shapes.spots() {
+    if mask.side_steps().all(step => shapes.has(spot + step)) { mask.remove(spot) }
   }
 
+  // Rims and ridges stay until the rest has gone, or a rim would be dented and a taper worn short.
+  slopes = mask.spots().filter(spot => not shapes.has(spot) and not is_ridge(spot, mask, depths))
+  thin(edit mask, depths, slopes)
   thin(edit mask, depths, mask.spots())
   Skeleton { mask, depths }
+}
+
+// Whether the ink gets little or no deeper from here, whichever way you go. A rough edge doesn't
+// count.
+fn is_ridge(spot: Spot, mask: Mask, depths: [u8]) -> Bool {
+  if depths[spot] < 2 * side_step { return false }
+  for i, step in mask.steps() {
+    if depths[spot + step] > Int(depths[spot]) + 1 + i % 2 { return false }
+  }
+
+  true
 }
 
 pub fn Skeleton.place(self, spot: Spot) -> Vector { @mask.middle_of(spot) }

@@ -42,7 +42,7 @@ test "a pinhole is filled, but not a gap at the picture's edge or a wider hole" 
     == [false, true, false, false]
 }
 
-fn patch_count(take mask: Mask) -> Int {
+pub fn patch_count(take mask: Mask) -> Int {
   var count = 0
   for spot in mask.spots() {
     if mask.has(spot) and mask.take_patch(spot).size > 0 { count += 1 }
