@@ -1,0 +1,55 @@
+// From a picture and its controls to a drawing, or the reason that there's none.
+import /site/src/input/outline { Unreadable, fitted }
+import /site/src/rules/drawing { Drawing, most_points }
+import ./frame { Flaw, Frame, PageShape }
+import ./ink { Contrast, Specks, ink_in, remove_specks }
+import ./lines { lines_in }
+import ./nearness { Line, in_pixels }
+import ./picture { Picture }
+
+pub data Controls {
+  frame: Frame,
+  shape: PageShape = :as_seen,
+  contrast: Contrast = 25,
+  specks: Specks = 6,
+}
+
+pub type Refusal = flawed(Flaw) | no_lines | too_many_points
+
+pub type Outcome = traced(Drawing) | refused(Refusal)
+
+pub data Tracing { outcome: Outcome, speck_count: Int }
+
+pub fn trace_picture(picture: Picture, controls: Controls) -> Tracing {
+  if controls.frame.flaw() is some(flaw) {
+    return Tracing { outcome: :refused(:flawed(flaw)), speck_count: 0 }
+  }
+
+  (lines, speck_count) = lines_of(picture, controls)
+  Tracing { outcome: outcome_of(lines, controls), speck_count }
+}
+
+// The lines before they're straightened, and how many specks were left out.
+fn lines_of(picture: Picture, controls: Controls) -> (List<Line>, Int) {
+  var ink = ink_in(picture, controls.frame, controls.contrast)
+  speck_count = remove_specks(edit ink, controls.specks)
+  (lines_in(ink), speck_count)
+}
+
+fn outcome_of(lines: [Line], controls: Controls) -> Outcome {
+  claim if result is :traced(drawing) { drawing.point_count() <= most_points }
+
+  outlines = lines.map(line => controls.frame.straightened(in_pixels(line), controls.shape))
+
+  // One dot by itself can't be enlarged, so it's no line.
+  drawing = Drawing { strokes: fitted(outlines) catch Unreadable(_) { return :refused(:no_lines) } }
+  if drawing.point_count() > most_points { :refused(:too_many_points) } else { :traced(drawing) }
+}
+
+pub fn Refusal.advice(self) -> Text {
+  match self {
+    :flawed(flaw) => "The frame is {flaw.name}. Put each corner on its own corner of the page."
+    :no_lines => "No lines were found. Try lowering Contrast or Specks, or widening the frame."
+    :too_many_points => "That has more than {most_points.with_commas()} points. Try raising Contrast or Specks, or tightening the frame."
+  }
+}
