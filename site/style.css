@@ -353,6 +353,7 @@ dialog.import footer .end { margin-inline-start: auto }
 }
 
 .import-preview {
+  position: relative;
   display: grid;
   place-content: center;
   gap: 0.3rem;
@@ -372,6 +373,58 @@ dialog.import footer .end { margin-inline-start: auto }
 
 .import-preview p { margin: 0; font-size: 0.85rem }
 .import-options { display: flex; flex-wrap: wrap; gap: 0.5rem 1.5rem }
+.import-preview.out-of-date > :not(.working) { opacity: 0.35 }
+
+/* It lies over the preview, so that nothing moves under the pointer when it comes and goes. */
+.import-preview .working {
+  position: absolute;
+  inset: 50% 0.5rem auto;
+  z-index: 1;
+  width: fit-content;
+  margin: auto;
+  padding: 0.4rem 0.7rem;
+  border-radius: var(--radius);
+  background: var(--card);
+  translate: 0 -50%;
+}
+
+.working .spinner { display: inline-block; margin-inline-end: 0.5rem; vertical-align: middle }
+
+/* Tracing a picture */
+
+dialog.import.with-picture { --picture-height: max(100dvh - 24rem, 12rem); width: min(66rem, 100vw - 2rem) }
+.with-picture .import-preview { min-height: 17rem }
+.with-picture .import-preview svg { height: min(var(--picture-height) - 2rem, 21rem) }
+
+/* The padding is for the corners' handles. */
+.picture-pane {
+  display: grid;
+  place-items: center;
+  padding: 22px;
+  border-radius: var(--radius);
+  background: var(--mat);
+}
+
+.framed {
+  position: relative;
+  width: min(100%, var(--picture-height) * var(--shape));
+  aspect-ratio: var(--shape);
+  user-select: none;
+}
+
+.framed > :is(img, svg) { position: absolute; width: 100%; height: 100%; pointer-events: none }
+.framed > img { background: white }
+
+.picture-controls {
+  display: grid;
+  grid-template-columns: repeat(auto-fit, minmax(8rem, 1fr));
+  align-items: center;
+  gap: 0.5rem 1.25rem;
+}
+
+.picture-controls label { align-self: start }
+
+@media print { .picture-pane { display: none } }
 
 /* Narrow screens */
 

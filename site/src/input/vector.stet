@@ -18,7 +18,9 @@ pub fn Vector.times(self, other: Vector) -> Vector { Vector { x: @x * other.x, y
 pub fn Vector.over(self, other: Vector) -> Vector { Vector { x: @x / other.x, y: @y / other.y } }
 
 // The same direction with a length of 1, if it has a direction.
-pub fn Vector.unit(self) -> Vector { if self == Vector {} { self } else { self / @length() } }
+pub fn Vector.unit(self) -> Vector {
+  if self == Vector {} { self } else { self / @length() }
+}
 
 // Turns it clockwise, since y points down.
 pub fn Vector.turned(self, angle: F64) -> Vector {

@@ -81,10 +81,13 @@ fn clear_of_others(end: End, ends: [End], runs: [Run], skeleton: Skeleton) -> In
     is_clear = ends.all(other => {
       beside = other.spot(runs, index: min(index, runs[other.run].spots.size - 1))
       other == end
-        or skeleton.distance(spot, beside) > skeleton.radius_at(spot) + skeleton.radius_at(beside) + 2.0
+        or skeleton.distance(spot, beside)
+          > skeleton.radius_at(spot) + skeleton.radius_at(beside) + 2.0
     })
 
-    if is_clear { return min(index + (skeleton.radius_at(spot) / 2.0).to_int_clamped(), most) }
+    if is_clear {
+      return min(index + (skeleton.radius_at(spot) / 2.0).to_int_clamped(), most)
+    }
   }
 
   most

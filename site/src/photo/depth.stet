@@ -13,7 +13,9 @@ const filled_depth = 18 * side_step
 // For each cell, the distance to the nearest pixel that isn't in the mask.
 pub fn depths_in(mask: Mask) -> List<u8> { distances(mask, mask.cells.map(cell => cell * 255)) }
 
-fn distances_to(mask: Mask) -> List<u8> { distances(mask, mask.cells.map(cell => 255 - cell * 255)) }
+fn distances_to(mask: Mask) -> List<u8> {
+  distances(mask, mask.cells.map(cell => 255 - cell * 255))
+}
 
 // Spreads out from the cells that are 0, in a sweep down the picture and another back up.
 fn distances(mask: Mask, take cells: List<u8>) -> List<u8> {

@@ -14,7 +14,7 @@ pub data Controls {
   specks: Specks = 6,
 }
 
-pub type Refusal = flawed(Flaw) | no_lines | too_many_points
+pub type Refusal = flawed(Flaw) | no_lines | too_many_points | no_tracer
 
 pub type Outcome = traced(Drawing) | refused(Refusal)
 
@@ -51,5 +51,7 @@ pub fn Refusal.advice(self) -> Text {
     :flawed(flaw) => "The frame is {flaw.name}. Put each corner on its own corner of the page."
     :no_lines => "No lines were found. Try lowering Contrast or Specks, or widening the frame."
     :too_many_points => "That has more than {most_points.with_commas()} points. Try raising Contrast or Specks, or tightening the frame."
+    :no_tracer =>
+      "The tracer couldn't be loaded. Check your connection, and open the picture again."
   }
 }

@@ -1,14 +1,21 @@
-// Brings in a drawing as pasted coordinates or SVG, or from a file of either.
+// Brings in a drawing as pasted coordinates or SVG, from a file of either, or by tracing a picture.
 import uploads
 import widgets/dialog
 import /site/src/input/coordinates
 import /site/src/input/outline { Unreadable }
 import /site/src/input/svg { Imported }
+import /site/src/lightbox
+import /site/src/photo/decoding { picture_in, starts_as_picture }
+import /site/src/photo/tracing { Controls, Tracing }
 import /site/src/rules/drawing { board }
 import /site/src/studio
+import ./picture_pane { PictureControls, PicturePane }
 import ./shapes { Box, Lines, view_box }
 
-const largest_file = 4_000_000
+const largest_text = 4_000_000
+const largest_picture = 25_000_000
+
+const file_kinds = "image/jpeg,image/png,.svg,.txt,.csv"
 
 const example =
   "# A house, and then its door\n0,40 0,100 80,100 80,40 40,0 0,40\n30,100 30,65 50,65 50,100"
@@ -34,18 +41,50 @@ pub action open_files(files: List<File>) {
 
   // Saved coordinates have commas between their numbers.
   @has_decimal_commas = false
-  if Files.size(file) > largest_file {
-    @file_problem = "{Files.name(file)} is over 4 MB, which is too large."
-  } else if await Files.read_text(file) is some(contents) {
-    @text = contents
+  start = await Files.read_bytes(Files.slice(file, 0, 512)) else []
+  problem = if starts_as_picture(start) {
+    await open_picture(file)
   } else {
-    @file_problem = "{Files.name(file)} isn't an SVG or a text file of coordinates."
+    await open_text(file, start)
   }
+
+  @file_problem = problem.map(it => "{Files.name(file)} {it}.")
+}
+
+// These two return what's wrong with the file, if anything is.
+fn open_picture(file: File) -> Text? {
+  if Files.size(file) > largest_picture { return "is over 25 MB, which is too large" }
+  lightbox.show(file, await picture_in(file) else return "is damaged, so it can't be opened")
+  none
+}
+
+fn open_text(file: File, start: [u8]) -> Text? {
+  if Files.content_type(file) is "image/jpeg" | "image/png" {
+    return "is damaged, or isn't really a JPEG or a PNG"
+  }
+
+  // Its kind comes before its size, or a large photo of the wrong kind would seem just too large.
+  other_kind = "isn't a JPEG, a PNG, an SVG or a text file of coordinates"
+  if start.has(0) or start.starts_with("%PDF") { return other_kind }
+  if Files.size(file) > largest_text { return "is over 4 MB, which is too large" }
+  @text = await Files.read_text(file) else return other_kind
+  lightbox.clear()
+  none
 }
 
 fn try_example() {
   @text = example
   @has_decimal_commas = false
+}
+
+fn adjust(controls: Controls) {
+  @file_problem = none
+  lightbox.set_controls(controls)
+}
+
+fn remove_picture() {
+  @file_problem = none
+  lightbox.clear()
 }
 
 type Reading = nothing | refused(Text) | found(Imported)
@@ -67,78 +106,125 @@ fn reading_of(text: Str, is_y_up: Bool, has_decimal_commas: Bool) -> Reading {
   :found(imported)
 }
 
+fn traced_reading(tracing: Tracing?) -> Reading {
+  match tracing?.outcome {
+    none => :nothing
+    some(:traced(drawing)) => :found(Imported { drawing, left_out: 0 })
+    some(:refused(refusal)) => :refused(refusal.advice())
+  }
+}
+
 pub view ImportDialog() {
+  live has_picture = lightbox.file is not none
   live reading = if @file_problem is some(problem) {
     Reading.refused(problem)
+  } else if @has_picture {
+    traced_reading(lightbox.tracing)
   } else {
     reading_of(@text, @is_y_up, @has_decimal_commas)
   }
 
+  live speck_count = if @file_problem is none { lightbox.tracing?.speck_count else 0 } else { 0 }
+  live is_out_of_date = open_files.running or (@file_problem is none and lightbox.is_out_of_date)
+
   fn accept() {
+    if @is_out_of_date { return }
     :found(imported) = @reading else return
     studio.replace_drawing(imported.drawing)
     @is_open = false
   }
 
-  <dialog.Dialog class="import" aria-label="Paste or open a drawing" on.close={@is_open = false}>
+  <dialog.Dialog
+    class="import"
+    class.with-picture={@has_picture}
+    aria-label="Paste or open a drawing"
+    on.close={@is_open = false}
+  >
     <form on.submit={accept()}>
       <h2>"Paste or open a drawing"</h2>
-      <p class="muted">
-        "Put each stroke on a line, as x,y pairs in any units. Two columns from a spreadsheet work"
-        " too, with a blank row between strokes, and so does an SVG. To keep seams out of a box,"
-        " add a line with two of its corners, such as “protect 30,65 50,100”."
-      </p>
+      if not @has_picture {
+        <p class="muted">
+          "Open a photo of a drawing on paper, and it's traced. Or put each stroke on a line, as x,y"
+          " pairs in any units. Two columns from a spreadsheet work too, with a blank row between"
+          " strokes, and so does an SVG. To keep seams out of a box, add a line with two of its"
+          " corners, such as “protect 30,65 50,100”."
+        </p>
+      }
       <uploads.DropZone class="import-panes" on.files={open_files(value)}>
-        <textarea
-          aria-label="Coordinates"
-          autofocus
-          spellcheck="false"
-          placeholder={example}
-          value={edit @text}
-          on.input={@file_problem = none}
-        ></textarea>
-        <Preview reading={@reading}/>
+        if lightbox.file is some(file) and lightbox.controls is some(controls) {
+          <PicturePane file={file} frame={controls.frame}/>
+        } else {
+          <textarea
+            aria-label="Coordinates"
+            autofocus
+            spellcheck="false"
+            placeholder={example}
+            value={edit @text}
+            on.input={@file_problem = none}
+          ></textarea>
+        }
+        <Preview reading={@reading} speck_count={@speck_count} is_out_of_date={@is_out_of_date}/>
       </uploads.DropZone>
-      <div class="import-options">
-        <label>
-          <input type="checkbox" checked={edit @is_y_up} disabled={is_svg(@text)}/>
-          "y points up, as on a graph"
-        </label>
-        <label>
-          <input type="checkbox" checked={edit @has_decimal_commas} disabled={is_svg(@text)}/>
-          "Commas are decimal points"
-        </label>
-      </div>
+      if lightbox.controls is some(controls) {
+        <PictureControls
+          controls={controls}
+          on.adjust={adjust(value)}
+          on.remove={remove_picture()}
+        />
+      } else {
+        <div class="import-options">
+          <label>
+            <input type="checkbox" checked={edit @is_y_up} disabled={is_svg(@text)}/>
+            "y points up, as on a graph"
+          </label>
+          <label>
+            <input type="checkbox" checked={edit @has_decimal_commas} disabled={is_svg(@text)}/>
+            "Commas are decimal points"
+          </label>
+        </div>
+      }
       <footer>
-        <uploads.FileButton accept=".svg,.txt,.csv" multiple={false} on.files={open_files(value)}>
+        <uploads.FileButton accept={file_kinds} multiple={false} on.files={open_files(value)}>
           "Open a file"
         </uploads.FileButton>
         <button type="button" class="end" on.click={@is_open = false}>"Cancel"</button>
-        <button class="primary" disabled={@reading is not :found(_)}>"Replace the drawing"</button>
+        <button class="primary" disabled={@is_out_of_date or @reading is not :found(_)}>
+          "Replace the drawing"
+        </button>
       </footer>
     </form>
   </dialog.Dialog>
 }
 
-view Preview(reading: Reading) {
-  <div class="import-preview" role="status">
-    match reading {
-      :nothing => <button type="button" class="link" on.click={try_example()}>
-        "Try the example"
-      </button>
-      :refused(reason) => <p class="danger">{reason}</p>
-      :found(Imported { drawing, left_out }) => {
-        <svg viewBox={view_box(board)} aria-hidden="true">
-          for i, zone in drawing.zones key i { <Box class="zone" box={zone}/> }
-          <Lines class="ink" lines={drawing.segments()}/>
-        </svg>
-        <p>
-          "{drawing.strokes.size.with_noun("stroke", "strokes")}, {drawing.point_count().with_noun("point", "points")}"
-        </p>
-        if left_out > 0 {
-          <p class="warning">{svg.left_out_notice(left_out)}</p>
-        }
-      }
+view Preview(reading: Reading, speck_count: Int, is_out_of_date: Bool) {
+  <div class="import-preview" class.out-of-date={is_out_of_date} role="status">
+    if is_out_of_date {
+      <p class="working"><span class="spinner"></span>"Working… This preview is out of date."</p>
+    }
+    <Result reading={reading} offers_example={not is_out_of_date}/>
+    if speck_count > 0 {
+      <p>"{speck_count.with_noun("speck was", "specks were")} left out."</p>
     }
   </div>
+}
+
+view Result(reading: Reading, offers_example: Bool) {
+  match reading {
+    :nothing => if offers_example {
+      <button type="button" class="link" on.click={try_example()}>"Try the example"</button>
+    }
+    :refused(reason) => <p class="danger">{reason}</p>
+    :found(Imported { drawing, left_out }) => {
+      <svg viewBox={view_box(board)} aria-hidden="true">
+        for i, zone in drawing.zones key i { <Box class="zone" box={zone}/> }
+        <Lines class="ink" lines={drawing.segments()}/>
+      </svg>
+      <p>
+        "{drawing.strokes.size.with_noun("stroke", "strokes")}, {drawing.point_count().with_noun("point", "points")}"
+      </p>
+      if left_out > 0 {
+        <p class="warning">{svg.left_out_notice(left_out)}</p>
+      }
+    }
+  }
 }

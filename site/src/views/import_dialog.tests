@@ -9,7 +9,7 @@ fn with_dialog_open() -> BrowserTab {
   tab
 }
 
-fn said(tab: BrowserTab) -> List<Text> { tab.texts(css(".import-preview p")) }
+pub fn said(tab: BrowserTab) -> List<Text> { tab.texts(css(".import-preview p")) }
 
 test "pasted coordinates replace the drawing, and that can be undone" {
   tab = with_dialog_open()
@@ -139,12 +139,12 @@ test "the example is the same house if decimal commas were on" {
   expect said(tab) == ["2 strokes, 10 points"] and not tab.is_checked(decimal_commas)
 }
 
-test "a photo is refused, and earlier text can't be taken for it" {
+test "a damaged photo is refused, and earlier text can't be taken for it" {
   tab = with_dialog_open()
   tab.type("Coordinates", "0,0 1,1")
   tab.add_file("cat.png", "image/png", [0x89, 0x50, 0xff])
   tab.drop_files(css(".import-panes"), ["cat.png"])
-  expect said(tab) == ["cat.png isn't an SVG or a text file of coordinates."]
+  expect said(tab) == ["cat.png is damaged, or isn't really a JPEG or a PNG."]
   expect tab.is_disabled("Replace the drawing")
 }
 

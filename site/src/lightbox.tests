@@ -1,0 +1,178 @@
+import test_tabs { BrowserTab, becomes_true, css, open_tab, wait }
+import ./helpers { shown_points, summary }
+import ./photo/files { jpeg, png }
+import ./photo/sketch { oblong }
+import ./views/import_dialog { said }
+
+with test_tabs
+
+const replace_it = "Replace the drawing"
+const working = "Working… This preview is out of date."
+
+// What the preview says once it's up to date.
+pub fn settled(tab: BrowserTab) -> List<Text> {
+  expect becomes_true(10s, () => not said(tab).has(working))
+  said(tab)
+}
+
+fn choose(tab: BrowserTab, name: Str, bytes: [u8], kind: Str = "") {
+  tab.add_file(name, kind, bytes)
+  tab.type(css("dialog input[type=file]"), name)
+}
+
+pub fn with_picture(bytes: [u8]) -> BrowserTab {
+  tab = open_tab("/")
+  tab.click("Paste or open")
+  choose(tab, "page", bytes)
+  _ = settled(tab)
+  tab
+}
+
+// Replaces the drawing, and checks that it's 120 cm wide and within 2% of this tall.
+pub fn comes_to(tab: BrowserTab, height: F64) -> Bool {
+  tab.click(replace_it)
+  size = summary(tab)[1]
+  (size.strip_prefix("120 × ")?.cut(' ').0.to_float() else 0.0).is_near(height, 0.02 * height)
+}
+
+test "case 1: the oblong is traced from a PNG, a transparent one and a large JPEG" {
+  set_time_limit(120s)
+  tab = with_picture(match each("white", "clear", "large") {
+    "white" => png(oblong())
+    "clear" => png(oblong(), is_clear: true)
+    else => jpeg(oblong(scale: 5, thickness: 20.0))
+  })
+
+  expect said(tab) == ["1 stroke, 5 points"]
+  expect comes_to(tab, 60.0) and summary(tab)[0] == "14 sheets of A4"
+}
+
+test "case 1: a JPEG is turned as its camera recorded" {
+  tab = with_picture(jpeg(oblong(), orientation: 6))
+  box = tab.bounding_box(css(".framed img"))
+  expect (box.height / box.width).is_near(800.0 / 600.0, 0.01) and comes_to(tab, 240.0)
+}
+
+test "case 2: too high a contrast finds no lines" {
+  tab = with_picture(png(sketch.oblong_on_fading_paper()))
+  tab.type("Contrast", "70")
+  expect settled(tab)
+    == ["No lines were found. Try lowering Contrast or Specks, or widening the frame."]
+  expect tab.is_disabled(replace_it)
+  tab.type("Contrast", "25")
+  expect settled(tab) == ["1 stroke, 5 points"] and comes_to(tab, 60.0)
+}
+
+test "case 3: the preview says how many specks were left out" {
+  tab = with_picture(png(sketch.oblong_with_specks()))
+  expect said(tab) == ["1 stroke, 5 points", "3 specks were left out."]
+  tab.type("Specks", "4")
+  expect settled(tab) == ["1 stroke, 5 points", "3 specks were left out."]
+  tab.type("Specks", "3")
+  expect settled(tab) is [only] and only.starts_with("4 strokes") and comes_to(tab, 88.4)
+}
+
+test "case 7: a picture of specks is refused, and so is a damaged one" {
+  set_time_limit(120s)
+  tab = with_picture(png(sketch.dotted()))
+  expect said(tab)[0].starts_with("No lines") and said(tab)[1] == "40,000 specks were left out."
+  tab.type("Specks", "0")
+  expect settled(tab) == [
+    "That has more than 30,000 points. Try raising Contrast or Specks, or tightening the frame.",
+  ]
+  expect tab.is_disabled(replace_it)
+  choose(tab, "cut.png", png(oblong())[..20], kind: "image/png")
+  expect settled(tab) == ["cut.png is damaged, so it can't be opened."]
+  expect tab.is_disabled(replace_it) and tab.stored_keys(:local).is_empty()
+  expect summary(tab) == ["20 sheets of A4", "120 × 87.5 cm on landscape sheets"]
+}
+
+test "case 8: a tracing is kept, undone, saved and opened like any drawing" {
+  tab = open_tab("/")
+  tab.click("Paste or open")
+  tab.type("Coordinates", "0,0 0,120 120,120")
+  tab.click(replace_it)
+  tab.add_file("oblong.png", "image/png", png(oblong()))
+  tab.drop_files(css(".mat"), ["oblong.png"])
+  traced = settled(tab)
+  tab.click(replace_it)
+
+  // The picture would be far longer than this.
+  expect tab.stored_keys(:local) == ["drawing"]
+    and (tab.stored(:local, "drawing") else "").size < 600
+  tab.reload()
+  expect summary(tab)[1].starts_with("120 × 60 cm")
+  tab.click("New")
+  tab.click("Previous drawing")
+  expect summary(tab)[1].starts_with("120 × 120 cm")
+  tab.click("Undo")
+  expect shown_points(tab).sorted() == [(6, 18), (6, 18), (6, 72), (114, 18), (114, 72)]
+  tab.click("Save coordinates")
+  tab.click("Paste or open")
+  choose(tab, "drawing.txt", tab.downloads()[0].body)
+  expect settled(tab) == traced and comes_to(tab, 60.0) and summary(tab)[0] == "14 sheets of A4"
+}
+
+test "a preview that's out of date says so, and can't be taken" {
+  tab = with_picture(png(sketch.oblong_with_specks()))
+  tab.type("Specks", "3")
+  expect said(tab)[0] == working and tab.is_disabled(replace_it)
+  tab.press_in("Specks", "enter")
+  expect summary(tab)[0] == "20 sheets of A4"
+
+  // This change, or this picture, comes before, during or after the tracing of the last.
+  wait(each(50ms, 105ms, 1s))
+  if each(true, false) { tab.type("Specks", "5") } else { choose(tab, "other", png(oblong())) }
+  expect settled(tab)[0] == "1 stroke, 5 points"
+  previewed = tab.attribute(css(".import-preview .ink"), "d")
+  tab.click(replace_it)
+  expect tab.attribute(css(".drawn .ink"), "d") == previewed
+}
+
+test "a picture takes the place of the text until it's removed, or another file replaces it" {
+  tab = open_tab("/")
+  tab.click("Paste or open")
+  tab.type("Coordinates", "0,0 1,1")
+  choose(tab, "first", png(oblong()))
+  expect settled(tab) == ["1 stroke, 5 points"]
+  expect tab.count(css("dialog :is(textarea, [type=checkbox])")) == 0
+  tab.type("Contrast", "40")
+  tab.type("Specks", "9")
+  tab.press("escape")
+  tab.click("Paste or open")
+  expect tab.value("Contrast") == "40"
+  choose(tab, "second", png(oblong()))
+  expect settled(tab) == ["1 stroke, 5 points"]
+  expect tab.value("Contrast") == "25" and tab.value("Specks") == "6"
+  if each(true, false) { tab.click("Remove picture") } else { choose(tab, "line.txt", "0,0 1,1") }
+  expect settled(tab) == ["1 stroke, 2 points"] and tab.value("Coordinates") == "0,0 1,1"
+  expect tab.count(css("dialog [type=checkbox]")) == 2 and tab.count(css("dialog img")) == 0
+}
+
+fn padded(take bytes: List<u8>, size: Int) -> List<u8> {
+  bytes.grow_to(size, ' ')
+  bytes
+}
+
+test "a picture can have 25 MB, and text still 4" {
+  set_time_limit(120s)
+  tab = with_picture(padded(png(oblong()), 25_000_000))
+  expect said(tab) == ["1 stroke, 5 points"]
+  choose(tab, "a.png", padded(png(oblong()), 25_000_001))
+  expect settled(tab) == ["a.png is over 25 MB, which is too large."]
+    and tab.is_disabled(replace_it)
+  choose(tab, "a.txt", padded("0,0 1,1".bytes.list(), 4_000_001))
+  expect settled(tab) == ["a.txt is over 4 MB, which is too large."]
+}
+
+test "a file that's cut short or of another kind is refused, and the picture is kept" {
+  tab = with_picture(png(oblong()))
+  whole = each(png(oblong()), jpeg(oblong()))
+  choose(tab, "half", whole[..whole.size / 2])
+  expect settled(tab) == ["half is damaged, so it can't be opened."]
+  choose(tab, "a.heic", padded(concat([[0, 0, 0, 24], "ftypheic"]), 4_000_001), kind: "image/heic")
+  expect settled(tab) == ["a.heic isn't a JPEG, a PNG, an SVG or a text file of coordinates."]
+  expect tab.is_disabled(replace_it)
+  tab.type("Specks", "7")
+  expect settled(tab) == ["1 stroke, 5 points"] and tab.is_enabled(replace_it)
+}
