@@ -117,7 +117,7 @@ aside :is(h2, p) { margin: 0 }
     var(--mat);
 }
 
-svg :is(.ink, .tile, .zone) { vector-effect: non-scaling-stroke }
+svg :is(.ink, .tile, .zone, .sides) { vector-effect: non-scaling-stroke }
 
 .ink {
   fill: none;
@@ -137,7 +137,8 @@ svg :is(.ink, .tile, .zone) { vector-effect: non-scaling-stroke }
 .toolbar { display: flex; flex-wrap: wrap; align-items: center; gap: 0.4rem; margin-bottom: 0.6rem }
 .toolbar .end { margin-inline-start: auto }
 .toolbar .icon[aria-pressed=true] { background: var(--primary); color: var(--primary-foreground) }
-.hint { margin: 0.5rem 0 0; font-size: 0.85rem; color: var(--muted-foreground) }
+.hints { display: flex; flex-wrap: wrap; justify-content: space-between; gap: 0 1.5rem }
+.hints p { margin: 0.5rem 0 0; font-size: 0.85rem; color: var(--muted-foreground) }
 [role=menuitem] small { margin-inline-start: auto; padding-inline-start: 1.5rem }
 
 .board {
@@ -392,9 +393,15 @@ dialog.import footer .end { margin-inline-start: auto }
 
 /* Tracing a picture */
 
-dialog.import.with-picture { --picture-height: max(100dvh - 24rem, 12rem); width: min(66rem, 100vw - 2rem) }
-.with-picture .import-preview { min-height: 17rem }
-.with-picture .import-preview svg { height: min(var(--picture-height) - 2rem, 21rem) }
+dialog.import.with-picture {
+  --picture-height: max(100dvh - 25rem, 12rem);
+  --preview-height: min(var(--picture-height) - 2rem, 21rem);
+  width: min(66rem, 100vw - 2rem);
+}
+
+/* It has room for all that it may say, or the dialog would move while a corner was being dragged. */
+.with-picture .import-preview { min-height: calc(var(--preview-height) + 4.75rem) }
+.with-picture .import-preview svg { height: var(--preview-height) }
 
 /* The padding is for the corners' handles. */
 .picture-pane {
@@ -406,6 +413,7 @@ dialog.import.with-picture { --picture-height: max(100dvh - 24rem, 12rem); width
 }
 
 .framed {
+  --frame: var(--protect);
   position: relative;
   width: min(100%, var(--picture-height) * var(--shape));
   aspect-ratio: var(--shape);
@@ -414,6 +422,27 @@ dialog.import.with-picture { --picture-height: max(100dvh - 24rem, 12rem); width
 
 .framed > :is(img, svg) { position: absolute; width: 100%; height: 100%; pointer-events: none }
 .framed > img { background: white }
+
+/* On a layer of its own, the frame can move without the photo being drawn again. */
+.framed > svg { overflow: visible; will-change: transform }
+.framed .outside { fill: rgb(0 0 0 / 0.5); fill-rule: evenodd }
+.framed .sides { fill: none; stroke: var(--frame); stroke-width: 2 }
+.framed.flawed { --frame: var(--cut) }
+
+.framed .handle {
+  position: absolute;
+  width: 44px;
+  height: 44px;
+  padding: 0;
+  border-radius: 50%;
+  background: radial-gradient(#0000 7px, white 8px 9px, var(--frame) 10px 13px, #0000 14px);
+  translate: -50% -50%;
+  cursor: grab;
+  touch-action: none;
+  will-change: transform;
+}
+
+.framed .handle:focus-visible { outline: 2px solid white; outline-offset: -6px }
 
 .picture-controls {
   display: grid;
@@ -440,6 +469,7 @@ dialog.import.with-picture { --picture-height: max(100dvh - 24rem, 12rem); width
   .top hgroup p, .tool-name, .step-number { display: none }
   .toolbar .end { margin-inline-start: 0 }
   .board { width: calc(100% - 0.75rem); margin: 0.4rem 0 }
+  dialog.import.with-picture { --preview-height: 9rem }
   .sliding-grid { height: 21rem }
   .spread > section { grid-template-rows: 2rem 18rem }
 }

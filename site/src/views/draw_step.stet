@@ -74,7 +74,10 @@ pub view DrawStep() {
   <uploads.DropZone on.files={import_dialog.open_files(value)}>
     <div class="mat"><Board tool={@tool} is_mirrored={@is_mirrored}/></div>
   </uploads.DropZone>
-  <p class="hint">{@tool.hint}</p>
+  <div class="hints">
+    <p class="hint">{@tool.hint}</p>
+    <p>"Drawn it on paper? " <b>"Paste or open"</b> " traces a photo of it."</p>
+  </div>
   if import_dialog.is_open { <ImportDialog/> }
 }
 

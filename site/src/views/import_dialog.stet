@@ -142,7 +142,12 @@ pub view ImportDialog() {
   >
     <form on.submit={accept()}>
       <h2>"Paste or open a drawing"</h2>
-      if not @has_picture {
+      if @has_picture {
+        <p class="muted">
+          "Drag the four corners onto the page's, and choose its shape to straighten it."
+          <span class="wide-only">" The arrow keys move a corner too, and further with Shift."</span>
+        </p>
+      } else {
         <p class="muted">
           "Open a photo of a drawing on paper, and it's traced. Or put each stroke on a line, as x,y"
           " pairs in any units. Two columns from a spreadsheet work too, with a blank row between"
@@ -152,7 +157,11 @@ pub view ImportDialog() {
       }
       <uploads.DropZone class="import-panes" on.files={open_files(value)}>
         if lightbox.file is some(file) and lightbox.controls is some(controls) {
-          <PicturePane file={file} frame={controls.frame}/>
+          <PicturePane
+            file={file}
+            frame={controls.frame}
+            on.move={adjust(Controls { ..controls, frame: value })}
+          />
         } else {
           <textarea
             aria-label="Coordinates"
