@@ -52,7 +52,30 @@ const quantum = 16
 // `orientation` is Exif's, in which 6 is a quarter turn clockwise. The sides have to be multiples
 // of 8. Every Huffman code is a symbol's own place, in 8 bits.
 pub fn jpeg(picture: Picture, orientation: u8 = 1) -> List<u8> {
-  exif: List<u8> = [0, 0, 'M', 'M', 0, 42, 0, 0, 0, 8, 0, 1, 1, 18, 0, 3, 0, 0, 0, 1, 0, orientation]
+  exif: List<u8> = [
+    0,
+    0,
+    'M',
+    'M',
+    0,
+    42,
+    0,
+    0,
+    0,
+    8,
+    0,
+    1,
+    1,
+    18,
+    0,
+    3,
+    0,
+    0,
+    0,
+    1,
+    0,
+    orientation,
+  ]
   var frame: List<u8> = [8]
   frame.put_be16(u16(picture.height))
   frame.put_be16(u16(picture.width))
@@ -121,7 +144,10 @@ fn waves_in(block: [u8]) -> List<Int> {
   order = List.filled_by(if block.all(it => it == block[0]) { 1 } else { 64 }, i => (i % 8, i / 8))
   order.sorted_by(((u, v)) => (u + v, if (u + v) % 2 == 0 { u } else { v })).map(((u, v)) => {
     var sum = 0.0
-    for i, grey in block { sum += (F64(grey) - 128.0) * basis[u * 8 + i % 8] * basis[v * 8 + i / 8] }
+    for i, grey in block {
+      sum += (F64(grey) - 128.0) * basis[u * 8 + i % 8] * basis[v * 8 + i / 8]
+    }
+
     (sum / F64(quantum)).round().to_int_clamped()
   })
 }

@@ -20,19 +20,36 @@ fn is_dark(grey: u8, paper: u8, contrast: Contrast) -> Bool {
 }
 
 pub fn ink_in(picture: Picture, frame: Frame, contrast: Contrast) -> Mask {
+  claim every pixel: Point {
+    if result.includes(pixel) { frame.has(pixel) }
+  }
+
   paper = paper_of(picture, frame, contrast)
   columns = picture.width.ceil_div(square)
   var ink = Mask.empty(picture.width, picture.height)
   for y in 0..picture.height {
+    invariant is_framed(ink, frame)
+
     for x in 0..picture.width {
+      invariant is_framed(ink, frame)
+
       if is_dark(picture.grey_at(x, y), paper[y / square * columns + x / square], contrast)
           and frame.has(Point { x, y }) {
+        prove ink.pixel(ink.spot(x, y)) == Point { x, y }
         ink.add(ink.spot(x, y))
       }
     }
   }
 
+  prove every pixel: Point {
+    if ink.covers(pixel) { ink.pixel(ink.spot(pixel.x, pixel.y)) == pixel }
+  }
+
   ink
+}
+
+spec fn is_framed(ink: Mask, frame: Frame) -> Bool {
+  every spot in 0..ink.cells.size { ink.cells[spot] == 0 or frame.has(ink.pixel(spot)) }
 }
 
 // The paper's brightness in each square, which is that of the brightest square there or next to it.
@@ -101,6 +118,8 @@ fn brightness(picture: Picture, frame: Frame, column: Int, row: Int) -> u8 {
 
 // Returns how many there were.
 pub fn remove_specks(edit ink: Mask, specks: Specks) -> Int {
+  claim ink.is_within(old ink)
+
   var unseen = copy ink, count = 0
   for start in 0..unseen.cells.size {
     if not unseen.has(start) { continue }

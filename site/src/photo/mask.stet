@@ -29,8 +29,22 @@ pub fn Mask.has(self, spot: Spot) -> Bool { @cells[spot] != 0 }
 pub fn Mask.add(edit self, spot: Spot) { @cells[spot] = 1 }
 pub fn Mask.remove(edit self, spot: Spot) { @cells[spot] = 0 }
 
+pub spec fn Mask.includes(self, pixel: Point) -> Bool {
+  spot = (pixel.y + 1) * (@width + 2) + pixel.x + 1
+  0 <= pixel.x < @width and 0 <= pixel.y < @height and 0 <= spot < @cells.size and @cells[spot] != 0
+}
+
 pub fn Mask.has_pixel(self, pixel: Point) -> Bool {
+  claim result == @includes(pixel)
+
   @covers(pixel) and @has(@spot(pixel.x, pixel.y))
+}
+
+pub spec fn Mask.is_within(self, other: Mask) -> Bool {
+  @width == other.width
+    and @height == other.height
+    and @cells.size == other.cells.size
+    and every spot in 0..@cells.size { @cells[spot] == 0 or other.cells[spot] != 0 }
 }
 
 pub fn Mask.spots(self) -> List<Spot> {

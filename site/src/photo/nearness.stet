@@ -1,7 +1,9 @@
 // The rule that nothing is invented, and the check that every traced line has to pass.
 import /site/src/input/vector { Vector }
-import /site/src/rules/geometry { Fraction, Point, Rect, Segment }
+import /site/src/rules/geometry { Fraction, Point, is_between }
 import ./mask { Mask }
+
+part proofs/nearness
 
 // A traced line's points are in 64ths of a pixel, so that the rule is exact.
 pub const per_pixel = 64
@@ -16,57 +18,91 @@ claim 2 * leeway * leeway <= (2 * per_pixel) * (2 * per_pixel)
 // A line is checked at places that are no further apart than this.
 const pace = 16
 
+pub type Reach = Int where pace < it <= leeway
+
 pub fn line_through(places: [Vector]) -> Line { places.map(it => (it * F64(per_pixel)).rounded()) }
 pub fn in_pixels(line: Line) -> List<Vector> { line.map(it => Vector.of(it) / F64(per_pixel)) }
 
-pub fn area_of(pixel: Point) -> Rect {
-  (left, top) = (pixel.x * per_pixel, pixel.y * per_pixel)
-  Rect { left, top, right: left + per_pixel, bottom: top + per_pixel }
+// Whether every place along a line, and not just its points, has ink within reach. Its first part
+// has no length, which covers a dot.
+pub spec fn is_near_ink(line: [Point], ink: Mask, reach: Reach) -> Bool {
+  every i in 0..line.size { has_ink_all_along(line[max(i - 1, 0)], line[i], ink, reach) }
 }
 
-// The straight part that ends at a point. The first has no length, so it covers a dot too.
-pub fn part_of(line: [Point], index: Int) -> Segment {
-  Segment { from: line[max(index - 1, 0)], to: line[index] }
+spec fn has_ink_all_along(from: Point, to: Point, ink: Mask, reach: Reach) -> Bool {
+  opaque
+
+  every along: Fraction { has_ink_by(from, to, along, ink, reach) }
 }
 
-// Whether every place along a line, and not just its points, has ink within reach.
-pub spec fn is_near_ink(line: [Point], ink: Mask, reach: Int) -> Bool {
-  every i in 0..line.size {
-    every along: Fraction {
-      any pixel: Point {
-        ink.has_pixel(pixel) and part_of(line, i).is_in(along, area_of(pixel).grown(reach))
-      }
-    }
+spec fn has_ink_by(from: Point, to: Point, along: Fraction, ink: Mask, reach: Reach) -> Bool {
+  any pixel: Point {
+    ink.includes(pixel)
+      and passes_by(from.x, to.x, along, pixel.x, reach)
+      and passes_by(from.y, to.y, along, pixel.y, reach)
   }
 }
 
-pub fn keeps_to(line: [Point], ink: Mask, reach: Int) -> Bool {
+// These two are about one direction, across or down.
+spec fn passes_by(from: Int, to: Int, along: Fraction, pixel: Int, reach: Int) -> Bool {
+  is_between(
+    along,
+    to - from,
+    pixel * per_pixel - reach - from,
+    (pixel + 1) * per_pixel + reach - from,
+  )
+}
+
+spec fn is_by(place: Int, pixel: Int, reach: Int) -> Bool {
+  pixel * per_pixel - reach <= place <= (pixel + 1) * per_pixel + reach
+}
+
+spec fn has_ink_at(x: Int, y: Int, ink: Mask, reach: Int) -> Bool {
+  any pixel: Point {
+    ink.includes(pixel) and is_by(x, pixel.x, reach) and is_by(y, pixel.y, reach)
+  }
+}
+
+pub fn keeps_to(line: [Point], ink: Mask, reach: Reach) -> Bool {
   claim if result { is_near_ink(line, ink, reach) }
 
   for i in 0..line.size {
-    if not part_keeps_to(part_of(line, i), ink, reach) { return false }
+    invariant every done in 0..i {
+      has_ink_all_along(line[max(done - 1, 0)], line[done], ink, reach)
+    }
+
+    if not part_keeps_to(line[max(i - 1, 0)], line[i], ink, reach) { return false }
   }
 
   true
 }
 
-fn part_keeps_to(part: Segment, ink: Mask, reach: Int) -> Bool {
-  run = part.to.minus(part.from)
-  steps = max(run.x.abs(), run.y.abs()) / pace + 1
+// It looks from a stop at every pace, and a little less far than it may, to allow for what's
+// between.
+fn part_keeps_to(from: Point, to: Point, ink: Mask, reach: Reach) -> Bool {
+  claim if result { has_ink_all_along(from, to, ink, reach) }
+
+  steps = max((to.x - from.x).abs(), (to.y - from.y).abs()) / pace + 1
   for step in 0..=steps {
-    moved = Point { x: (run.x * step).floor_div(steps), y: (run.y * step).floor_div(steps) }
-    if ink_near(part.from.plus(moved), ink, reach - pace - 1) is none { return false }
+    invariant every done in 0..step { has_ink_at_stop(from, to, done, steps, ink, reach) }
+
+    x = from.x + ((to.x - from.x) * step).floor_div(steps)
+    y = from.y + ((to.y - from.y) * step).floor_div(steps)
+    if not finds_ink(x, y, ink, reach - pace - 1) { return false }
   }
 
+  proof stops_cover(from, to, steps, ink, reach)
   true
 }
 
-fn ink_near(point: Point, ink: Mask, reach: Int) -> Point? {
-  for y in (point.y - reach).floor_div(per_pixel)..=(point.y + reach).floor_div(per_pixel) {
-    for x in (point.x - reach).floor_div(per_pixel)..=(point.x + reach).floor_div(per_pixel) {
-      if ink.has_pixel(Point { x, y }) { return Point { x, y } }
+fn finds_ink(x: Int, y: Int, ink: Mask, reach: Int) -> Bool {
+  claim if result { has_ink_at(x, y, ink, reach) }
+
+  for row in (y - reach).floor_div(per_pixel)..=(y + reach).floor_div(per_pixel) {
+    for column in (x - reach).floor_div(per_pixel)..=(x + reach).floor_div(per_pixel) {
+      if ink.has_pixel(Point { x: column, y: row }) { return true }
     }
   }
 
-  none
+  false
 }

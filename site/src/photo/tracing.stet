@@ -4,7 +4,7 @@ import /site/src/rules/drawing { Drawing, most_points }
 import ./frame { Flaw, Frame, PageShape }
 import ./ink { Contrast, Specks, ink_in, remove_specks }
 import ./lines { lines_in }
-import ./nearness { Line, in_pixels }
+import ./nearness { Line, in_pixels, is_near_ink, is_near_more_ink, leeway }
 import ./picture { Picture }
 
 pub data Controls {
@@ -21,6 +21,10 @@ pub type Outcome = traced(Drawing) | refused(Refusal)
 pub data Tracing { outcome: Outcome, speck_count: Int }
 
 pub fn trace_picture(picture: Picture, controls: Controls) -> Tracing {
+  claim if result.outcome is :traced(drawing) {
+    controls.frame.flaw() is none and drawing.point_count() <= most_points
+  }
+
   if controls.frame.flaw() is some(flaw) {
     return Tracing { outcome: :refused(:flawed(flaw)), speck_count: 0 }
   }
@@ -31,9 +35,19 @@ pub fn trace_picture(picture: Picture, controls: Controls) -> Tracing {
 
 // The lines before they're straightened, and how many specks were left out.
 fn lines_of(picture: Picture, controls: Controls) -> (List<Line>, Int) {
+  claim every line in result.0 {
+    is_near_ink(line, ink_in(picture, controls.frame, controls.contrast), leeway)
+  }
+
   var ink = ink_in(picture, controls.frame, controls.contrast)
+  spec all_ink = ink
   speck_count = remove_specks(edit ink, controls.specks)
-  (lines_in(ink), speck_count)
+  lines = lines_in(ink)
+  prove every line in lines { is_near_ink(line, all_ink, leeway) } by {
+    is_near_more_ink(line, ink, all_ink, leeway)
+  }
+
+  (lines, speck_count)
 }
 
 fn outcome_of(lines: [Line], controls: Controls) -> Outcome {

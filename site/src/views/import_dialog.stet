@@ -145,7 +145,9 @@ pub view ImportDialog() {
       if @has_picture {
         <p class="muted">
           "Drag the four corners onto the page's, and choose its shape to straighten it."
-          <span class="wide-only">" The arrow keys move a corner too, and further with Shift."</span>
+          <span class="wide-only">
+            " The arrow keys move a corner too, and further with Shift."
+          </span>
         </p>
       } else {
         <p class="muted">
