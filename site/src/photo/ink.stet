@@ -31,8 +31,6 @@ pub fn ink_in(picture: Picture, frame: Frame, contrast: Contrast) -> Mask {
     invariant is_framed(ink, frame)
 
     for x in 0..picture.width {
-      invariant is_framed(ink, frame)
-
       if is_dark(picture.grey_at(x, y), paper[y / square * columns + x / square], contrast)
           and frame.has(Point { x, y }) {
         prove ink.pixel(ink.spot(x, y)) == Point { x, y }

@@ -67,10 +67,6 @@ pub fn keeps_to(line: [Point], ink: Mask, reach: Reach) -> Bool {
   claim if result { is_near_ink(line, ink, reach) }
 
   for i in 0..line.size {
-    invariant every done in 0..i {
-      has_ink_all_along(line[max(done - 1, 0)], line[done], ink, reach)
-    }
-
     if not part_keeps_to(line[max(i - 1, 0)], line[i], ink, reach) { return false }
   }
 

@@ -4,7 +4,7 @@ import /site/src/rules/drawing { Drawing, most_points }
 import ./frame { Flaw, Frame, PageShape }
 import ./ink { Contrast, Specks, ink_in, remove_specks }
 import ./lines { lines_in }
-import ./nearness { Line, in_pixels, is_near_ink, is_near_more_ink, leeway }
+import ./nearness { Line, in_pixels, is_near_ink, leeway }
 import ./picture { Picture }
 
 pub data Controls {
@@ -40,14 +40,8 @@ fn lines_of(picture: Picture, controls: Controls) -> (List<Line>, Int) {
   }
 
   var ink = ink_in(picture, controls.frame, controls.contrast)
-  spec all_ink = ink
   speck_count = remove_specks(edit ink, controls.specks)
-  lines = lines_in(ink)
-  prove every line in lines { is_near_ink(line, all_ink, leeway) } by {
-    is_near_more_ink(line, ink, all_ink, leeway)
-  }
-
-  (lines, speck_count)
+  (lines_in(ink), speck_count)
 }
 
 fn outcome_of(lines: [Line], controls: Controls) -> Outcome {

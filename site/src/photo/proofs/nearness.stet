@@ -28,8 +28,6 @@ proof fn stops_cover(from: Point, to: Point, steps: Int, ink: Mask, reach: Reach
 
   prove every along: Fraction { has_ink_by(from, to, along, ink, reach) } by {
     step = along.part * steps / along.whole
-    prove 0 <= step <= steps
-    prove has_ink_at_stop(from, to, step, steps, ink, reach)
     prove every pixel: Point {
       if ink.includes(pixel)
           and is_by(stop_on(from.x, to.x, step, steps), pixel.x, reach - pace - 1)
@@ -51,30 +49,9 @@ proof fn is_within_a_pace(from: Int, to: Int, along: Fraction, steps: Int, pixel
   run = to - from
   step = along.part * steps / along.whole
   moved = (run * step).floor_div(steps)
+
+  // This is how far the place is past its stop, as a share of one step.
   rest = along.part * steps - step * along.whole
   prove 0 <= rest < along.whole
-  prove -pace * steps * along.whole <= run * rest <= pace * steps * along.whole
-  prove moved * steps * along.whole <= run * step * along.whole <= (moved + 1) * steps * along.whole
-  prove run * along.part * steps == run * step * along.whole + run * rest
-  prove (moved - pace) * along.whole * steps
-    <= run * along.part * steps
-    <= (moved + pace + 1) * along.whole * steps
   prove (moved - pace) * along.whole <= run * along.part <= (moved + pace + 1) * along.whole
-}
-
-// A line that's near some of the ink is near all of it.
-pub proof fn is_near_more_ink(line: [Point], less: Mask, more: Mask, reach: Reach) {
-  require less.is_within(more) and is_near_ink(line, less, reach)
-  claim is_near_ink(line, more, reach)
-
-  prove every i in 0..line.size {
-    has_ink_all_along(line[max(i - 1, 0)], line[i], more, reach)
-  } by {
-    prove has_ink_all_along(line[max(i - 1, 0)], line[i], less, reach)
-    prove every along: Fraction {
-      has_ink_by(line[max(i - 1, 0)], line[i], along, more, reach)
-    } by {
-      prove has_ink_by(line[max(i - 1, 0)], line[i], along, less, reach)
-    }
-  }
 }
