@@ -183,3 +183,19 @@ test "nothing is invented or lost in noise" (seed: u32, density: u8) {
   expect outlines.flat_map(it => along(it)).all(place => has_ink_within_two(place, ink))
   expect shortfall(ink, outlines) <= 0.0
 }
+
+test "a triangle with mitred corners is one loop, which has no whiskers" (
+  thickness: Thickness,
+  tilt: u8,
+) {
+  (middle, half) = (at(200.0, 200.0), F64(thickness) / 2.0)
+  var picture = blank(width: 400, height: 400)
+  ways = [0.0, 2.0, 4.4].map(angle => Vector.polar(1.0, F64(tilt) + angle))
+  for (inradius, grey) in [(50.0 + half, u8(0)), (50.0 - half, u8(255))] {
+    sketch.paint(edit picture, at(0.0, 0.0), at(400.0, 400.0), grey, place => {
+      ways.all(way => (place - middle).dot(way) <= inradius)
+    })
+  }
+
+  expect outlines_of(picture) is [ring] and ring.first() == ring.last() and ring.size <= 20
+}

@@ -135,7 +135,14 @@ fn trimmed(run: Run, mask: Mask, skeleton: Skeleton, reaches: Map<Spot, F64>) ->
   from = if links(mask, run.first()).size == 1 { hook(run.spots, skeleton, reaches) } else { 0 }
   rest = run.spots[from..]
   cut = if links(mask, run.last()).size == 1 { hook(rest.reversed(), skeleton, reaches) } else { 0 }
-  Run { ..run, spots: rest[..rest.size - cut].list() }
+  spots = rest[..rest.size - cut]
+
+  // A branch that's all hook is the point of a sharp corner, and its stump would be a whisker.
+  is_stump = [run.first(), run.last()].any(end => {
+    links(mask, end).size > 2 and F64(spots.size) <= skeleton.radius_at(end) + 1.0
+  })
+
+  if is_stump { run } else { Run { ..run, spots: spots.list() } }
 }
 
 // Along a hook the ink deepens much faster than it does on a line that tapers.
