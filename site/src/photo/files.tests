@@ -52,37 +52,15 @@ const quantum = 16
 // `orientation` is Exif's, in which 6 is a quarter turn clockwise. The sides have to be multiples
 // of 8. Every Huffman code is a symbol's own place, in 8 bits.
 pub fn jpeg(picture: Picture, orientation: u8 = 1) -> List<u8> {
-  exif: List<u8> = [
-    0,
-    0,
-    'M',
-    'M',
-    0,
-    42,
-    0,
-    0,
-    0,
-    8,
-    0,
-    1,
-    1,
-    18,
-    0,
-    3,
-    0,
-    0,
-    0,
-    1,
-    0,
-    orientation,
-  ]
+  exif_start: List<u8> = [0, 0, 'M', 'M', 0, 42, 0, 0, 0, 8, 0, 1]
+  only_tag: List<u8> = [1, 18, 0, 3, 0, 0, 0, 1, 0, orientation, 0, 0]
   var frame: List<u8> = [8]
   frame.put_be16(u16(picture.height))
   frame.put_be16(u16(picture.width))
   frame.extend([1, 1, 0x11, 0])
   concat([
     [0xff, 0xd8],
-    segment(0xe1, concat(["Exif", exif, [0; 6]])),
+    segment(0xe1, concat(["Exif", exif_start, only_tag, [0; 4]])),
     segment(0xdb, concat([[0], [quantum; 64]])),
     segment(0xc0, frame),
     segment(0xc4, huffman_table(0x00, 12)),
