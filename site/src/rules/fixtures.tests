@@ -1,5 +1,6 @@
 // Short ways to write the values that the rules' tests start from.
 import ./artwork { Artwork, enlarge }
+import ./cell { Cell }
 import ./drawing { Drawing, Stroke, bounds_of }
 import ./geometry { Point, Rect }
 import ./grid { Grid }
@@ -37,4 +38,14 @@ pub fn artwork_in_mm(drawing: Drawing) -> Artwork {
 pub fn poster_of(strokes: List<List<(Int, Int)>>, shift: Point = Point { x: 0, y: 0 }) -> Poster {
   artwork = artwork_in_mm(drawing_of(strokes))
   Poster(artwork, Grid(artwork.area, upright_a4, 10 * mm, shift))
+}
+
+// A slow and plain test of whether sheets are in one piece.
+pub fn is_one_piece(cells: [Cell]) -> Bool {
+  var reached: List<Cell> = [cells[0]]
+  for _ in cells {
+    reached = cells.filter(cell => reached.any(other => cell.steps_to(other) <= 1))
+  }
+
+  reached.size == cells.size
 }

@@ -37,6 +37,32 @@ pub spec fn has_all(cells: [Cell], wanted: [Cell]) -> Bool {
   every cell in wanted { cells.has(cell) }
 }
 
+// Whether these cells, with no more and no fewer, glue into one piece.
+pub spec fn are_one_piece(cells: [Cell]) -> Bool {
+  any piece: Piece { has_all(piece.cells, cells) and has_all(cells, piece.cells) }
+}
+
+pub fn piece_of(cells: [Cell]) -> Piece? {
+  claim (result is not none) == are_one_piece(cells)
+  claim if result is some(piece) { has_all(piece.cells, cells) and has_all(cells, piece.cells) }
+
+  piece = reachable(try cells.first(), cells)
+  reached = Set.of(piece.cells)
+  if cells.all(cell => reached.has(cell)) { piece } else { none }
+}
+
+// The piece with one more cell, or none if that has no edge to be glued by.
+pub fn Piece.joined_by(self, cell: Cell) -> Piece? {
+  proved require not @cells.has(cell)
+  claim (result is not none) == any other in @cells { share_an_edge(other, cell) }
+  claim if result is some(larger) { larger.cells == @cells + [cell] }
+
+  neighbour = try @cells.first_where(other => other.steps_to(cell) == 1)
+  var larger = self
+  larger.attach(cell, neighbour)
+  larger
+}
+
 pub fn join(inked: [Cell], grid: Grid) -> Piece {
   require inked.size > 0
   proved require every cell in inked { grid.has(cell) }

@@ -1,4 +1,4 @@
-import ./fixtures { in_mm, upright_a4 }
+import ./fixtures { in_mm, is_one_piece, upright_a4 }
 import ./geometry { Point }
 import ./units { mm }
 
@@ -36,16 +36,6 @@ test "sheets that meet only at a corner need a blank between them" {
 
 test "one blank can join several islands" {
   expect with_bridges([".#.", "#.#", ".#."]).join("").count("+") == 1
-}
-
-// A slow and plain test of whether sheets are in one piece.
-fn is_one_piece(cells: [Cell]) -> Bool {
-  var reached: List<Cell> = [cells[0]]
-  for _ in cells {
-    reached = cells.filter(cell => reached.any(other => cell.steps_to(other) <= 1))
-  }
-
-  reached.size == cells.size
 }
 
 test "the sheets are in one piece, and every blank is needed" (

@@ -1,18 +1,20 @@
 // A poster is artwork, a grid over it, and the sheets of that grid that are printed.
 import ./artwork { Artwork, ink_is_in_area }
-import ./cell { Cell }
+import ./cell { Cell, share_an_edge }
 import ./geometry { Point, Rect }
 import ./grid { Grid }
-import ./piece { Piece, has_all, is_needed, join }
+import ./piece { Piece, are_one_piece, has_all, is_needed, join, piece_of }
 
 part proofs/poster
 
 pub type Poster {
   pub readonly artwork: Artwork,
   pub readonly grid: Grid,
-  // The sheets in the order of their numbers, and those of them that are only there to join others.
+  // The sheets in the order of their numbers, and those of them that have no ink.
   pub readonly sheets: List<Cell>,
   pub readonly blanks: List<Cell>,
+  // Whether the student has changed which blanks are printed.
+  pub readonly is_by_hand: Bool = false,
   piece: Piece,
 }
   // Every spot of ink is in the tile of a printed sheet, which is inside its printable area.
@@ -34,8 +36,9 @@ pub type Poster {
   claim every cell: Cell {
     @blanks.has(cell) == (@sheets.has(cell) and not @artwork.has_ink_in(@grid.tile(cell)))
   }
-  // Every blank is needed. Leave out any of them, and the sheets that remain aren't a piece.
-  claim every fewer: Piece {
+  // Unless they're chosen by hand, every blank is needed. Leave out any of them, and the sheets
+  // that remain aren't a piece.
+  claim @is_by_hand or every fewer: Piece {
     if leaves_out_only(fewer.cells, @sheets, @blanks) { has_all(fewer.cells, @sheets) }
   }
 
@@ -45,7 +48,7 @@ spec fn leaves_out_only(kept: [Cell], sheets: [Cell], blanks: [Cell]) -> Bool {
 
 pub fn Poster.new(artwork: Artwork, grid: Grid) -> Poster {
   require grid.across.length == artwork.area.right and grid.down.length == artwork.area.bottom
-  claim result.artwork == artwork and result.grid == grid
+  claim result.artwork == artwork and result.grid == grid and not result.is_by_hand
 
   inked = inked_cells(artwork, grid)
   piece = join(inked, grid)
@@ -79,6 +82,52 @@ spec fn are_the_inked_cells(cells: [Cell], artwork: Artwork, grid: Grid) -> Bool
   every cell: Cell {
     cells.has(cell) == (grid.has(cell) and artwork.has_ink_in(grid.tile(cell)))
   }
+}
+
+// Why a sheet can't be added or skipped.
+pub type Refusal = detached | has_drawing | would_split
+
+pub fn Poster.adding(self, cell: Cell) -> Poster fails Refusal {
+  require @grid.has(cell)
+  claim succeeds == (@sheets.has(cell) or any sheet in @sheets { share_an_edge(sheet, cell) })
+  claim if succeeds { result.artwork == @artwork and result.grid == @grid }
+  claim if succeeds {
+    every place: Cell {
+      result.sheets.has(place) == (@sheets.has(place) or place == cell)
+    }
+  }
+
+  if @sheets.has(cell) { return self }
+  @with_sheets(@piece.joined_by(cell) else fail Refusal.detached)
+}
+
+pub fn Poster.skipping(self, cell: Cell) -> Poster fails Refusal {
+  require @grid.has(cell)
+  spec is_blank = not @artwork.has_ink_in(@grid.tile(cell))
+  claim succeeds == (is_blank and are_one_piece(@sheets.filter(sheet => sheet != cell)))
+  claim if succeeds { result.artwork == @artwork and result.grid == @grid }
+  claim if succeeds {
+    every place: Cell {
+      result.sheets.has(place) == (@sheets.has(place) and place != cell)
+    }
+  }
+
+  if @sheets.has(cell) and not @blanks.has(cell) { fail Refusal.has_drawing }
+  @with_sheets(piece_of(@sheets.filter(sheet => sheet != cell)) else fail Refusal.would_split)
+}
+
+// The same inked sheets on the same grid, with whatever blanks the piece has.
+fn Poster.with_sheets(self, piece: Piece) -> Poster {
+  proved require every cell in piece.cells { @grid.has(cell) }
+  proved require every cell in @sheets { piece.cells.has(cell) or @blanks.has(cell) }
+  claim result.artwork == @artwork and result.grid == @grid
+  claim every cell: Cell { result.sheets.has(cell) == piece.cells.has(cell) }
+  claim result.is_by_hand == (@is_by_hand or result.sheets != @sheets)
+
+  sheets = piece.cells.sorted()
+  if sheets == @sheets { return self }
+  blanks = sheets.filter(cell => @blanks.has(cell) or not @sheets.has(cell))
+  Poster { ..self, sheets, blanks, is_by_hand: true, piece }
 }
 
 // A sheet's number, counting from 1, or none if that cell isn't printed.
