@@ -17,6 +17,13 @@ test "saved work that breaks the limits isn't used" {
   expect summary(tab)[0] == "20 sheets of A4"
 }
 
+test "saved blanks that can't be read, or don't fit the poster, aren't used" {
+  tab = open_blank_tab()
+  tab.store(:local, "blanks", each(`{"row":4}`, `[{"row":0,"column":0}]`, `[{"row":5,"column":1}]`))
+  tab.visit("/")
+  expect summary(tab)[0] == "20 sheets of A4"
+}
+
 test "every step fits a phone" {
   tab = open_tab("/")
   tab.resize(360, 740)

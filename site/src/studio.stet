@@ -4,6 +4,7 @@ import extra/undo
 import widgets/toasts
 import ./input/samples { Sample }
 import ./rules/artwork { Unusable }
+import ./rules/cell { Cell }
 import ./rules/desk { Desk }
 import ./rules/drawing { Drawing, most_points, most_zones }
 import ./rules/geometry { Point }
@@ -19,6 +20,7 @@ live saved_desk = storage.slot(
 
 live saved_settings = storage.slot("settings", Settings {})
 live saved_slide = storage.slot<Point?>("slide", none)
+live saved_blanks = storage.slot<List<Cell>?>("blanks", none)
 
 live desk = @saved_desk.value
 
@@ -96,21 +98,38 @@ pub fn try_slide(shift: Point) { @tried_slide = shift }
 pub fn drop_slide() { @tried_slide = none }
 
 pub fn keep_slide() {
-  if @tried_slide.take() is some(shift) { @saved_slide.set(shift) }
+  shift = @tried_slide.take() else return
+  forget_blanks()
+  @saved_slide.set(shift)
 }
 
 pub fn forget_slide() {
+  forget_blanks()
   @tried_slide = none
   if @saved_slide.value is not none { @saved_slide.set(none) }
+}
+
+// Blanks that are chosen by hand are places in just one grid, so they go whenever its slide does.
+live chosen_blanks: List<Cell>? = if @tried_slide is none { @saved_blanks.value } else { none }
+
+pub fn forget_blanks() {
+  @saved_blanks.read_again()
+  if @saved_blanks.value is not none { @saved_blanks.set(none) }
 }
 
 pub type Outcome = planned(Plan) | unusable(Unusable)
 
 pub live outcome = outcome_of(@drawing, @settings)
 
-pub live poster: Poster? = match @outcome {
+live planned_poster: Poster? = match @outcome {
   :planned(plan) => plan.poster(@settings.orientation, @slide)
   :unusable(_) => none
+}
+
+pub live poster: Poster? = if @chosen_blanks is some(blanks) {
+  @planned_poster?.with_blanks(blanks)
+} else {
+  @planned_poster
 }
 
 fn outcome_of(drawing: Drawing, settings: Settings) -> Outcome {

@@ -57,10 +57,8 @@ fn legend(poster: Poster, corner: Point) -> List<Shape> {
   var shapes: List<Shape> = [cut_sign(sample.side(:top), 2 * mm), caption(sample, "Cut this edge")]
   shapes.extend([glue_sign(second.side(:top), 2 * mm), caption(second, "Glue this edge")])
   if not poster.blanks.is_empty() {
-    shapes.extend([
-      :patch(third.grown(2 * mm), :blank),
-      caption(third, "Blank, but holds the poster together"),
-    ])
+    words = if poster.is_by_hand { "Blank" } else { "Blank, but holds the poster together" }
+    shapes.extend([:patch(third.grown(2 * mm), :blank), caption(third, words)])
   }
 
   shapes

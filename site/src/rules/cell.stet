@@ -1,6 +1,7 @@
 // A sheet's place in the grid.
+import json { Json }
 
-pub data Cell { row: Int, column: Int }
+pub data Cell is Json { row: Int, column: Int }
 
 // Cells sort in reading order, which is also the order in which their sheets are glued.
 pub Cell is Ordered

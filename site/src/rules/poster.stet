@@ -116,6 +116,34 @@ pub fn Poster.skipping(self, cell: Cell) -> Poster fails Refusal {
   @with_sheets(piece_of(@sheets.filter(sheet => sheet != cell)) else fail Refusal.would_split)
 }
 
+// The poster with these blanks in place of its own. They may have been saved for another poster, so
+// it stays as it is unless they fit.
+pub fn Poster.with_blanks(self, chosen: [Cell]) -> Poster {
+  claim result.artwork == @artwork and result.grid == @grid
+  claim result.is_by_hand == (@is_by_hand or result.sheets != @sheets)
+  claim if @can_have_blanks(chosen) {
+    every cell: Cell { result.blanks.has(cell) == chosen.has(cell) }
+  } else {
+    result == self
+  }
+
+  inked = @inked_sheets()
+  if chosen.any(cell => not @grid.has(cell) or inked.has(cell)) { return self }
+  @with_sheets(piece_of(inked + chosen) else return self)
+}
+
+spec fn Poster.can_have_blanks(self, chosen: [Cell]) -> Bool {
+  (every cell in chosen {
+    @grid.has(cell) and not @artwork.has_ink_in(@grid.tile(cell))
+  }) and are_one_piece(@inked_sheets() + chosen)
+}
+
+fn Poster.inked_sheets(self) -> List<Cell> {
+  claim are_the_inked_cells(result, @artwork, @grid)
+
+  @sheets.filter(cell => not @blanks.has(cell))
+}
+
 // The same inked sheets on the same grid, with whatever blanks the piece has.
 fn Poster.with_sheets(self, piece: Piece) -> Poster {
   proved require every cell in piece.cells { @grid.has(cell) }

@@ -75,6 +75,18 @@ test "a sheet with drawing on it isn't skipped, even if it's the only one" {
   expect poster_of([[(0, 0), (60, 0)]]).skipping(at(0, 0)) fails Refusal.has_drawing
 }
 
+test "blanks that don't fit a poster leave it as it is" {
+  expect dots.with_blanks([at(1, 0)]) == dots
+  for stray in [at(0, 0), at(2, 2), at(0, 3), at(-1, 0), at(Int.max_value(), Int.min_value())] {
+    expect dots.with_blanks(dots.blanks + [stray]) == dots
+  }
+}
+
+test "saved blanks can be in any order, and one that's repeated is printed once" {
+  expect dots.with_blanks([at(1, 1), at(1, 0), at(0, 1), at(1, 1)]).sheets
+    == dots.adding(at(1, 1)).sheets
+}
+
 type Index = Int where 0 <= it <= 3
 type Choice = add(Index, Index) | skip(Index, Index)
 
@@ -112,5 +124,8 @@ test "choices change a poster as they do a plain list of sheets, or are refused 
 
     expect poster.sheets == model and poster.blanks == model.filter(cell => not inked.has(cell))
     expect poster.grid == planned.grid
+
+    restored = planned.with_blanks(poster.blanks)
+    expect restored.sheets == model and restored.is_by_hand == (model != planned.sheets)
   }
 }

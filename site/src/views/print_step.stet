@@ -24,7 +24,12 @@ pub view PrintStep(poster: Poster) {
       <ul class="legend">
         <li><span class="sign cut"></span>"Cut"</li>
         <li><span class="sign glue"></span>"Glue"</li>
-        if not poster.blanks.is_empty() { <li><span class="swatch"></span>"Blank, but needed"</li> }
+        if not poster.blanks.is_empty() {
+          <li>
+            <span class="swatch"></span>
+            if poster.is_by_hand { "Blank" } else { "Blank, but needed" }
+          </li>
+        }
       </ul>
       <SheetPicker poster={poster} page={@page} on.pick={@chosen = value}/>
     </section>

@@ -82,3 +82,29 @@ test "the preview has the pen's weight, dashes only its cuts, and is clipped at 
   expect ["x", "y", "width", "height", "viewBox"].map(name => tab.attribute(clip, name) else "")
     == ["9", "6", "282", "198", "9 6 282 198"]
 }
+
+// What the map's legend, the guide page and Place the seams say of the blanks.
+fn said_of_blanks(tab: BrowserTab) -> List<Text> {
+  tab.click("Print and glue")
+  tab.click("Previous page")
+  said = tab.texts(css(".legend li"))[2..] + previewed(tab).filter(it => it.starts_with("Blank"))
+  tab.click("Place the seams")
+  said + tab.texts(css(".skip-stage p"))[1..]
+}
+
+test "blanks are said to be needed only while they're the page's own choice" {
+  // Two dots, in opposite corners of 2 by 2 sheets. Either of the other two would join them.
+  settings = Settings { size: :wide(500 * mm), orientation: :landscape }
+  tab = open_with(drawing_of([[(0, 0)], [(5000, 3500)]]), settings)
+  needed: List<Text> = [
+    "Blank, but needed",
+    "Blank, but holds the poster together",
+    "1 blank kept to hold it in one piece",
+  ]
+
+  expect said_of_blanks(tab) == needed
+  tab.store(:local, "blanks", `[{"row":0,"column":1},{"row":1,"column":0}]`)
+  expect said_of_blanks(tab) == ["Blank", "Blank", "2 blanks printed, after your changes"]
+  tab.store(:local, "blanks", `[{"row":0,"column":1}]`)
+  expect said_of_blanks(tab) == needed
+}

@@ -131,6 +131,36 @@ test "a slide by hand is forgotten when the drawing changes" {
   expect not tab.is_visible("Back to the best slide")
 }
 
+// The frame, with a blank added at row 2, column 2.
+fn on_chosen_blank() -> BrowserTab {
+  tab = on_seams(frame)
+  tab.store(:local, "blanks", `[{"row":1,"column":1}]`)
+  expect tab.count(css(".sliding-grid .tile.blank")) == 1
+  tab
+}
+
+test "sliding the grid forgets the blanks that were chosen, even if it's slid back" {
+  tab = on_chosen_blank()
+  tab.press_in(picture, "left")
+  tab.press_in(picture, "right")
+  expect summary(tab)[0] == "14 sheets of A4"
+  tab.store(:local, "blanks", `[{"row":1,"column":1}]`)
+  expect summary(tab)[0] == "15 sheets of A4"
+  tab.click("Back to the best slide")
+  tab.reload()
+  expect summary(tab)[0] == "14 sheets of A4"
+}
+
+test "a click, or a drag that's interrupted, keeps the blanks that were chosen" {
+  tab = on_chosen_blank()
+  tab.click(picture)
+  tab.finger_down(picture, 200.0, 0.0)
+  tab.finger_move(picture, 210.0, 0.0)
+  expect summary(tab)[0] == "14 sheets of A4"
+  tab.cancel_touch()
+  expect summary(tab)[0] == "15 sheets of A4"
+}
+
 // A line of 55 cm fits two landscape sheets only if their seam is in the hatching at its middle.
 fn on_hatching() -> BrowserTab {
   hatching: List<List<(Int, Int)>> = List.filled_by(40, i => [(235 + 2 * i, 0), (237 + 2 * i, 100)])

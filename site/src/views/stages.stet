@@ -96,7 +96,7 @@ view Skipping(poster: Poster) {
   if not poster.blanks.is_empty() {
     <Figure figure={poster.blanks.size.with_noun("blank", "blanks")}>
       <span class="swatch"></span>
-      "kept to hold it in one piece"
+      if poster.is_by_hand { "printed, after your changes" } else { "kept to hold it in one piece" }
     </Figure>
   }
 }
