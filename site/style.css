@@ -281,7 +281,7 @@ svg :is(.ink, .tile, .zone, .sides) { vector-effect: non-scaling-stroke }
 
 .spread > section {
   display: grid;
-  grid-template-rows: 2rem max(100dvh - 22rem, 19rem);
+  grid-template-rows: 2rem max(100dvh - 24rem, 19rem) minmax(2.5rem, auto);
   gap: 0.5rem;
   min-width: 0;
 }
@@ -312,6 +312,14 @@ svg :is(.ink, .tile, .zone, .sides) { vector-effect: non-scaling-stroke }
 .pick { fill: transparent; cursor: pointer; vector-effect: non-scaling-stroke }
 .pick:hover { fill: rgb(63 143 189 / 0.12) }
 .pick.picked { fill: rgb(63 143 189 / 0.18); stroke: var(--guide); stroke-width: 2.5 }
+.pick.skipped:hover { fill: rgb(255 255 255 / 0.15) }
+.plus { stroke: var(--mat-text); stroke-width: 1.5; opacity: 0.8; vector-effect: non-scaling-stroke }
+.choice { display: flex; align-items: center; gap: 0.75rem }
+.choice button { flex: none }
+.choice p { margin: 0; font-size: 0.8rem; line-height: 1.25 }
+
+@media print { .plus, .pick.skipped, .choice { display: none } }
+
 .preview { min-height: 0 }
 .printout { display: block; width: 100%; height: 100% }
 
@@ -471,5 +479,5 @@ dialog.import.with-picture {
   .board { width: calc(100% - 0.75rem); margin: 0.4rem 0 }
   dialog.import.with-picture { --preview-height: 9rem }
   .sliding-grid { height: 21rem }
-  .spread > section { grid-template-rows: 2rem 18rem }
+  .spread > section { grid-template-rows: 2rem 18rem minmax(2.5rem, auto) }
 }

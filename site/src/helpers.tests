@@ -17,6 +17,12 @@ pub fn enter(tab: BrowserTab, field: Str, text: Str) {
 
 pub fn summary(tab: BrowserTab) -> List<Text> { tab.texts(css(".summary > :is(h2, p)")) }
 
+pub fn paste(tab: BrowserTab, text: Str) {
+  tab.click("Paste or open")
+  tab.type("Coordinates", text)
+  tab.click("Replace the drawing")
+}
+
 pub fn open_with(drawing: Drawing, settings: Settings = Settings {}) -> BrowserTab {
   tab = open_blank_tab()
   tab.store(:local, "drawing", json.encode(drawing))

@@ -9,7 +9,7 @@ import ./rules/desk { Desk }
 import ./rules/drawing { Drawing, most_points, most_zones }
 import ./rules/geometry { Point }
 import ./rules/plan { Plan }
-import ./rules/poster { Poster }
+import ./rules/poster { Poster, Refusal }
 import ./rules/settings { Settings }
 
 live saved_desk = storage.slot(
@@ -134,4 +134,41 @@ pub live poster: Poster? = if @chosen_blanks is some(blanks) {
 
 fn outcome_of(drawing: Drawing, settings: Settings) -> Outcome {
   :planned(Plan(drawing, settings) catch problem { return :unusable(problem) })
+}
+
+// Returns the new sheet's number, or says why there isn't one.
+pub fn add_sheet(cell: Cell) -> Int? {
+  next = (try newest_poster()).adding(cell) catch refusal {
+    toasts.show(reason_for(refusal), kind: :warning)
+    return none
+  }
+
+  @saved_blanks.set(copy next.blanks)
+  next.number_of(cell)
+}
+
+pub table reason_for(refusal: Refusal) -> Str {
+  :detached    => "A sheet can't go there yet, since it would have no edge to glue to another. Add one beside the poster first."
+  :has_drawing => "This sheet has drawing on it, so it can't be skipped."
+  :would_split => "Without this blank the poster would come apart. Join the sheets another way first."
+}
+
+// A tab that was frozen may not have heard of another's changes. Its choices are built on, but in
+// a different poster the student would have chosen a place that they hadn't seen.
+fn newest_poster() -> Poster? {
+  keep_slide()  // A drag is never let go if its step is left halfway through.
+  seen = copy try @poster
+  @saved_desk.read_again()
+  @saved_settings.read_again()
+  @saved_slide.read_again()
+  @saved_blanks.read_again()
+  if @poster is some(newest) and newest.grid == seen.grid and newest.artwork == seen.artwork {
+    return newest
+  }
+
+  toasts.show(
+    "The poster has just changed in another tab. Look again before you choose.",
+    kind: :warning,
+  )
+  none
 }

@@ -1,7 +1,7 @@
 import json
 import random
 import test_tabs { BrowserTab, css, open_tab, wait }
-import ./helpers { drag_on_board, enter, frame, open_with, summary }
+import ./helpers { drag_on_board, enter, frame, open_with, paste, summary }
 import ./input/coordinates
 import ./rules/drawing { Zone }
 import ./rules/geometry { Rect }
@@ -10,12 +10,6 @@ with test_tabs
 
 const corner = "0,0 100,0 100,50\nprotect 90,0 100,10"
 const square_corner = "0,0 0,120 120,120"
-
-fn paste(tab: BrowserTab, text: Str) {
-  tab.click("Paste or open")
-  tab.type("Coordinates", text)
-  tab.click("Replace the drawing")
-}
 
 fn choose(tab: BrowserTab, item: Str) {
   tab.click("New")

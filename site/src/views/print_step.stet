@@ -1,18 +1,13 @@
 // The third step: the assembly map, a preview of each page, and how to put the poster together.
 import icons { Icon }
 import extra/zoomable { Zoomable }
-import /site/src/print/assembly_map { Miniature, assembly_map }
 import /site/src/print/booklet { page_of }
 import /site/src/print/guide_page { instructions }
-import /site/src/rules/geometry { Rect }
 import /site/src/rules/poster { Poster }
-import /site/src/rules/units { mm }
 import /site/src/studio
-import ./printout_view { PrintoutView, Shapes }
-import ./shapes { Box, view_box }
+import ./printout_view { PrintoutView }
+import ./sheet_map { SheetMap }
 import ./sheet_table { SheetTable }
-
-const map_room = Rect { left: 0, top: 0, right: 160 * mm, bottom: 160 * mm }
 
 pub view PrintStep(poster: Poster) {
   // Page 0 is the guide. A change of settings can leave fewer sheets than the one that was chosen.
@@ -31,7 +26,13 @@ pub view PrintStep(poster: Poster) {
           </li>
         }
       </ul>
-      <SheetPicker poster={poster} page={@page} on.pick={@chosen = value}/>
+      <SheetMap poster={poster} page={@page} on.pick={@chosen = value}/>
+      <div class="choice">
+        <button class="small" disabled={not poster.is_by_hand} on.click={studio.forget_blanks()}>
+          "Reset blanks"
+        </button>
+        if poster.skipped_count() > 0 { <p>"Choose a plus to add a blank sheet there."</p> }
+      </div>
     </section>
     <section aria-label="Preview">
       <Preview poster={poster} page={@page} on.pick={@chosen = value}/>
@@ -49,29 +50,6 @@ pub view PrintStep(poster: Poster) {
       <SheetTable poster={poster}/>
     </section>
   </div>
-}
-
-// The preview's buttons do the same job for a keyboard.
-view SheetPicker(poster: Poster, page: Int, on.pick: Int) {
-  live miniature = Miniature(poster, map_room)
-
-  <svg
-    class="map"
-    viewBox={view_box(@miniature.box.grown(mm))}
-    role="img"
-    aria-label="Map of the sheets"
-  >
-    <Shapes shapes={assembly_map(poster, @miniature)}/>
-    for index, cell in poster.sheets key index {
-      <Box
-        class="pick"
-        role="presentation"
-        class.picked={page == index + 1}
-        box={@miniature.rect(poster.grid.tile(cell))}
-        on.click={on.pick(index + 1)}
-      />
-    }
-  </svg>
 }
 
 view Preview(poster: Poster, page: Int, on.pick: Int) {

@@ -3,6 +3,7 @@ import /site/src/helpers { enter, open_with }
 import /site/src/rules/drawing { Drawing }
 import /site/src/rules/fixtures { drawing_of }
 import /site/src/rules/settings { Settings }
+import /site/src/rules/units { mm }
 
 with test_tabs
 
