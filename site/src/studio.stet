@@ -147,6 +147,15 @@ pub fn add_sheet(cell: Cell) -> Int? {
   next.number_of(cell)
 }
 
+pub fn skip_sheet(cell: Cell) {
+  current = newest_poster() else return
+  next = current.skipping(cell) catch refusal {
+    return toasts.show(reason_for(refusal), kind: :warning)
+  }
+
+  @saved_blanks.set(copy next.blanks)
+}
+
 pub table reason_for(refusal: Refusal) -> Str {
   :detached    => "A sheet can't go there yet, since it would have no edge to glue to another. Add one beside the poster first."
   :has_drawing => "This sheet has drawing on it, so it can't be skipped."

@@ -36,6 +36,7 @@ pub view PrintStep(poster: Poster) {
     </section>
     <section aria-label="Preview">
       <Preview poster={poster} page={@page} on.pick={@chosen = value}/>
+      <SkipButton poster={poster} page={@page}/>
     </section>
   </div>
   <div class="assembly">
@@ -85,4 +86,27 @@ view Preview(poster: Poster, page: Int, on.pick: Int) {
       <PrintoutView page={page_of(poster, page, studio.settings.units)} label={@title}/>
     </Zoomable>
   </div>
+}
+
+// It's never `disabled`, which would drop the keyboard's focus when the next sheet has drawing.
+view SkipButton(poster: Poster, page: Int) {
+  live obstacle = obstacle_to_skipping(poster, page)
+
+  <div class="choice">
+    <button
+      class="small"
+      aria-disabled={@obstacle is not none}
+      aria-describedby="obstacle"
+      on.click={if page > 0 { studio.skip_sheet(poster.sheets[page - 1]) }}
+    >
+      "Skip this sheet"
+    </button>
+    <p id="obstacle">{@obstacle else ""}</p>
+  </div>
+}
+
+fn obstacle_to_skipping(poster: Poster, page: Int) -> Text? {
+  if page == 0 { return "The guide page is always printed." }
+  _ = poster.skipping(poster.sheets[page - 1]) catch refusal { return studio.reason_for(refusal) }
+  none
 }

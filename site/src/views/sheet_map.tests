@@ -1,7 +1,8 @@
 import json
 import test_tabs { BrowserTab, css, open_tab }
-import /site/src/helpers { drag_on_board, enter, paste, summary }
+import /site/src/helpers { drag_on_board, enter, open_with, paste, summary }
 import /site/src/print/reader { read_pages }
+import /site/src/rules/fixtures { drawing_of }
 import /site/src/rules/settings { Settings }
 
 with test_tabs
@@ -19,6 +20,7 @@ fn on_oblong() -> BrowserTab { on_pasted("0,0 120,0 120,60 0,60 0,0") }
 fn plus(row: Int, column: Int) -> Text { "Add a sheet at row {row}, column {column}" }
 fn pluses(tab: BrowserTab) -> Int { tab.count(css(".map .plus")) }
 fn previewed(tab: BrowserTab) -> Text { tab.texts(css(".pager span"))[0] }
+fn obstacle(tab: BrowserTab) -> Text { tab.texts(css("#obstacle")).join("") }
 fn sheet_count(tab: BrowserTab) -> Int? { summary(tab)[0].cut(' ').0.to_int() }
 
 // Top, left, right and bottom.
@@ -60,11 +62,59 @@ test "a sheet isn't added where it would be loose, and the page says why" {
   expect previewed(tab) == before and tab.is_disabled("Reset blanks")
 }
 
-test "Reset blanks goes back to the page's own choice" {
+fn fill_oblong(tab: BrowserTab) {
+  for row in 2..=3 {
+    for column in 2..=4 { tab.click(plus(row, column)) }
+  }
+}
+
+test "skipping a sheet of the filled oblong changes its neighbours' edges" {
+  tab = on_oblong()
+  fill_oblong(tab)
+  expect sheet_count(tab) == 20 and pluses(tab) == 0
+  expect edges(tab, 13) == ["cut, over 8", "cut, over 12", "glue, under 14", "glue, under 18"]
+  tab.click("Sheet 13, at row 3, column 3")
+  expect obstacle(tab) == ""
+  tab.click("Skip this sheet")
+  expect sheet_count(tab) == 19 and pluses(tab) == 1 and edges(tab, 8)[3] == "–"
+  expect edges(tab, 17) == ["cut", "cut, over 16", "glue, under 18", "–"]
+}
+
+test "neither a sheet with drawing on it nor the guide can be skipped, and the page says why" {
+  tab = on_oblong()
+  expect previewed(tab) == "Sheet 1 of 14" and tab.is_disabled("Skip this sheet")
+  expect obstacle(tab) == "This sheet has drawing on it, so it can't be skipped."
+  tab.press_in("Skip this sheet", "enter")
+  expect tab.has_text(css(".toast"), "has drawing on it") and sheet_count(tab) == 14
+  tab.click("Previous page")
+  tab.press_in("Skip this sheet", "enter")
+  expect obstacle(tab) == "The guide page is always printed." and sheet_count(tab) == 14
+}
+
+test "the page's own blank can be skipped, but only once another holds the poster together" {
+  // Two dots, in opposite corners of 2 by 2 sheets.
+  settings = Settings { size: :wide(500 * mm), orientation: :landscape }
+  tab = open_with(drawing_of([[(0, 0)], [(5000, 3500)]]), settings)
+  tab.click("Print and glue")
+  tab.click("Sheet 2, at row 1, column 2")
+  tab.press_in("Skip this sheet", "enter")
+  expect obstacle(tab).contains("would come apart") and sheet_count(tab) == 3
+  tab.click(plus(2, 1))
+  tab.click("Sheet 2, at row 1, column 2")
+  tab.click("Skip this sheet")
+  tab.reload()
+  tab.click("Print and glue")
+  expect tab.texts(css(".assembly tbody tr"))
+    == ["1 – – – glue, under 2", "2 cut, over 1 – glue, under 3 –", "3 cut cut, over 2 – –"]
+  expect tab.is_enabled("Reset blanks")
+}
+
+test "Reset blanks goes back to the page's own choice, as does skipping what was added" {
   tab = on_oblong()
   expect tab.is_disabled("Reset blanks")
   tab.click(plus(2, 2))
-  tab.click("Reset blanks")
+  expect tab.is_enabled("Reset blanks")
+  tab.click(each("Reset blanks", "Skip this sheet"))
   expect sheet_count(tab) == 14 and pluses(tab) == 6 and tab.is_disabled("Reset blanks")
 }
 
