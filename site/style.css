@@ -313,6 +313,8 @@ svg :is(.ink, .tile, .zone, .sides) { vector-effect: non-scaling-stroke }
 .pick:hover { fill: rgb(63 143 189 / 0.12) }
 .pick.picked { fill: rgb(63 143 189 / 0.18); stroke: var(--guide); stroke-width: 2.5 }
 .pick.skipped:hover { fill: rgb(255 255 255 / 0.15) }
+.pick:focus { outline: none }
+.pick:focus-visible { stroke: var(--protect); stroke-width: 4; stroke-dasharray: none }
 .plus { stroke: var(--mat-text); stroke-width: 1.5; opacity: 0.8; vector-effect: non-scaling-stroke }
 .choice { display: flex; align-items: center; gap: 0.75rem }
 .choice button { flex: none }

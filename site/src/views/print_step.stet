@@ -31,7 +31,12 @@ pub view PrintStep(poster: Poster) {
         <button class="small" disabled={not poster.is_by_hand} on.click={studio.forget_blanks()}>
           "Reset blanks"
         </button>
-        if poster.skipped_count() > 0 { <p>"Choose a plus to add a blank sheet there."</p> }
+        if poster.skipped_count() > 0 {
+          <p>
+            "Choose a plus to add a blank sheet there."
+            <span class="wide-only">" On the map, the arrow keys move and Enter chooses."</span>
+          </p>
+        }
       </div>
     </section>
     <section aria-label="Preview">

@@ -1,7 +1,9 @@
 // The assembly map, where a sheet is picked to preview it, and a skipped place to add one there.
+import widgets/list_keys
 import /site/src/print/assembly_map { Miniature, assembly_map }
 import /site/src/rules/cell { Cell }
 import /site/src/rules/geometry { Point, Rect, Segment }
+import /site/src/rules/grid { Grid }
 import /site/src/rules/poster { Poster }
 import /site/src/rules/units { mm }
 import /site/src/studio
@@ -9,13 +11,29 @@ import ./printout_view { Shapes }
 import ./shapes { Box, Lines, view_box }
 
 const map_room = Rect { left: 0, top: 0, right: 160 * mm, bottom: 160 * mm }
+const top_left = Cell { row: 0, column: 0 }
 
 pub view SheetMap(poster: Poster, page: Int, on.pick: Int) {
   live miniature = Miniature(poster, map_room)
 
+  // A map can have hundreds of places, so Tab stops at just one, and the arrow keys go from there.
+  var last_focused = top_left
+  live tab_stop = if poster.grid.has(@last_focused) { @last_focused } else { top_left }
+
   fn choose(cell: Cell) {
     number = poster.number_of(cell) else studio.add_sheet(cell) else return
     on.pick(number)
+  }
+
+  fn hear(event: KeyEvent, cell: Cell) {
+    if event.alt or event.ctrl or event.meta { return }
+    if event.key is "Enter" | " " {
+      choose(cell)
+    } else {
+      Window.focus(id_of(place_after(event.key, cell, poster.grid) else return))
+    }
+
+    event.prevent_default()
   }
 
   <svg
@@ -34,12 +52,29 @@ pub view SheetMap(poster: Poster, page: Int, on.pick: Int) {
         class.skipped={number is none}
         class.picked={number == page}
         box={box}
+        id={id_of(cell)}
         role="button"
+        tabindex={if cell == @tab_stop { 0 } else { -1 }}
         aria-label={label_for(cell, number)}
         on.click={choose(cell)}
+        on.focus={@last_focused = cell}
+        on.keydown={hear(event, cell)}
       />
     }
   </svg>
+}
+
+fn id_of(cell: Cell) -> HtmlName { "place-{cell.row}-{cell.column}" }
+
+// Where a key leads from this place, or none if it isn't one that moves.
+fn place_after(key: Str, cell: Cell, grid: Grid) -> Cell? {
+  if list_keys.move_for(key, :row) is some(move) {
+    column = try list_keys.item_after(move, cell.column, grid.across.count, :stop, _ => true)
+    return Cell { ..cell, column }
+  }
+
+  move = try list_keys.move_for(key, :column)
+  Cell { ..cell, row: try list_keys.item_after(move, cell.row, grid.down.count, :stop, _ => true) }
 }
 
 fn label_for(cell: Cell, number: Int?) -> Text {

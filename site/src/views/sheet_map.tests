@@ -134,6 +134,41 @@ test "the choices outlast a reload and the units, but no other setting" {
   }
 }
 
+fn press_all(tab: BrowserTab, keys: Str) {
+  for key in keys.words() { tab.press(key) }
+}
+
+test "the keyboard alone adds a sheet between the moth's tails, and skips it again" {
+  tab = open_tab("/")
+  expect sheet_count(tab) == 20
+  press_all(tab, "tab right right")
+  for _ in 0..5 {
+    if not tab.is_focused("Sheet 1, at row 1, column 1") { tab.press("tab") }
+  }
+
+  // The last press down is at the grid's edge.
+  press_all(tab, "right right right left down down down down down")
+  expect tab.is_focused(plus(5, 3))
+  tab.press(each("enter", "space"))
+  expect sheet_count(tab) == 21 and previewed(tab) == "Sheet 20 of 21"
+  expect edges(tab, 20) == ["cut, over 17", "cut, over 19", "glue, under 21", "–"]
+  expect tab.is_focused("Sheet 20, at row 5, column 3")
+
+  for _ in 0..8 {
+    if not tab.is_focused("Skip this sheet") { tab.press("tab") }
+  }
+
+  tab.press("enter")
+  expect sheet_count(tab) == 20 and tab.is_focused("Skip this sheet")
+}
+
+test "Tab still stops on a map that has lost the place where it last did" {
+  tab = on_oblong()
+  tab.click(plus(3, 4))
+  enter(tab, "Width", "10")
+  expect tab.count(css(`.pick[tabindex="0"]`)) == 1
+}
+
 test "a change to the drawing forgets the choices, and Undo doesn't bring them back" {
   tab = on_oblong()
   tab.click(plus(2, 2))
