@@ -301,7 +301,16 @@ svg :is(.ink, .tile, .zone, .sides) { vector-effect: non-scaling-stroke }
 .sign { width: 1.5rem }
 .sign.cut { border-top: 2px dashed #ff8a73 }
 .sign.glue { border-top: 6px solid #ffe69a }
-.map { width: 100%; height: 100% }
+
+/* The padding keeps the zoom buttons off the last row, and the lines don't thicken as it's zoomed. */
+.map {
+  --line: calc(1px / var(--scale));
+  display: block;
+  box-sizing: border-box;
+  width: 100%;
+  height: 100%;
+  padding-bottom: 2.75rem;
+}
 
 .printed text {
   font-family: Helvetica, Arial, "Liberation Sans", sans-serif;
@@ -310,12 +319,20 @@ svg :is(.ink, .tile, .zone, .sides) { vector-effect: non-scaling-stroke }
 }
 
 .pick { fill: transparent; cursor: pointer; vector-effect: non-scaling-stroke }
+.pick.skipped { fill: rgb(0 0 0 / 0.12); stroke-width: var(--line) }
 .pick:hover { fill: rgb(63 143 189 / 0.12) }
-.pick.picked { fill: rgb(63 143 189 / 0.18); stroke: var(--guide); stroke-width: 2.5 }
+.pick.picked { fill: rgb(63 143 189 / 0.18); stroke: var(--guide); stroke-width: calc(2.5 * var(--line)) }
 .pick.skipped:hover { fill: rgb(255 255 255 / 0.15) }
 .pick:focus { outline: none }
-.pick:focus-visible { stroke: var(--protect); stroke-width: 4; stroke-dasharray: none }
-.plus { stroke: var(--mat-text); stroke-width: 1.5; opacity: 0.8; vector-effect: non-scaling-stroke }
+.pick:focus-visible { stroke: var(--protect); stroke-width: calc(4 * var(--line)); stroke-dasharray: none }
+
+.plus {
+  stroke: var(--mat-text);
+  stroke-width: calc(1.5 * var(--line));
+  opacity: 0.8;
+  vector-effect: non-scaling-stroke;
+}
+
 .choice { display: flex; align-items: center; gap: 0.75rem }
 .choice button { flex: none }
 .choice p { margin: 0; font-size: 0.8rem; line-height: 1.25 }
@@ -481,5 +498,5 @@ dialog.import.with-picture {
   .board { width: calc(100% - 0.75rem); margin: 0.4rem 0 }
   dialog.import.with-picture { --preview-height: 9rem }
   .sliding-grid { height: 21rem }
-  .spread > section { grid-template-rows: 2rem 18rem minmax(2.5rem, auto) }
+  .spread > section { grid-template-rows: minmax(2rem, auto) 18rem minmax(2.5rem, auto) }
 }

@@ -1,4 +1,6 @@
 // The assembly map, where a sheet is picked to preview it, and a skipped place to add one there.
+import extra/zoomable { Zoomable }
+import extra/zoomable/zoom { Zoom }
 import widgets/list_keys
 import /site/src/print/assembly_map { Miniature, assembly_map }
 import /site/src/rules/cell { Cell }
@@ -16,6 +18,9 @@ const top_left = Cell { row: 0, column: 0 }
 pub view SheetMap(poster: Poster, page: Int, on.pick: Int) {
   live miniature = Miniature(poster, map_room)
 
+  // On a phone, a large poster's places are too small to tap until they're enlarged.
+  var enlarged = Zoom()
+
   // A map can have hundreds of places, so Tab stops at just one, and the arrow keys go from there.
   var last_focused = top_left
   live tab_stop = if poster.grid.has(@last_focused) { @last_focused } else { top_left }
@@ -31,37 +36,42 @@ pub view SheetMap(poster: Poster, page: Int, on.pick: Int) {
       choose(cell)
     } else {
       Window.focus(id_of(place_after(event.key, cell, poster.grid) else return))
+      @enlarged = Zoom()  // Or the focus could move out of sight.
     }
 
     event.prevent_default()
+    event.stop_propagation()
   }
 
-  <svg
-    class="map"
-    viewBox={view_box(@miniature.box.grown(mm))}
-    role="group"
-    aria-label="Map of the sheets"
-  >
-    <g aria-hidden="true"><Shapes shapes={assembly_map(poster, @miniature)}/></g>
-    for cell in poster.grid.cells() key (cell.row, cell.column) {
-      number = poster.number_of(cell)
-      box = @miniature.rect(poster.grid.tile(cell))
-      if number is none { <Lines class="plus" lines={plus_in(box)}/> }
-      <Box
-        class="pick"
-        class.skipped={number is none}
-        class.picked={number == page}
-        box={box}
-        id={id_of(cell)}
-        role="button"
-        tabindex={if cell == @tab_stop { 0 } else { -1 }}
-        aria-label={label_for(cell, number)}
-        on.click={choose(cell)}
-        on.focus={@last_focused = cell}
-        on.keydown={hear(event, cell)}
-      />
-    }
-  </svg>
+  <Zoomable class="map-frame" label="Zoomable map" fills zoom={edit @enlarged}>
+    <svg
+      class="map"
+      style.--scale={@enlarged.scale}
+      viewBox={view_box(@miniature.box.grown(mm))}
+      role="group"
+      aria-label="Map of the sheets"
+    >
+      <g aria-hidden="true"><Shapes shapes={assembly_map(poster, @miniature)}/></g>
+      for cell in poster.grid.cells() key (cell.row, cell.column) {
+        number = poster.number_of(cell)
+        box = @miniature.rect(poster.grid.tile(cell))
+        if number is none { <Lines class="plus" lines={plus_in(box)}/> }
+        <Box
+          class="pick"
+          class.skipped={number is none}
+          class.picked={number == page}
+          box={box}
+          id={id_of(cell)}
+          role="button"
+          tabindex={if cell == @tab_stop { 0 } else { -1 }}
+          aria-label={label_for(cell, number)}
+          on.click={choose(cell)}
+          on.focus={@last_focused = cell}
+          on.keydown={hear(event, cell)}
+        />
+      }
+    </svg>
+  </Zoomable>
 }
 
 fn id_of(cell: Cell) -> HtmlName { "place-{cell.row}-{cell.column}" }

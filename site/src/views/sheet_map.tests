@@ -1,5 +1,5 @@
 import json
-import test_tabs { BrowserTab, css, open_tab }
+import test_tabs { BrowserTab, becomes_true, css, open_blank_tab, open_tab, wait }
 import /site/src/helpers { drag_on_board, enter, open_with, paste, summary }
 import /site/src/print/reader { read_pages }
 import /site/src/rules/fixtures { drawing_of }
@@ -154,10 +154,8 @@ test "the keyboard alone adds a sheet between the moth's tails, and skips it aga
   expect edges(tab, 20) == ["cut, over 17", "cut, over 19", "glue, under 21", "–"]
   expect tab.is_focused("Sheet 20, at row 5, column 3")
 
-  for _ in 0..8 {
-    if not tab.is_focused("Skip this sheet") { tab.press("tab") }
-  }
-
+  // Tab passes both pictures' zoom buttons, Reset blanks, the pager and the preview, but no places.
+  for _ in 0..11 { tab.press("tab") }
   tab.press("enter")
   expect sheet_count(tab) == 20 and tab.is_focused("Skip this sheet")
 }
@@ -167,6 +165,60 @@ test "Tab still stops on a map that has lost the place where it last did" {
   tab.click(plus(3, 4))
   enter(tab, "Width", "10")
   expect tab.count(css(`.pick[tabindex="0"]`)) == 1
+}
+
+fn on_phone(coordinates: Str) -> BrowserTab {
+  tab = open_blank_tab()
+  tab.add_touch_screen()
+  tab.visit("/")
+  tab.resize(360, 740)
+  paste(tab, coordinates)
+  tab.click("Print and glue")
+  tab
+}
+
+const zoom_in = css(`.map-frame [aria-label="Zoom in"]`)
+
+test "on a phone, taps add and skip a sheet, and the zoom buttons cover no place" {
+  tab = on_phone("0,0 120,0 120,120 0,120 0,0")
+  (before, corner) = (sheet_count(tab), tab.bounding_box(css(".pick:last-of-type")))
+  expect corner.y + corner.height <= tab.bounding_box(zoom_in).y
+  tab.tap(plus(2, 2))
+  expect becomes_true(2s, () => sheet_count(tab) == before.map(count => count + 1))
+  tab.tap("Skip this sheet")
+  expect sheet_count(tab) == before and not tab.overflows_horizontally(css("html"))
+}
+
+test "on a phone, a large poster's map zooms until a plus is as big as a fingertip" {
+  tab = on_phone("0,0 120,0 120,120 0,120 0,0\n0,60 120,60")
+  enter(tab, "Width", "500")
+  for _ in 0..3 {
+    tab.tap(zoom_in)
+    wait(1s)
+  }
+
+  // The line across the middle is in row 14.
+  place = tab.bounding_box(plus(15, 10))
+  expect min(place.width, place.height) >= 44.0
+  tab.tap(plus(15, 10))
+  expect becomes_true(2s, () => tab.is_enabled("Reset blanks"))
+
+  tab.press_in(css(".picked"), "down")
+  wait(1s)
+  expect tab.bounding_box(plus(16, 10)).width < place.width / 7.0
+}
+
+test "dragging a zoomed map by a plus adds no sheet" {
+  tab = on_oblong()
+  tab.click(zoom_in)
+  wait(1s)
+  start = tab.bounding_box(plus(2, 3))
+  tab.point_at(plus(2, 3), 70.0, 60.0)
+  tab.pointer_down()
+  tab.point_at(plus(2, 3), 85.0, 60.0)
+  tab.pointer_up()
+  wait(1s)
+  expect tab.bounding_box(plus(2, 3)).x > start.x and sheet_count(tab) == 14
 }
 
 test "a change to the drawing forgets the choices, and Undo doesn't bring them back" {
