@@ -52,6 +52,39 @@ fn just_inside(tile: Rect) -> List<(Int, Int)> {
   [(left, top), (right, top), (right, bottom), (left, bottom), (left, top)]
 }
 
+test "whichever blanks are chosen, the sheets glue together and each keeps its drawing" (
+  more: List<(Place, Place, Place, Place)>,
+  picks: List<u8>,
+  chosen: Settings,
+  orientation: Orientation,
+  slide: Point?,
+) {
+  set_time_limit(120s)
+  drawing = square_with(more.map(((a, b, c, d)) => [(a, b), (c, d)]))
+  settings = Settings { ..chosen, size: :wide(700 * mm) }
+  planned = Plan(drawing, settings).poster(orientation, slide)
+  places = planned.grid.cells()
+  var poster = copy planned
+  for pick in picks {
+    cell = places[Int(pick) % places.size]
+    poster = (if poster.sheets.has(cell) {
+      poster.skipping(cell)
+    } else {
+      poster.adding(cell)
+    }) catch _ {
+      continue
+    }
+  }
+
+  file = as_pdf(poster, settings.units)
+  expect_poster(file, drawing, settings, orientation)
+  (before, after) = (read_pages(as_pdf(planned, settings.units)), read_pages(file))
+  for index, cell in planned.sheets {
+    number = poster.number_of(cell) else continue
+    expect after[number].ink.map(it => it.line) == before[index + 1].ink.map(it => it.line)
+  }
+}
+
 test "whichever way up the sheets hang, the margins are where the printer has them" {
   margins = Margins { left: 1 * mm, top: 2 * mm, right: 3 * mm, bottom: 14 * mm }
   plan = Plan(drawing_of([[(0, 0), (9, 9)]]), Settings { size: :wide(90 * mm), margins })

@@ -1,8 +1,10 @@
 import json
+import random
 import test_tabs { BrowserTab, becomes_true, css, open_blank_tab, open_tab, wait }
 import /site/src/helpers { drag_on_board, enter, open_with, paste, summary }
 import /site/src/print/reader { read_pages }
-import /site/src/rules/fixtures { drawing_of }
+import /site/src/rules/cell { Side }
+import /site/src/rules/fixtures { drawing_of, is_one_piece }
 import /site/src/rules/settings { Settings }
 
 with test_tabs
@@ -270,4 +272,54 @@ test "a sheet can be added after leaving Place the seams in the middle of a drag
   tab.cancel_touch()
   tab.click(plus(2, 2))
   expect previewed(tab) == "Sheet 7 of 15"
+}
+
+// The map, the table, the count and the PDF have just these sheets, numbered in this order.
+fn expect_sheets(tab: BrowserTab, sheets: [Cell]) {
+  wait(200ms)  // A browser holds downloads back if they come too quickly.
+  earlier = tab.downloads().size
+  tab.click("Download PDF")
+  pages = read_pages(tab.downloads()[earlier].text())
+  numbers = List.filled_by(sheets.size, index => "{index + 1}")
+  expect sheet_count(tab) == sheets.size and pages.size == sheets.size + 1
+  expect tab.texts(css(".map text")) == numbers and pluses(tab) == 20 - sheets.size
+  expect pages[0].words.filter(word => word.to_int() is not none) == numbers
+
+  rows = tab.texts(css(".assembly tbody tr"))
+  expect rows.size == sheets.size
+  for index, cell in sheets {
+    (number, place) = (index + 1, "row {cell.row + 1}, column {cell.column + 1}")
+    words = pages[number].words
+    expect tab.attribute(css("#{id_of(cell)}"), "aria-label") == "Sheet {number}, at {place}"
+    expect words.any(
+      it => it.starts_with("Sheet {number} of {sheets.size} ") and it.ends_with(place)
+    )
+
+    // The row has its own number and then its neighbours', which the page's notes name too.
+    neighbours = Side.all.filter_map(side => sheets.find(cell.beside(side)).map(at => at + 1))
+    notes = words.filter(it => it.starts_with("cut") or it.starts_with("glue"))
+    expect numbers_in(rows[index]) == [number] + neighbours
+    expect numbers_in(notes.join(" ")) == neighbours
+  }
+}
+
+fn numbers_in(text: Str) -> List<Int> { text.words().list().filter_map(word => word.to_int()) }
+
+test "as two tabs take turns to choose, the map, the table, the count and the PDF agree" {
+  set_time_limit(120s)
+
+  // An L, down the left and along the bottom of 5 columns by 4 rows.
+  tabs = [on_pasted("0,0 0,60 120,60"), open_tab("/")]
+  tabs[1].click("Print and glue")
+  places = List.filled_by(20, i => Cell { row: i / 5, column: i % 5 })
+  inked = places.filter(cell => cell.column == 0 or cell.row == 3)
+  var model = copy inked, rng = random.new(each(1, 2))
+  for turn in 0..12 {
+    (tab, cell) = (tabs[turn % 2], Cell { row: rng.below(3), column: rng.below(3) })
+    wanted = places.filter(place => model.has(place) != (place == cell))
+    tab.click(css("#{id_of(cell)}"))
+    if model.has(cell) { tab.press_in("Skip this sheet", "enter") }
+    if not inked.has(cell) and is_one_piece(wanted) { model = wanted }
+    expect_sheets(tabs[1 - turn % 2], model)
+  }
 }
