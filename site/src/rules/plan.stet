@@ -1,5 +1,6 @@
 // Runs the stages in turn, from a drawing to the best poster each way up.
 import ./artwork { Artwork, Unusable, can_have, enlarge }
+import ./cell { Cell }
 import ./detail { Detail }
 import ./drawing { Drawing, bounds_of }
 import ./geometry { Point }
@@ -17,6 +18,7 @@ pub type Plan {
 }
   claim @portrait.grid.format.orientation == :portrait
   claim @landscape.grid.format.orientation == :landscape
+  claim not @portrait.is_by_hand and not @landscape.is_by_hand
 
 // Whether a poster is of this drawing, at the student's size and line weight, and on their paper,
 // margins and overlap. Half of the overlap is on each side of a seam, so it can lose a micrometre.
@@ -51,26 +53,30 @@ pub fn Plan.best(self, orientation: Orientation) -> read Poster {
   if orientation == :portrait { @portrait } else { @landscape }
 }
 
-// The poster to print, given what the student has chosen by hand.
+// The poster with the page's own blanks, given any orientation and slide that are chosen by hand.
 pub fn Plan.poster(self, orientation: Orientation?, shift: Point?) -> Poster {
   spec planned = @best(orientation else @better)
   claim result.artwork == planned.artwork and result.grid.is_slide_of(planned.grid)
   claim result.grid.format.orientation == (orientation else @better)
   claim if shift is some(chosen) { result.grid.is_slid_to(chosen) } else { result == planned }
+  claim not result.is_by_hand  // So every blank that the page chooses is needed.
 
   best = @best(orientation else @better)
   if shift is some(chosen) { Poster(best.artwork, best.grid.slid_to(chosen)) } else { best }
 }
 
-// Whichever way up the student hangs the sheets, and wherever they slide them, it's their poster.
+// Whichever way up the student hangs the sheets, wherever they slide them and whichever blanks they
+// choose, it's their poster.
 pub proof fn poster_is_as_asked(
   drawing: Drawing,
   settings: Settings,
   orientation: Orientation?,
   shift: Point?,
+  blanks: [Cell],
 ) {
   claim if Plan(drawing, settings) returns plan and plan.poster(orientation, shift) returns poster {
     is_as_asked(poster, drawing, settings)
+      and if poster.with_blanks(blanks) returns chosen { is_as_asked(chosen, drawing, settings) }
   }
 }
 

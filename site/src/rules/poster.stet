@@ -132,6 +132,18 @@ pub fn Poster.with_blanks(self, chosen: [Cell]) -> Poster {
   @with_sheets(piece_of(inked + chosen) else return self)
 }
 
+// Only the blanks are saved, and they're enough to give back just the sheets that were chosen.
+pub proof fn choices_come_back(planned: Poster, chosen: Poster) {
+  require chosen.artwork == planned.artwork and chosen.grid == planned.grid
+  claim if planned.with_blanks(chosen.blanks) returns restored {
+    every cell: Cell { restored.sheets.has(cell) == chosen.sheets.has(cell) }
+  }
+
+  spec cells = planned.inked_sheets() + chosen.blanks
+  prove has_all(chosen.piece.cells, cells) and has_all(cells, chosen.piece.cells)
+  prove planned.can_have_blanks(chosen.blanks)
+}
+
 spec fn Poster.can_have_blanks(self, chosen: [Cell]) -> Bool {
   (every cell in chosen {
     @grid.has(cell) and not @artwork.has_ink_in(@grid.tile(cell))

@@ -66,7 +66,7 @@ fn Prices.of(self, sheets: Int, detail: F64) -> Int {
 
 // The plain grid begins at the artwork's corner. It's always tried, so the best is never worse.
 pub fn best_poster(artwork: Artwork, detail: Detail, plain: Grid, priority: Priority) -> Poster {
-  claim result.artwork == artwork and result.grid.is_slide_of(plain)
+  claim result.artwork == artwork and result.grid.is_slide_of(plain) and not result.is_by_hand
 
   var best = Poster(artwork, plain)
   var best_rating = rate(best, detail, priority)

@@ -145,6 +145,15 @@ pub spec fn is_ink_for(printed: [Segment], poster: Poster, cell: Cell) -> Bool {
     })
 }
 
+// Whichever blanks are chosen, every sheet that has drawing on it is still printed, and no sheet's
+// lines change.
+pub proof fn blanks_change_no_drawing(poster: Poster, blanks: [Cell], cell: Cell) {
+  require poster.sheets.has(cell)
+  claim if poster.with_blanks(blanks) returns chosen {
+    (chosen.sheets.has(cell) or poster.blanks.has(cell)) and ink(chosen, cell) == ink(poster, cell)
+  }
+}
+
 // Wherever the pen marks the poster, some sheet has that spot on its paper and clear of the
 // printer's margins, and has that line among its ink.
 pub proof fn all_is_printed(poster: Poster, line: Segment, along: Fraction, point: Point) {
