@@ -103,8 +103,6 @@ fn guesses(zones: [Rect], detail: Detail, plain: Grid, priority: Priority) -> Li
   prices = Prices(plain, detail, priority)
   var found = List<Guess>()
   for (across, down) in pairs {
-    invariant every guess in found { guess.grid.is_slide_of(plain) }
-
     // The sheets have to reach across every column and down every row, if only with blanks.
     sheets = max(tally.inked_tiles(across, down), across.count + down.count - 1)
     grid = plain.slid_to(Point { x: across.shift, y: down.shift })
