@@ -93,6 +93,36 @@ test "an unpainted frame is traced if it's all that there is" {
     == ["1 stroke, 5 points", "120 × 120 cm"]
 }
 
+fn svg_of(shapes: Str) -> Text {
+  `<svg xmlns="http://www.w3.org/2000/svg">` + shapes + "</svg>"
+}
+
+test "a solid triangle has its base, though its path doesn't end in z" {
+  shape = each(`<path d="M0 60L50 0L100 60"/>`, `<polyline points="0,60 50,0 100,60"/>`)
+  tab = with_dialog_open()
+  expect brought_in(tab, svg_of(shape)) == ["1 stroke, 4 points", "120 × 72 cm"]
+  expect summary(tab)[0] == "13 sheets of A4"
+}
+
+test "each piece of a filled path is closed, unless it's one straight line" {
+  tab = with_dialog_open()
+  tab.type("Coordinates", svg_of(`<path d="M0 60L50 0L100 60M120 60L170 0L220 60"/>`))
+  expect said(tab) == ["2 strokes, 8 points"]
+  tab.type("Coordinates", svg_of(`<path d="M10 10L90 50"/>`))
+  expect said(tab) == ["1 stroke, 2 points"]
+}
+
+test "a path stays open if it has a stroke, or if a style sheet might give it one" {
+  shape = each(
+    `<path d="M0 60L50 0L100 60" fill="white" stroke="black"/>`,
+    `<g stroke="black"><path d="M0 60L50 0L100 60"/></g>`,
+    `<style>.a{fill:none;stroke:#000}</style><path class="a" d="M0 60L50 0L100 60"/>`,
+  )
+  tab = with_dialog_open()
+  expect brought_in(tab, svg_of(shape)) == ["1 stroke, 3 points", "120 × 72 cm"]
+  expect summary(tab)[0] == "11 sheets of A4"
+}
+
 const decimal_commas = "Commas are decimal points"
 
 test "a spreadsheet's decimal commas are read as that once the student says so" {
