@@ -149,6 +149,51 @@ test "a shape is traced just if it has a fill or a stroke, wherever they're set"
     == if has_fill or has_stroke { [5, 2] } else { [2] }
 }
 
+// The grid is small, so corners are often in a row or in the same place.
+type Step = Int where 0 <= it <= 3
+type Corners = List<(Step, Step)> where 2 <= it.size <= 5
+data Piece { corners: Corners, is_curved: Bool, ends_in_z: Bool }
+
+// A curved piece has each corner as the control point of a curve to the next.
+fn Piece.written(self) -> Text {
+  places = @corners.map(((x, y)) => "{x}.1,{y}.7")
+  curves = List.filled_by(places.size - 1, i => "Q{places[i]} {places[i + 1]}")
+  "M{places[0]} {if @is_curved { curves.join("") } else { places[1..].join(" ") }}"
+}
+
+fn Piece.is_straight(self) -> Bool {
+  (x, y) = @corners[0]
+  ways = @corners.map(it => (Int(it.0) - x, Int(it.1) - y))
+  ways.all(a => ways.all(b => a.0 * b.1 == a.1 * b.0))
+}
+
+fn path_of(pieces: [Piece], is_closed: fn(Piece) -> Bool) -> Text {
+  pieces.map(piece => piece.written() + if is_closed(piece) { "z" } else { "" }).join("")
+}
+
+test "a shape that's only filled has the whole edge of its fill, and any other just its own lines" (
+  pieces: List<Piece>,
+  group: Paints,
+  own: Paints,
+) {
+  (sheet, is_polyline) = (each("", "<style/>"), each(false, true))
+  drawn: List<Piece> = if is_polyline {
+    [Piece { ..pieces.first() else return, is_curved: false, ends_in_z: false }]
+  } else {
+    pieces
+  }
+
+  has_fill = own.fill.is_paint else group.fill.is_paint else true
+  has_stroke = own.stroke.is_paint else group.stroke.is_paint else false
+  is_only_filled = has_fill and not has_stroke and sheet == ""
+  seen = path_of(drawn, it => it.ends_in_z or (is_only_filled and not it.is_straight()))
+
+  data = path_of(drawn, it => it.ends_in_z)
+  shape = if is_polyline { "polyline points='{data[1..]}'" } else { "path d='{data}'" }
+  expect outcome_of("{sheet}<g {group.attributes()}><{shape} {own.attributes()}/></g>")
+    == outcome_of("<path d='{seen}' stroke='black'/>")
+}
+
 // Each of these would move the drawing, be counted as left out or be refused, if it had paint.
 table Shape | markup: Str {
   frame     | "path d='M-50-50h200v200h-200z'"
