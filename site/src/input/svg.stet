@@ -29,8 +29,8 @@ pub fn read(text: Str) -> Imported fails Unreadable {
 
   // We can't tell what a style sheet paints, and unpainted lines are better than none.
   has_style_sheet = tokens.any(token => token is :start(tag) and tag.name == "style")
-  var found = traced(tokens, takes_unpainted: has_style_sheet)
-  if not has_style_sheet and not found.has_lines() { found = traced(tokens, takes_unpainted: true) }
+  var found = traced(tokens, knows_paint: not has_style_sheet)
+  if not has_style_sheet and not found.has_lines() { found = traced(tokens, knows_paint: false) }
 
   Tracing { outlines, left_out } = found
   if outlines.is_empty() and left_out > 0 { fail Unreadable { reason: left_out_notice(left_out) } }
@@ -46,22 +46,25 @@ fn Tracing.has_lines(self) -> Bool {
   @outlines.any(outline => outline.any(place => place != first))
 }
 
-fn traced(tokens: [Token], takes_unpainted: Bool = false) -> Tracing fails Unreadable {
+// Unless it `knows_paint`, it takes every shape just as it's written.
+fn traced(tokens: [Token], knows_paint: Bool) -> Tracing fails Unreadable {
   var outlines = List<Outline>(), places = 0, left_out = 0
   var open = List<Context>()
   for token in tokens {
     if token is :end(_) { _ = open.pop() }
     :start(tag) = token else continue
-    var context = (open.last() else Context {}).inside(tag, takes_unpainted)
+    var context = (open.last() else Context {}).inside(tag, knows_paint)
     if is_beyond_us(tag, open.size) {
       if context.is_shown() { left_out += 1 }
       context.is_skipped = true
     }
 
     if context.is_shown() {
-      for outline in shape(tag) {
-        places += outline.size
+      is_only_filled = knows_paint and context.has_fill and not context.has_stroke
+      for piece in shape(tag) {
+        places += piece.size
         check_room(places)
+        outline = if is_only_filled { edge_of_fill(piece) } else { piece }
         outlines.push(outline.map(place => context.transform.apply(place)))
       }
     }
@@ -74,6 +77,14 @@ fn traced(tokens: [Token], takes_unpainted: Bool = false) -> Tracing fails Unrea
   Tracing { outlines, left_out }
 }
 
+// A browser closes a piece to fill it. That adds nothing to one that's closed, or all in one line.
+fn edge_of_fill(piece: Outline) -> Outline {
+  start = piece[0]
+  side = piece[piece.size - 1] - start
+  is_whole = piece.all(place => (place - start).cross(side).abs() <= 1e-9 * side.dot(side))
+  if is_whole { piece } else { piece + [start] }
+}
+
 pub fn left_out_notice(count: Int) -> Text {
   "{count.with_noun("item is", "items are")} left out. Convert text and clones to paths first."
 }
@@ -84,12 +95,12 @@ fn thinned(stroke: Stroke) -> Stroke {
 
 fn Context.is_shown(self) -> Bool { @is_visible and not @is_skipped }
 
-fn Context.inside(self, tag: Tag, takes_unpainted: Bool) -> Context fails Unreadable {
+fn Context.inside(self, tag: Tag, knows_paint: Bool) -> Context fails Unreadable {
   has_fill = has_paint(tag, "fill") else @has_fill
   has_stroke = has_paint(tag, "stroke") else @has_stroke
 
   // No more of an unpainted shape is read, so a mistake in it can't get the file refused.
-  if is_shape(tag) and not (has_fill or has_stroke or takes_unpainted) {
+  if knows_paint and is_shape(tag) and not (has_fill or has_stroke) {
     return Context { is_skipped: true }
   }
 

@@ -30,8 +30,8 @@ test "a group's transform comes after its children's, and ends with the group" {
   expect boxes(`<line x2="10" y2="2" transform="translate(5) scale(3)"/>`) == [(5, 0, 35, 6)]
 }
 
-test "a polygon is closed, and a polyline isn't" {
-  file = `<svg><polygon points="1,1 9,1 5,7"/><polyline points="1,1 9,1 5,7"/></svg>`
+test "a polygon is closed, and a polyline that has a stroke isn't" {
+  file = `<svg stroke="black"><polygon points="1,1 9,1 5,7"/><polyline points="1,1 9,1 5,7"/></svg>`
   expect read(file).drawing.strokes.map(stroke => stroke.points.last() == stroke.points[0])
     == [true, false]
 }
@@ -242,9 +242,11 @@ fn without_unpainted(pieces: [(Shape?, Bool)]) -> List<(Shape?, Bool)> {
   pieces.filter(((shape, has_fill)) => shape is none or has_fill)
 }
 
+fn stroked(shapes: Str) -> Text { "<g stroke='black'>{shapes}</g>" }
+
 test "paint makes no difference in a file with a style sheet, wherever that is" (pieces: Pieces) {
   sheet = each("<style/>", "<defs><style><![CDATA[.a\{stroke:red}]]></style></defs>")
-  painted = outcome_of(markup_of(pieces.map(it => (it.0, true))) + oblong)
+  painted = outcome_of(stroked(markup_of(pieces)) + oblong)
   expect outcome_of(sheet + markup_of(pieces) + oblong) == painted
   expect outcome_of(markup_of(pieces) + oblong + sheet) == painted
 }
@@ -252,7 +254,7 @@ test "paint makes no difference in a file with a style sheet, wherever that is" 
 test "paint makes no difference in a file that would give no lines" (shapes: List<Shape?>) {
   rest = each("", "<path d='M5 5z'/>", "<line x2='9' display='none'/>")
   expect outcome_of(rest + markup_of(shapes.map(shape => (shape, false))))
-    == outcome_of(rest + markup_of(shapes.map(shape => (shape, true))))
+    == outcome_of(rest + stroked(markup_of(shapes.map(shape => (shape, true)))))
 }
 
 test "a style sheet that's commented out doesn't bring unpainted shapes back" {

@@ -51,7 +51,11 @@ test "a mistake is pointed out, and the text is still there after closing the di
 
 test "an SVG can be dropped on the mat, and the dialog says what's left out" {
   tab = open_with(frame)
-  tab.add_file("logo.svg", "image/svg+xml", "<svg><text>Hi</text><path d='M0 0h18v5'/></svg>")
+  tab.add_file(
+    "logo.svg",
+    "image/svg+xml",
+    "<svg><text>Hi</text><path d='M0 0h18v5' stroke='red'/></svg>",
+  )
   tab.drop_files(css(".mat"), ["logo.svg"])
   expect said(tab)
     == ["1 stroke, 3 points", "1 item is left out. Convert text and clones to paths first."]
@@ -158,7 +162,7 @@ test "a number with two marks is refused, and a file turns decimal commas off" {
 test "decimal commas can't be chosen for an SVG, and make no difference to it" {
   tab = with_dialog_open()
   tab.click(decimal_commas)
-  tab.type("Coordinates", "<svg><path d='M0,0 18,0 18,5'/></svg>")
+  tab.type("Coordinates", "<svg><path d='M0,0 18,0 18,5' stroke='red'/></svg>")
   expect tab.is_disabled(decimal_commas) and said(tab) == ["1 stroke, 3 points"]
 }
 
