@@ -47,6 +47,16 @@ test "case 1: the oblong is traced from a PNG, a transparent one and a large JPE
   expect comes_to(tab, 60.0) and summary(tab)[0] == "14 sheets of A4"
 }
 
+test "a slit in a filled shape is its own length on the board" {
+  tab = with_picture(png(sketch.linocut([sketch.slit])))
+  expect said(tab)[0].starts_with("2 strokes")
+  tab.click(replace_it)
+
+  // The box is 108 wide there, so a pixel is 0.18, and the slit runs from 30.6 to 59.4.
+  heights = shown_points(tab).filter(it => 55 < it.0 < 65).map(it => it.1)
+  expect heights.min() is some(30 | 31) and heights.max() is some(59 | 60)
+}
+
 test "case 1: a JPEG is turned as its camera recorded" {
   tab = with_picture(jpeg(oblong(), orientation: 6))
   box = tab.bounding_box(css(".framed img"))

@@ -5,7 +5,9 @@ import ./ink { ink_of }
 import ./nearness { in_pixels }
 import ./picture { Picture }
 import ./skeleton { patch_count }
-import ./sketch { at, blank, circle, closed, draw, drawn, fill_box, fill_shape, line, oblong }
+import ./sketch {
+  at, bar, linocut, blank, circle, closed, draw, drawn, fill_box, fill_shape, line, oblong,
+}
 import ./smoothing { sharpest_turn }
 
 fn outlines_of(picture: Picture) -> List<Outline> { lines_in(ink_of(picture)).map(in_pixels) }
@@ -80,6 +82,25 @@ test "a filled shape's hole is outlined too, and so is a sharp point" {
   fill_box(edit picture, at(200.0, 220.0), at(50.0, 50.0), grey: 255)
   outlines = outlines_of(picture)
   expect outlines.size == 2 and outlines.all(it => it.first() == it.last() and it.size <= 8)
+}
+
+test "a slit in a filled shape has no spike at either end" {
+  (corners, overrun) =
+    each((sketch.slit, 3.0), (bar(at(400.0, 220.0), at(440.0, 380.0), 5.0, 5.0), 4.0))
+  [edge, ring] = outlines_of(linocut([corners])) else panic("there aren't two lines")
+  expect edge.first() == edge.last() and ring.first() == ring.last()
+  heights = ring.map(place => place.y).sorted()
+  expect heights[0].is_near(220.0, overrun) and heights[heights.size - 1].is_near(380.0, overrun)
+}
+
+test "slits that are close to each other, or to the shape's edge, each have their own outline" {
+  slits = [110.0, 400.0, 414.0, 436.0].map(x => bar(at(x, 220.0), at(x + 3.0, 380.0), 4.0, 4.0))
+  outlines = outlines_of(linocut(slits))
+  expect outlines.size == 5
+  for corners in slits {
+    edges = [corners + corners[..1]]
+    expect outlines.any(ring => along(ring).all(place => gap(place, edges) <= 3.0))
+  }
 }
 
 test "a line that leaves a filled shape meets its outline" {

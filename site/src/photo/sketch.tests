@@ -99,3 +99,20 @@ pub fn dotted() -> Picture {
     if 3 <= x % 10 < 7 and 3 <= y % 10 < 7 { 0 } else { 255 }
   })
 }
+
+// The corners of a line that has flat ends, whose width can change from one to the other.
+pub fn bar(from: Vector, to: Vector, width: F64, last_width: F64) -> List<Vector> {
+  way = (to - from).unit()
+  aside = at(-way.y, way.x) / 2.0
+  [from - aside * width, to - aside * last_width, to + aside * last_width, from + aside * width]
+}
+
+// A black box with these white gaps in it.
+pub fn linocut(gaps: [List<Vector>]) -> Picture {
+  var picture = blank()
+  fill_box(edit picture, at(400.0, 300.0), at(600.0, 400.0))
+  for gap in gaps { fill_shape(edit picture, gap, grey: 255) }
+  picture
+}
+
+pub const slit = line([(400, 220), (404, 220), (404, 380), (400, 380)])
