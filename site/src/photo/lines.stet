@@ -11,6 +11,7 @@ import ./smoothing { smooth }
 
 pub fn lines_in(ink: Mask) -> List<Line> {
   claim every line in result { is_near_ink(line, ink, leeway) }
+  claim every line in result { is_near_ink(line, Skeleton.of(ink).hollow, leeway) }
 
   layout = Layout.of(ink)
   layout.routes().map(route => layout.line_along(route, ink))

@@ -130,6 +130,61 @@ fn has_ink_within_two(place: Vector, ink: Mask) -> Bool {
   })
 }
 
+fn has_paper_within_three(place: Vector, ink: Mask) -> Bool {
+  middle = place.rounded()
+  List.filled_by(49, i => Point { x: middle.x + i % 7 - 3, y: middle.y + i / 7 - 3 }).any(pixel => {
+    not ink.has_pixel(pixel) and (Vector.of(pixel) + at(0.5, 0.5) - place).length() <= 3.0
+  })
+}
+
+// All of the ink is one filled shape, so every line is an outline, and has to be beside paper.
+fn checked_outlines(gaps: [List<Vector>]) -> List<Outline> {
+  var picture = blank(width: 300, height: 300)
+  fill_box(edit picture, at(150.0, 150.0), at(260.0, 260.0))
+  for corners in gaps { fill_shape(edit picture, corners, grey: 255) }
+  (ink, outlines) = (ink_of(picture), outlines_of(picture))
+  expect outlines.flat_map(it => along(it)).all(place => has_paper_within_three(place, ink))
+  outlines
+}
+
+type Tenths = Int where 0 <= it <= 400
+type Length = Int where 10 <= it <= 250
+
+// A long one runs out through the shape's edge.
+test "a gap's outline keeps within 3 pixels of it, whatever its width, taper and slope" (
+  width: Tenths,
+  last_width: Tenths?,
+  length: Length,
+  tilt: u8,
+) {
+  way = Vector.polar(1.0, F64(tilt))
+  from = at(150.3, 150.6) - way * 70.0
+  to = from + way * F64(if length > 140 { 300 } else { length })
+  widths = [width, last_width else width].map(it => F64(it) / 10.0)
+  _ = checked_outlines([bar(from, to, widths[0], widths[1])])
+}
+
+test "slits' outlines keep within 3 pixels of them, however they crowd and cross" (seed: u32) {
+  var rng = random.new(seed)
+  slits = List.filled_by(rng.between(2, 9), _ => {
+    from = at(110.0 + 80.0 * rng.float(), 110.0 + 80.0 * rng.float())
+    to = from + Vector.polar(15.0 + 45.0 * rng.float(), tau * rng.float())
+    bar(from, to, 2.0 + 4.0 * rng.float(), 6.0 * rng.float())
+  })
+
+  _ = checked_outlines(slits)
+}
+
+test "a gap's corners are sharp" (sides: Sides, tilt: u8, is_narrow: Bool) {
+  corners = List.filled_by(sides, i => {
+    place = Vector.polar(80.0, tau * F64(i) / F64(sides))
+    at(150.3, 150.6) + at(place.x, place.y * if is_narrow { 0.6 } else { 1.0 }).turned(F64(tilt))
+  })
+
+  [_, ring] = checked_outlines([corners]) else panic("there aren't two lines")
+  expect ring.size <= 20 and corners.all(corner => ring.any(it => (it - corner).length() < 3.0))
+}
+
 // No ink may be further from a line than the ink round it is thick, give or take a few pixels.
 fn shortfall(ink: Mask, outlines: [Outline]) -> F64 {
   skeleton = Skeleton.of(ink)

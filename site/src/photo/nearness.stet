@@ -15,6 +15,9 @@ pub const leeway = 88
 
 claim 2 * leeway * leeway <= (2 * per_pixel) * (2 * per_pixel)
 
+// A rim's pixel shares a side with what's outside its shape, which is then under 3 pixels away.
+claim (leeway + per_pixel) * (leeway + per_pixel) + leeway * leeway <= 9 * per_pixel * per_pixel
+
 // A line is checked at places that are no further apart than this.
 const pace = 16
 

@@ -5,7 +5,8 @@ import ./mask { Mask, Spot }
 
 const largest_pinhole = 12
 
-pub data Skeleton { mask: Mask, depths: List<u8> }
+// `hollow` is the ink before it's thinned, with just the rims of its filled shapes.
+pub data Skeleton { mask: Mask, hollow: Mask, depths: List<u8> }
 
 pub fn Skeleton.of(ink: Mask) -> Skeleton {
   var mask = without_pinholes(ink)
@@ -15,11 +16,13 @@ pub fn Skeleton.of(ink: Mask) -> Skeleton {
     if mask.side_steps().all(step => shapes.has(spot + step)) { mask.remove(spot) }
   }
 
+  hollow = copy mask
+
   // Rims and ridges stay until the rest has gone, or a rim would be dented and a taper worn short.
   slopes = mask.spots().filter(spot => not shapes.has(spot) and not is_ridge(spot, mask, depths))
   thin(edit mask, depths, slopes)
   thin(edit mask, depths, mask.spots())
-  Skeleton { mask, depths }
+  Skeleton { mask, hollow, depths }
 }
 
 // Whether the ink gets little or no deeper from here, whichever way you go. A rough edge doesn't
