@@ -1,7 +1,7 @@
 // Thinning rounds a corner, and dents a line where another joins it. This finds where they belong.
 import /site/src/input/vector { Vector }
 import ./mask { Mask, Spot }
-import ./nearness { keeps_to, line_through }
+import ./nearness { Reach, keeps_to, line_through }
 import ./runs { End, Run }
 import ./skeleton { Skeleton }
 
@@ -10,6 +10,9 @@ const gentlest_corner = 0.52
 
 // This keeps a line within half a pixel of the ink.
 const on_ink = 49
+
+// This keeps it within a pixel of a filled shape's rim, which leaves room for a sharp point.
+const by_rim = 78
 
 pub fn split_at_corners(run: Run, skeleton: Skeleton) -> List<Run> {
   corners = corners_in(run, skeleton)
@@ -58,8 +61,20 @@ pub fn meeting_of(ends: [End], runs: [Run], skeleton: Skeleton, ink: Mask) -> Me
   starts = List.filled_by(ends.size, i => ends[i].spot(runs, index: skips[i]))
   aims = List.filled_by(ends.size, i => aim_of(ends[i], skips[i], runs, skeleton))
   places = [crossing_of(aims.filter_map(it => it), unmoved.place), unmoved.place]
-  place = places.first_where(it => suits(it, spot, starts, skeleton, ink)) else return unmoved
-  Meeting { place, skips }
+  best = places.first_where(it => suits(it, spot, starts, skeleton, ink)) else return unmoved
+
+  // A thin gap's sides cross far inside the shape that's round it, so the place is drawn back.
+  spots = [spot] + starts
+  steps = (4.0 * (best - unmoved.place).length()).to_int_clamped() + 1
+  for step in 0..=steps {
+    place = best + (unmoved.place - best) * (F64(step) / F64(steps))
+    if reaches(place, spots, skeleton.hollow, by_rim)
+        and suits(place, spot, starts, skeleton, ink) {
+      return Meeting { place, skips }
+    }
+  }
+
+  unmoved
 }
 
 // Straight lines from a place to the runs' starts have to keep on the ink, not double back, and
@@ -70,7 +85,12 @@ fn suits(place: Vector, junction: Spot, starts: [Spot], skeleton: Skeleton, ink:
   slack = 2.0 * radius + 2.0 - skeleton.radius_at(junction)
   ends.any(end => old_place.distance_to_line(place, end) <= max(slack, 1.0))
     and ends.all(end => (end - place).dot(end - old_place) >= 0.0)
-    and (ends + [old_place]).all(end => keeps_to(line_through([place, end]), ink, on_ink))
+    and reaches(place, [junction] + starts, ink, on_ink)
+}
+
+// Whether the straight lines from a place to some spots all keep to a mask.
+fn reaches(place: Vector, spots: [Spot], mask: Mask, reach: Reach) -> Bool {
+  spots.all(spot => keeps_to(line_through([place, mask.middle_of(spot)]), mask, reach))
 }
 
 // How far a run goes before its ink is well clear of the others'. It's never past its middle.

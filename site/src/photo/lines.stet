@@ -62,14 +62,14 @@ fn Layout.round_corner(self, end: End) -> End? {
   if a == end { b } else { a }
 }
 
-// If smoothing would take a line off the ink, it's smoothed less, and at last not at all.
+// If smoothing would take a line off the ink or a rim, it's smoothed less, and at last not at all.
 fn Layout.line_along(self, route: Route, ink: Mask) -> Line {
-  claim is_near_ink(result, ink, leeway)
+  claim is_near_ink(result, ink, leeway) and is_near_ink(result, @skeleton.hollow, leeway)
 
   for freedom in [1.0, 0.5, 0.0] {
     var line = line_through(route.flat_map(end => @outline_from(end, freedom)))
     line.dedup()
-    if keeps_to(line, ink, leeway) { return line }
+    if keeps_to(line, ink, leeway) and keeps_to(line, @skeleton.hollow, leeway) { return line }
   }
 
   panic("a skeleton has left its ink")
