@@ -41,10 +41,16 @@ fn shorten(edit cells: List<u8>, spot: Spot, across: Int, down: Int) {
 }
 
 // The ink that's to be outlined. It spreads from the deepest ink for as far as the
-// ink is broader than a line, so a shape of uneven thickness has one outline.
+// ink is broader than a line, so a shape of uneven thickness has one outline. A slit counts toward
+// the breadth, or the ink between two of them would be taken for a line.
 pub fn filled_shapes(ink: Mask, depths: [u8]) -> Mask {
   if not depths.any(depth => depth >= filled_depth) { return Mask.empty(ink.width, ink.height) }
-  var broad = Mask { ..ink, cells: depths.map(depth => if depth >= broad_depth { 1 } else { 0 }) }
+  solid = without_slits(ink)
+  var broad = Mask {
+    ..ink,
+    cells: depths_in(solid).map(it => if it >= broad_depth { 1 } else { 0 }),
+  }
+
   var cores = Mask.empty(ink.width, ink.height)
   for spot, depth in depths {
     if depth >= filled_depth and broad.has(spot) {
@@ -56,7 +62,7 @@ pub fn filled_shapes(ink: Mask, depths: [u8]) -> Mask {
   var shapes = Mask { ..ink, cells: gaps.map(gap => if gap < broad_depth { 1 } else { 0 }) }
 
   // Growing the cores again has rounded them, so their corners are among the ink that's left.
-  var rest = Mask { ..ink, cells: List.filled_by(gaps.size, i => ink.cells[i] - shapes.cells[i]) }
+  var rest = Mask { ..ink, cells: List.filled_by(gaps.size, i => solid.cells[i] - shapes.cells[i]) }
   for start in rest.spots() {
     if not rest.has(start) { continue }
     patch = rest.take_patch(start)
@@ -65,7 +71,38 @@ pub fn filled_shapes(ink: Mask, depths: [u8]) -> Mask {
     }
   }
 
-  shapes
+  Mask { ..ink, cells: List.filled_by(gaps.size, i => shapes.cells[i] & ink.cells[i]) }
+}
+
+// A slit is a patch of paper that's no broader than a line, and mostly narrower than the ink beside
+// it. The cells of cross-hatching are wider than its lines, so they aren't slits.
+fn without_slits(ink: Mask) -> Mask {
+  paper = ink.inverted()
+  depths = depths_in(paper)
+  var solid = copy ink, unseen = copy paper
+  for start in 0..paper.cells.size {
+    if not unseen.has(start) { continue }
+    patch = unseen.take_patch(start)
+    if patch.all(spot => depths[spot] < broad_depth) and is_narrower(patch, paper, ink) {
+      for spot in patch { solid.add(spot) }
+    }
+  }
+
+  solid
+}
+
+// At each place on its edge, the paper and the ink are measured along one row or column.
+fn is_narrower(patch: [Spot], paper: Mask, ink: Mask) -> Bool {
+  var lead = 0
+  for spot in patch {
+    for step in ink.side_steps() {
+      if not ink.has(spot + step) { continue }
+      width = paper.run_from(spot, -step)
+      lead += if ink.run_from(spot + step, step, most: width) == width { 1 } else { -1 }
+    }
+  }
+
+  lead > 0
 }
 
 // A corner meets its shape in one place, and is stubby or tapers. A line does neither, or joins at

@@ -103,6 +103,18 @@ test "slits that are close to each other, or to the shape's edge, each have thei
   }
 }
 
+test "hatching beside a filled shape is still lines, and so is a bar across a wide gap" {
+  var picture = linocut([line([(300, 250), (400, 250), (400, 350), (300, 350)])])
+  draw(edit picture, line([(350, 240), (350, 360)]))
+  draw(edit picture, line([(690, 200), (760, 200), (760, 296), (690, 296)]))
+  for row in 1..6 {
+    draw(edit picture, line([(690, 200 + 16 * row), (760, 200 + 16 * row)]))
+  }
+
+  outlines = outlines_of(picture)
+  expect line([(350, 300), (730, 216), (730, 248)]).all(middle => gap(middle, outlines) < 1.0)
+}
+
 test "a line that leaves a filled shape meets its outline" {
   var picture = drawn([line([(200, 300), (700, 330)])], thickness: each(2.0, 6.0, 16.0))
   draw(edit picture, [at(200.0, 300.0)], thickness: 120.0)

@@ -64,6 +64,23 @@ pub fn Mask.steps(self) -> [Int; 8] {
 
 pub fn Mask.side_steps(self) -> [Int; 4] { [-@stride(), @stride(), -1, 1] }
 
+// The pixels that aren't in the set.
+pub fn Mask.inverted(self) -> Mask {
+  var others = Mask.empty(@width, @height)
+  for y in 0..@height {
+    for spot in @spot(0, y)..@spot(@width, y) { others.cells[spot] = 1 - @cells[spot] }
+  }
+
+  others
+}
+
+// How many pixels in a row are in the set, counting from one by the same step each time.
+pub fn Mask.run_from(self, start: Spot, step: Int, most: Int = Int.max_value()) -> Int {
+  var count = 0
+  while count < most and @has(start + count * step) { count += 1 }
+  count
+}
+
 // Removes a pixel and all that's joined to it, even at a corner, and returns those.
 pub fn Mask.take_patch(edit self, start: Spot) -> List<Spot> {
   steps = @steps()
