@@ -63,10 +63,11 @@ pub fn filled_shapes(ink: Mask, depths: [u8]) -> Mask {
 
   // Growing the cores again has rounded them, so their corners are among the ink that's left.
   var rest = Mask { ..ink, cells: List.filled_by(gaps.size, i => solid.cells[i] - shapes.cells[i]) }
+  lengths = measured_through(rest, gaps)
   for start in rest.spots() {
     if not rest.has(start) { continue }
     patch = rest.take_patch(start)
-    if is_corner(patch, gaps, edit rest) {
+    if is_corner(patch, lengths, edit rest) {
       for spot in patch { shapes.add(spot) }
     }
   }
@@ -82,7 +83,9 @@ fn without_slits(ink: Mask) -> Mask {
   var solid = copy ink, unseen = copy paper
   for start in 0..paper.cells.size {
     if not unseen.has(start) { continue }
-    patch = unseen.take_patch(start)
+
+    // Ink is joined even at a corner, so paper isn't.
+    patch = unseen.take_by(paper.side_steps(), start)
     if patch.all(spot => depths[spot] < broad_depth) and is_narrower(patch, paper, ink) {
       for spot in patch { solid.add(spot) }
     }
@@ -103,6 +106,28 @@ fn is_narrower(patch: [Spot], paper: Mask, ink: Mask) -> Bool {
   }
 
   lead > 0
+}
+
+// The distances to the cores again, but by way of this ink alone. A point can be near another core
+// that's across some paper, which says nothing about how it tapers.
+fn measured_through(rest: Mask, take gaps: List<u8>) -> List<u8> {
+  var waiting = Deque<Spot>()
+  for spot in rest.spots() {
+    touches_shape = rest.steps().any(step => gaps[spot + step] < broad_depth)
+    if touches_shape { waiting.push_back(spot) } else { gaps[spot] = 255 }
+  }
+
+  while waiting.pop_front() is some(from) {
+    for i, step in rest.steps() {
+      gap = Int(gaps[from]) + if i % 2 == 0 { side_step } else { corner_step }
+      if rest.has(from + step) and gap < gaps[from + step] {
+        gaps[from + step] = u8(gap)
+        waiting.push_back(from + step)
+      }
+    }
+  }
+
+  gaps
 }
 
 // A corner meets its shape in one place, and is stubby or tapers. A line does neither, or joins at

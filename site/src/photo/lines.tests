@@ -160,20 +160,32 @@ fn checked_outlines(gaps: [List<Vector>]) -> List<Outline> {
 }
 
 type Tenths = Int where 0 <= it <= 400
-type Length = Int where 10 <= it <= 250
+type Length = Int where 10 <= it <= 140
 
-// A long one runs out through the shape's edge.
+// With no length, it runs out through the shape's edge.
 test "a gap's outline keeps within 3 pixels of it, whatever its width, taper and slope" (
   width: Tenths,
   last_width: Tenths?,
-  length: Length,
+  length: Length?,
   tilt: u8,
 ) {
   way = Vector.polar(1.0, F64(tilt))
   from = at(150.3, 150.6) - way * 70.0
-  to = from + way * F64(if length > 140 { 300 } else { length })
+  to = from + way * F64(length else 300)
   widths = [width, last_width else width].map(it => F64(it) / 10.0)
   _ = checked_outlines([bar(from, to, widths[0], widths[1])])
+}
+
+test "a point of ink is outlined though there's more of the shape just across a gap" {
+  (from, way) = (at(150.3, 150.6), Vector.polar(1.0, 238.0))
+  _ = checked_outlines([bar(from - way * 70.0, from + way * 230.0, 20.8, 0.7)])
+  arms = [135.0, 165.0].map(x => bar(at(150.0, 200.0), at(x, 90.0), 18.0, 18.0))
+  expect checked_outlines(arms).size == 2
+}
+
+test "a hairline gap is outlined out to the shape's edge, though ink touches across it" {
+  (from, way) = (at(150.3, 150.6), Vector.polar(1.0, 2.0))
+  _ = checked_outlines([bar(from - way * 70.0, from + way * 230.0, 1.2, 1.2)])
 }
 
 test "slits' outlines keep within 3 pixels of them, however they crowd and cross" (seed: u32) {
@@ -236,8 +248,9 @@ fn check_scribble(seed: u32) {
   picture = scribble(seed)
   (ink, outlines) = (ink_of(picture), outlines_of(picture))
   expect outlines.flat_map(it => along(it)).all(place => has_ink_within_two(place, ink))
-  expect piece_count(outlines) == patch_count(ink)
 
+  // The rim of a gap in a filled shape is a patch of its own.
+  expect piece_count(outlines) == patch_count(Skeleton.of(ink).hollow)
   expect shortfall(ink, outlines) <= 0.0
 }
 
@@ -247,6 +260,12 @@ test "nothing of a scribble is invented or lost, and what touches stays joined" 
 
 test "no ink is lost by cutting a corner, wearing a taper short, or taking a stub for a point" {
   check_scribble(each(1264, 524290, 1479480678))
+}
+
+test "a scribble that runs into a blot has a loop for each of the blot's two gaps" {
+  check_scribble(262152)
+  picture = scribble(262152)
+  expect piece_count(outlines_of(picture)) == patch_count(ink_of(picture)) + 2
 }
 
 test "a star is one loop that reaches its points" (thickness: Thickness, tilt: u8) {
@@ -270,6 +289,21 @@ test "nothing is invented or lost in noise" (seed: u32, density: u8) {
   outlines = lines_in(ink).map(in_pixels)
   expect outlines.flat_map(it => along(it)).all(place => has_ink_within_two(place, ink))
   expect shortfall(ink, outlines) <= 0.0
+}
+
+test "nothing is invented in noise round a filled shape, or deep inside it" (
+  seed: u32,
+  density: u8,
+) {
+  var rng = random.new(seed), ink = Mask.empty(60, 60)
+  for i in 0..60 * 60 {
+    (x, y) = (i % 60, i / 60)
+    if (10 <= x < 50 and 10 <= y < 50) or rng.below(256) < density { ink.add(ink.spot(x, y)) }
+  }
+
+  places = lines_in(ink).flat_map(line => along(in_pixels(line)))
+  expect places.all(place => has_ink_within_two(place, ink))
+  expect places.all(place => (place - at(30.0, 30.0)).length() > 16.0)
 }
 
 test "a triangle with mitred corners is one loop, which has no whiskers" (

@@ -82,8 +82,10 @@ pub fn Mask.run_from(self, start: Spot, step: Int, most: Int = Int.max_value()) 
 }
 
 // Removes a pixel and all that's joined to it, even at a corner, and returns those.
-pub fn Mask.take_patch(edit self, start: Spot) -> List<Spot> {
-  steps = @steps()
+pub fn Mask.take_patch(edit self, start: Spot) -> List<Spot> { @take_by(@steps(), start) }
+
+// The same, where only these steps join pixels.
+pub fn Mask.take_by(edit self, steps: [Int], start: Spot) -> List<Spot> {
   var patch: List<Spot> = [start], done = 0
   @remove(start)
   while done < patch.size {
