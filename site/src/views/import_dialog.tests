@@ -189,6 +189,37 @@ test "the drawing can be saved as coordinates" {
     == ["20000,20000 100000,20000 100000,60000 20000,60000 20000,20000"]
 }
 
+const y_up = "y points up, as on a graph"
+
+test "a triangle that was pasted with y pointing up still points up once it's saved and opened" {
+  tab = with_dialog_open()
+  tab.click(y_up)
+  tab.type("Coordinates", "0,0 10,0 5,10 0,0")
+  tab.click("Replace the drawing")
+  pointing_up: List<(Int, Int)> = [(20, 86), (101, 86), (60, 5), (20, 86)]
+  expect shown_points(tab) == pointing_up
+  tab.click("Save coordinates")
+  tab.add_file("drawing.txt", "text/plain", tab.downloads()[0].text())
+  tab.click("Paste or open")
+  tab.type(css("dialog input[type=file]"), "drawing.txt")
+  expect not tab.is_checked(y_up)
+  tab.click("Replace the drawing")
+  expect shown_points(tab) == pointing_up
+
+  // It can be ticked again.
+  tab.click("Paste or open")
+  tab.click(y_up)
+  tab.click("Replace the drawing")
+  expect shown_points(tab) == [(20, 5), (101, 5), (60, 86), (20, 5)]
+}
+
+test "the example is the right way up if y pointed up" {
+  tab = with_dialog_open()
+  tab.click(y_up)
+  tab.click("Try the example")
+  expect not tab.is_checked(y_up)
+}
+
 test "the moth still has its protected areas once it's saved and opened" {
   tab = open_tab("/")
   tab.click("Save coordinates")
