@@ -1,5 +1,8 @@
 import test_tabs { BrowserTab, css, open_tab }
-import /site/src/helpers { frame, open_with, shown_points, summary }
+import /site/src/helpers { frame, open_with, paste, shown_points, summary }
+import /site/src/rules/drawing { Drawing }
+import /site/src/rules/fixtures { drawing_of }
+import /site/src/rules/geometry { Rect }
 
 with test_tabs
 
@@ -139,21 +142,24 @@ test "a spreadsheet's decimal commas are read as that once the student says so" 
     == ["1 stroke, 3 points", "120 × 60 cm"]
 }
 
+fn open_in_each_way(tab: BrowserTab, name: Str) {
+  match each("opened", "dropped on the dialog", "dropped on the mat") {
+    "opened" => tab.type(css("dialog input[type=file]"), name)
+    "dropped on the dialog" => tab.drop_files(css(".import-panes"), [name])
+    else => {
+      tab.click("Cancel")
+      tab.drop_files(css(".mat"), [name])
+    }
+  }
+}
+
 test "a number with two marks is refused, and a file turns decimal commas off" {
   tab = with_dialog_open()
   tab.click(decimal_commas)
   tab.type("Coordinates", "1.234,5;2")
   expect said(tab) == ["Line 1: “1.234,5” isn't a number."]
   tab.add_file("drawing.txt", "text/plain", "0,0 100,0 100,50")
-  match each("opened", "dropped on the dialog", "dropped on the mat") {
-    "opened" => tab.type(css("dialog input[type=file]"), "drawing.txt")
-    "dropped on the dialog" => tab.drop_files(css(".import-panes"), ["drawing.txt"])
-    else => {
-      tab.click("Cancel")
-      tab.drop_files(css(".mat"), ["drawing.txt"])
-    }
-  }
-
+  open_in_each_way(tab, "drawing.txt")
   expect said(tab) == ["1 stroke, 3 points"] and not tab.is_checked(decimal_commas)
   tab.click(decimal_commas)
   expect said(tab) == ["Line 1 has an x with no y."]
@@ -211,6 +217,26 @@ test "a triangle that was pasted with y pointing up still points up once it's sa
   tab.click(y_up)
   tab.click("Replace the drawing")
   expect shown_points(tab) == [(20, 5), (101, 5), (60, 86), (20, 5)]
+}
+
+// It ticks whatever boxes the dialog has, so one that's added later is tried too.
+test "a saved drawing comes back just as it was, whatever was ticked and however it's opened" {
+  drawing = drawing_of([[(6000, 4500), (114_000, 30_000), (20_000, 85_500)], [(9000, 70_000)]])
+  area = Rect { left: 7000, top: 5000, right: 30_000, bottom: 9000 }
+  tab = open_with(Drawing { ..drawing, zones: [area] })
+  tab.click("Save coordinates")
+  saved = tab.downloads()[0].text()
+  tab.add_file("drawing.txt", "text/plain", saved)
+  paste(tab, "0,0 1,1")
+  tab.click("Paste or open")
+  for label in tab.texts(css("dialog label:has(input[type=checkbox])")) {
+    if each(true, false) { tab.click(label) }
+  }
+
+  open_in_each_way(tab, "drawing.txt")
+  tab.click("Replace the drawing")
+  tab.click("Save coordinates")
+  expect tab.downloads().map(file => file.text()) == [saved, saved]
 }
 
 test "the example is the right way up if y pointed up" {
