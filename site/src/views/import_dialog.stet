@@ -20,10 +20,13 @@ const file_kinds = "image/jpeg,image/png,.svg,.txt,.csv"
 const example =
   "# A house, and then its door\n0,40 0,100 80,100 80,40 40,0 0,40\n30,100 30,65 50,65 50,100"
 
+// What the student has said about how the coordinates are written. Saved ones and the example need
+// none of it, so they start it afresh.
+data Notation { is_y_up: Bool = false, has_decimal_commas: Bool = false }
+
 // These outlast the dialog, so that a stray click outside it loses nothing.
 var text = ""
-var is_y_up = false
-var has_decimal_commas = false
+var notation = Notation {}
 var file_problem: Text? = none
 
 pub var is_open = false
@@ -38,9 +41,7 @@ pub action open_files(files: List<File>) {
 
   file = files.first() else return
   open()
-
-  // Saved coordinates have commas between their numbers.
-  @has_decimal_commas = false
+  @notation = Notation {}
   start = await Files.read_bytes(Files.slice(file, 0, 512)) else []
   problem = if starts_as_picture(start) {
     await open_picture(file)
@@ -74,7 +75,7 @@ fn open_text(file: File, start: [u8]) -> Text? {
 
 fn try_example() {
   @text = example
-  @has_decimal_commas = false
+  @notation = Notation {}
 }
 
 fn adjust(controls: Controls) {
@@ -91,13 +92,14 @@ type Reading = nothing | refused(Text) | found(Imported)
 
 fn is_svg(text: Str) -> Bool { text.trim().starts_with("<") }
 
-fn reading_of(text: Str, is_y_up: Bool, has_decimal_commas: Bool) -> Reading {
+fn reading_of(text: Str, notation: Notation) -> Reading {
   if text.is_blank() { return :nothing }
   imported = {
     if is_svg(text) {
       svg.read(text)
     } else {
-      Imported { drawing: coordinates.read(text, is_y_up, has_decimal_commas), left_out: 0 }
+      drawing = coordinates.read(text, notation.is_y_up, notation.has_decimal_commas)
+      Imported { drawing, left_out: 0 }
     }
   } catch Unreadable(problem) {
     return :refused(problem.reason)
@@ -121,7 +123,7 @@ pub view ImportDialog() {
   } else if @has_picture {
     traced_reading(lightbox.tracing)
   } else {
-    reading_of(@text, @is_y_up, @has_decimal_commas)
+    reading_of(@text, @notation)
   }
 
   live speck_count = if @file_problem is none { lightbox.tracing?.speck_count else 0 } else { 0 }
@@ -185,11 +187,15 @@ pub view ImportDialog() {
       } else {
         <div class="import-options">
           <label>
-            <input type="checkbox" checked={edit @is_y_up} disabled={is_svg(@text)}/>
+            <input type="checkbox" checked={edit @notation.is_y_up} disabled={is_svg(@text)}/>
             "y points up, as on a graph"
           </label>
           <label>
-            <input type="checkbox" checked={edit @has_decimal_commas} disabled={is_svg(@text)}/>
+            <input
+              type="checkbox"
+              checked={edit @notation.has_decimal_commas}
+              disabled={is_svg(@text)}
+            />
             "Commas are decimal points"
           </label>
         </div>
