@@ -179,6 +179,24 @@ test "the example is the same house if decimal commas were on" {
   expect said(tab) == ["2 strokes, 10 points"] and not tab.is_checked(decimal_commas)
 }
 
+fn with_file(text: Str) -> BrowserTab {
+  tab = with_dialog_open()
+  tab.add_file("sheet.csv", "text/csv", text)
+  tab.type(css("dialog input[type=file]"), "sheet.csv")
+  tab
+}
+
+test "a carriage return alone ends a spreadsheet's row" {
+  tab = with_file(each("0,0\r100,0\r\r0,50\r100,50\r", "x,y\r0,0\r\n100,0\n\r0,50\r100,50"))
+  expect said(tab) == ["2 strokes, 4 points"]
+  tab.click("Replace the drawing")
+  expect summary(tab)[0] == "12 sheets of A4"
+}
+
+test "a refusal counts the rows that end in a carriage return" {
+  expect said(with_file("0,0\r100,0\roops,1\r")) == ["Line 3: “oops” isn't a number."]
+}
+
 test "a damaged photo is refused, and earlier text can't be taken for it" {
   tab = with_dialog_open()
   tab.type("Coordinates", "0,0 1,1")
