@@ -150,6 +150,38 @@ test "decimal commas give just the drawing that decimal points do" (
   expect read(with_commas, is_y_up, has_decimal_commas: true) == expected
 }
 
+table Ending | text: Str {
+  feed       | "\n"
+  carriage   | "\r"
+  both       | "\r\n"
+}
+
+type Reading = drawn(Drawing) | refused(Text)
+
+fn reading_of(text: Str) -> Reading {
+  :drawn(read(text, false) catch problem { return :refused(problem.reason) })
+}
+
+test "how the rows end changes neither the drawing, nor the line that a refusal gives" (
+  rows: List<(Row, Ending)>,
+  layout: Layout,
+  first_ending: Ending,
+) {
+  first = each("", "x,y", "# 1,1", "0,0 9,9")
+  last = each("", "5,5", "oops,1", "7", "protect 1,1")
+  var plain = "{first}\n", mixed = first + first_ending.text
+  for (row, ending) in rows {
+    text = sheet_of([row], layout, ".")
+    plain.add("{text}\n")
+    mixed.add(text)
+
+    // Straight after a carriage return, a line feed is the rest of that ending.
+    mixed.add(if mixed.ends_with("\r") and ending == :feed { "\r" } else { ending.text })
+  }
+
+  expect reading_of(mixed + last) == reading_of(plain + last)
+}
+
 test "with decimal commas, a number that has two marks is refused as it was written" {
   number = "1{each(",", ".")}{each("234", "")}{each(",", ".")}{each("5", "")}"
   row = each("{number};2", "protect 0;0 1;{number}")

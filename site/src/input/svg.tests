@@ -344,6 +344,12 @@ test "a style that moves the whole picture doesn't stop it from being traced" {
   expect read(`<svg style="transform: rotate(360deg)"><line x2="9"/></svg>`).left_out == 0
 }
 
+test "how an SVG's rows end makes no difference" {
+  file = "<g|transform='translate(5|5)|scale(2|1)'|style='fill:|none;|stroke:|red'|>|<path|d='M0|0|h9|v5'|/></g|><polyline|points='|1,1|9,1|5,7|'/>"
+  outcome = outcome_of(file.replace("|", each("\n", "\r", "\r\n")))
+  expect outcome is :imported(_) and outcome == outcome_of(file.replace("|", " "))
+}
+
 test "a file with nothing to trace is refused" {
   expect read(
     each("<svg/>", "<svg><path d='M0 0 L'/></svg>", "<svg><g transform='spin(1)'/></svg>")
