@@ -14,10 +14,13 @@ const punctuation = [";", "(", ")", "[", "]"]
 pub fn read(text: Str, is_y_up: Bool, has_decimal_commas: Bool = false) -> Drawing
     fails Unreadable {
   flip = Vector { x: 1.0, y: if is_y_up { -1.0 } else { 1.0 } }
-  lines = outlines(text, has_decimal_commas)
+
+  // Some spreadsheets end a row with a carriage return alone.
+  fed = text.replace("\r\n", "\n").replace("\r", "\n")
+  lines = outlines(fed, has_decimal_commas)
 
   // The areas are fitted along with the lines, so that they stay over the same part of the drawing.
-  areas = if lines.is_empty() { [] } else { area_corners(text, has_decimal_commas) }
+  areas = if lines.is_empty() { [] } else { area_corners(fed, has_decimal_commas) }
   placed = fitted((lines + areas).map(outline => outline.map(place => place * flip)))
   drawing_with(placed[..lines.size], zones: placed[lines.size..].map(zone_across))
 }
