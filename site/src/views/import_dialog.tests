@@ -130,6 +130,27 @@ test "a path stays open if it has a stroke, or if a style sheet might give it on
   expect summary(tab)[0] == "11 sheets of A4"
 }
 
+const arrowhead =
+  `<marker id="a" overflow="visible" orient="auto"><path d="M0-9L18 0L0 9z"/></marker>`
+
+test "an arrow's head is said to be left out, unless it's turned off" {
+  shaft = `path d="M10 10L90 50" stroke="black"`
+  head = `marker-end="url(#a)"`
+  arrow = each(
+    "<{shaft} {head}/>",
+    "<{shaft} {head} marker-start='url(#a)'/>",
+    "<g {head}><{shaft}/></g>",
+  )
+  tab = with_dialog_open()
+  tab.type("Coordinates", svg_of(arrowhead + arrow))
+  expect said(tab) == [
+    "1 stroke, 2 points",
+    "1 item is left out. Convert text, clones and arrowheads to paths first.",
+  ]
+  tab.type("Coordinates", svg_of("{arrowhead}<{shaft} {head} style='marker-end:none'/>"))
+  expect said(tab) == ["1 stroke, 2 points"]
+}
+
 const decimal_commas = "Commas are decimal points"
 
 test "a spreadsheet's decimal commas are read as that once the student says so" {
