@@ -291,6 +291,57 @@ test "what can't be traced is counted" {
   expect imported.left_out == 3 and imported.drawing.strokes.size == 1
 }
 
+// Ways to set an element's markers, and whether that puts one at its start, middle and end. With
+// none it's inherited. Chromium agrees with this table.
+table Marking | attributes: Str                            | start: Bool? | middle: Bool? | end: Bool? {
+  unset       | ""                                         | none         | none          | none
+  at_start    | `marker-start="url(#a)"`                   | true         | none          | none
+  in_middle   | `style="marker-mid: url(#a)"`              | none         | true          | none
+  at_ends     | `marker-start="url(#a)" marker-end="url(#b)"` | true      | none          | true
+  not_start   | `marker-start="none"`                      | false        | none          | none
+  not_middle  | `marker-mid="none"`                        | none         | false         | none
+  styled_off  | `marker-end="url(#a)" style="marker-end: None"` | none    | none          | false
+  styled_on   | `marker-end="none" style="marker-end:url(#a)"` | none     | none          | true
+  handed_down | `marker-end="url(#a)" style="marker-end:inherit"` | none  | none          | none
+  all_on      | `style="marker-end:none;marker:url(#a)"`   | true         | true          | true
+  all_off     | `marker-mid="url(#a)" style="marker:none"` | false        | false         | false
+  all_but_end | `style="marker:url(#a);marker-end:none"`   | true         | true          | false
+  no_property | `marker="url(#a)"`                         | none         | none          | none
+}
+
+// How many items a shape leaves out without markers, and with them.
+table Bearer | markup: Str                       | bare: Int | marked: Int {
+  path       | "path d='M0 0h9v5M2 2h3v1'"       | 0         | 1
+  line       | "line x2='9'"                     | 0         | 1
+  polyline   | "polyline points='0,0 9,0 9,5'"   | 0         | 1
+  polygon    | "polygon points='0,0 9,0 9,5'"    | 0         | 1
+  box        | "rect width='9' height='5'"       | 0         | 0
+  circle     | "circle r='9'"                    | 0         | 0
+  empty      | "path d=''"                       | 0         | 0
+  hidden     | "line x2='9' visibility='hidden'" | 0         | 0
+  unpainted  | "line x2='9' fill='none'"         | 0         | 0
+  untraced   | "line x2='50%'"                   | 1         | 1
+}
+
+test "each traced shape that has markers is one item left out, and its lines are the same" (
+  outer: Marking,
+  inner: Marking,
+  shapes: List<(Bearer, Marking)>,
+) {
+  marked = shapes.map(((bearer, own)) => "<{bearer.markup} {own.attributes}/>").join("")
+  imported = read("<svg {outer.attributes}><g {inner.attributes}>{marked}</g><circle r='4'/></svg>")
+  left_out = shapes.sum(((bearer, own)) => {
+    has_markers = (own.start else inner.start else outer.start else false)
+      or (own.middle else inner.middle else outer.middle else false)
+      or (own.end else inner.end else outer.end else false)
+    if has_markers { bearer.marked } else { bearer.bare }
+  })
+
+  bare = shapes.map(it => "<{it.0.markup}/>").join("")
+  expect imported.left_out == left_out
+  expect imported.drawing == read("<svg>{bare}<circle r='4'/></svg>").drawing
+}
+
 test "a shape that's placed by its style is left out and counted, and not put in the wrong place" {
   imported =
     read(`<svg><line x2="9"/><line y2="9" style="transform: translate(20px, 20px)"/></svg>`)
