@@ -12,6 +12,7 @@ import ./vector { Vector }
 const curve_tolerance = 8.0
 
 // `left_out` counts the things that would show, but that have no outline or place that we can take.
+// All of one shape's markers are one thing.
 pub data Imported { drawing: Drawing, left_out: Int }
 
 // What an element inherits. Nothing inside one that's skipped can show, while one that's only
@@ -22,7 +23,11 @@ data Context {
   is_visible: Bool = true,
   has_fill: Bool = true,
   has_stroke: Bool = false,
+  markers: Markers = Markers {},
 }
+
+// Whether a line has a marker, such as an arrowhead, at each of these places.
+data Markers { start: Bool = false, middle: Bool = false, end: Bool = false }
 
 pub fn read(text: Str) -> Imported fails Unreadable {
   tokens = html.tokens(text)
@@ -61,7 +66,12 @@ fn traced(tokens: [Token], knows_paint: Bool) -> Tracing fails Unreadable {
 
     if context.is_shown() {
       is_only_filled = knows_paint and context.has_fill and not context.has_stroke
-      for piece in shape(tag) {
+      pieces = shape(tag)
+      if not pieces.is_empty() and takes_markers(tag) and context.markers != Markers {} {
+        left_out += 1
+      }
+
+      for piece in pieces {
         places += piece.size
         check_room(places)
         outline = if is_only_filled { edge_of_fill(piece) } else { piece }
@@ -86,7 +96,7 @@ fn edge_of_fill(piece: Outline) -> Outline {
 }
 
 pub fn left_out_notice(count: Int) -> Text {
-  "{count.with_noun("item is", "items are")} left out. Convert text and clones to paths first."
+  "{count.with_noun("item is", "items are")} left out. Convert text, clones and arrowheads to paths first."
 }
 
 fn thinned(stroke: Stroke) -> Stroke {
@@ -96,8 +106,8 @@ fn thinned(stroke: Stroke) -> Stroke {
 fn Context.is_shown(self) -> Bool { @is_visible and not @is_skipped }
 
 fn Context.inside(self, tag: Tag, knows_paint: Bool) -> Context fails Unreadable {
-  has_fill = has_paint(tag, "fill") else @has_fill
-  has_stroke = has_paint(tag, "stroke") else @has_stroke
+  has_fill = is_on(tag, "fill") else @has_fill
+  has_stroke = is_on(tag, "stroke") else @has_stroke
 
   // No more of an unpainted shape is read, so a mistake in it can't get the file refused.
   if knows_paint and is_shape(tag) and not (has_fill or has_stroke) {
@@ -116,11 +126,16 @@ fn Context.inside(self, tag: Tag, knows_paint: Bool) -> Context fails Unreadable
     },
     has_fill,
     has_stroke,
+    markers: Markers {
+      start: is_on(tag, "marker-start") else @markers.start,
+      middle: is_on(tag, "marker-mid") else @markers.middle,
+      end: is_on(tag, "marker-end") else @markers.end,
+    },
   }
 }
 
-// It's none if the element leaves that to the one round it.
-fn has_paint(tag: Tag, name: Str) -> Bool? {
+// Whether a paint or a marker is there. It's none if the element leaves that to the one round it.
+fn is_on(tag: Tag, name: Str) -> Bool? {
   match property(tag, name) {
     "" | "inherit" => none
     "none" => false
@@ -150,10 +165,16 @@ fn styled(tag: Tag, name: Str) -> Str? {
   var found: Str? = none
   for declaration in (try tag.get("style")).split(';') {
     (key, some(value)) = declaration.cut(':') else continue
-    if key.trim().equals_no_case_ascii(name) and not value.is_blank() { found = value.cut('!').0 }
+    if sets(key.trim(), name) and not value.is_blank() { found = value.cut('!').0 }
   }
 
   found
+}
+
+// In a style, `marker` sets all three markers at once.
+fn sets(key: Str, name: Str) -> Bool {
+  key.equals_no_case_ascii(name)
+    or (key.equals_no_case_ascii("marker") and name.starts_with("marker-"))
 }
 
 const length_names = [
@@ -186,6 +207,8 @@ fn pair(tag: Tag, x: Str, y: Str) -> Vector {
 fn is_shape(tag: Tag) -> Bool {
   tag.name is "path" | "polyline" | "polygon" | "line" | "circle" | "ellipse" | "rect"
 }
+
+fn takes_markers(tag: Tag) -> Bool { tag.name is "path" | "polyline" | "polygon" | "line" }
 
 fn shape(tag: Tag) -> List<Outline> fails Unreadable {
   points = (tag.get("points") else "").trim()

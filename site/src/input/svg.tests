@@ -323,10 +323,13 @@ table Bearer | markup: Str                       | bare: Int | marked: Int {
   untraced   | "line x2='50%'"                   | 1         | 1
 }
 
+// Hundreds of circles would be refused for their points.
+type Bearers = List<(Bearer, Marking)> where it.size <= 20
+
 test "each traced shape that has markers is one item left out, and its lines are the same" (
   outer: Marking,
   inner: Marking,
-  shapes: List<(Bearer, Marking)>,
+  shapes: Bearers,
 ) {
   marked = shapes.map(((bearer, own)) => "<{bearer.markup} {own.attributes}/>").join("")
   imported = read("<svg {outer.attributes}><g {inner.attributes}>{marked}</g><circle r='4'/></svg>")
@@ -350,7 +353,7 @@ test "a shape that's placed by its style is left out and counted, and not put in
 
 test "a file that's all text says that the text was left out" {
   expect read("<svg><text>A</text><text>B</text></svg>") fails Unreadable {
-    reason: "2 items are left out. Convert text and clones to paths first.",
+    reason: "2 items are left out. Convert text, clones and arrowheads to paths first.",
   }
 }
 

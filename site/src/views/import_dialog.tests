@@ -60,8 +60,10 @@ test "an SVG can be dropped on the mat, and the dialog says what's left out" {
     "<svg><text>Hi</text><path d='M0 0h18v5' stroke='red'/></svg>",
   )
   tab.drop_files(css(".mat"), ["logo.svg"])
-  expect said(tab)
-    == ["1 stroke, 3 points", "1 item is left out. Convert text and clones to paths first."]
+  expect said(tab) == [
+    "1 stroke, 3 points",
+    "1 item is left out. Convert text, clones and arrowheads to paths first.",
+  ]
   tab.click("Replace the drawing")
   expect shown_points(tab) == [(6, 30), (114, 30), (114, 60)]
 }
