@@ -1,5 +1,5 @@
-import test_tabs { css, role }
-import /site/src/helpers { enter, frame, open_with, summary }
+import test_tabs { BrowserTab, css, open_tab, role }
+import /site/src/helpers { enter, frame, open_with, paste, summary }
 import /site/src/rules/drawing { Drawing }
 import /site/src/rules/fixtures { drawing_of }
 
@@ -53,6 +53,36 @@ test "inches change how lengths are written, and not the lengths" {
   tab.reload()
   tab.click("cm")
   expect (tab.value("Width"), tab.value("Overlap"), tab.value("Top")) == ("120", "12", "6.35")
+}
+
+fn oblong_in_inches() -> BrowserTab {
+  tab = open_tab("/")
+  paste(tab, "0,0 120,0 120,60 0,60 0,0")
+  tab.click("inches")
+  tab
+}
+
+test "a width can have a whole number and a fraction, or an inch mark" {
+  (typed, size, sheets) = each(("48 1/2", "48.5 × 24.25 in", 14), (`40"`, "40 × 20 in", 10))
+  tab = oblong_in_inches()
+  enter(tab, "Width", typed)
+  expect summary(tab)[0] == "{sheets} sheets of A4" and summary(tab)[1].starts_with(size)
+  expect tab.count(css(".refusal")) == 0
+}
+
+test "a refusal gives the range only for a length that's outside it" {
+  tab = oblong_in_inches()
+  before = summary(tab)
+  (range, unread) = (
+    "Width must be 1.97 to 196.85 in, so it hasn't changed.",
+    "That isn't a length in inches, so Width hasn't changed.",
+  )
+
+  for (typed, refusal) in [("200 1/2", range), ("abc", unread), ("1e99", range), ("4 8", unread)] {
+    enter(tab, "Width", typed)
+    expect tab.texts(role(:alert)) == [refusal]
+    expect summary(tab) == before and tab.value("Width") == "47.24"
+  }
 }
 
 test "an empty board says what to do" {
