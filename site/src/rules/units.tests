@@ -17,3 +17,38 @@ test "the ends of a range are inside it" {
   expect Unit.inches.show_range(5 * cm, 500 * cm) == "1.97 to 196.85 in"
   expect Unit.inches.show_range(mm / 5, 10 * mm) == "0.01 to 0.39 in"
 }
+
+type Whole = Int where 0 <= it <= 6000
+type Below = Int where 1 <= it <= 64
+
+test "a whole number and a fraction are their sum, to the nearest micrometre" (
+  unit: Unit,
+  whole: Whole,
+  above: u8,
+  below: Below,
+  is_negative: Bool,
+) {
+  sum =
+    "{if is_negative { "-" } else { "" }}{whole}{each(" ", "  ")}{above}{each("/", " / ")}{below}"
+  length = unit.read(sum + each("", unit.symbol, " {unit.symbol} ")) else panic("it isn't read")
+  exact = (if is_negative { -1 } else { 1 }) * (Int(whole) * below + above) * unit.length
+  expect 2 * (length * below - exact).abs() <= below
+}
+
+table Scrap | text: Str {
+  whole     | "48"
+  decimal   | "2.5"
+  fraction  | "1/2"
+  space     | " "
+  minus     | "-"
+  word      | "in"
+  mark      | `"`
+}
+
+type Scraps = List<Scrap> where it.size <= 4
+
+test "an inch mark closes just the lengths that “in” does, and only in inches" (scraps: Scraps) {
+  text = scraps.map(it => it.text).join("")
+  expect Unit.inches.read(text + `"`) == Unit.inches.read(text + "in")
+  expect each(Unit.millimetres, Unit.centimetres).read(text + `"`) is none
+}

@@ -85,6 +85,27 @@ test "a refusal gives the range only for a length that's outside it" {
   }
 }
 
+test "every field reads a sum, and tells a length that's out of range from text that's none" {
+  (field, typed, shown) = each(
+    ("Width", "30 1/2", "30.5"),
+    ("Height", `30 1/4"`, "30.25"),
+    ("Line weight", `0 1/4"`, "0.25"),
+    ("Overlap", "1 1/10 in", "1.1"),
+    ("Top", "1 1/100", "1.01"),
+    ("Bottom", "0 1/2", "0.5"),
+    ("Left", `0 3/4 "`, "0.75"),
+    ("Right", "0 1/5", "0.2"),
+  )
+  tab = oblong_in_inches()
+  enter(tab, field, typed)
+  expect tab.value(field) == shown and tab.count(css(".refusal")) == 0
+  for (text, is_length) in [("900 1/2", true), ("1/2 1", false), (`-0 1/2"`, true), ("", false)] {
+    enter(tab, field, text)
+    expect tab.texts(role(:alert)).map(it => it.starts_with("{field} must be")) == [is_length]
+    expect tab.value(field) == shown
+  }
+}
+
 test "an empty board says what to do" {
   expect summary(open_with(Drawing {}))
     == ["No sheets yet", "Draw something, or paste its coordinates."]
