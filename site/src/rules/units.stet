@@ -29,13 +29,30 @@ pub fn Unit.show_range(self, least: Int, most: Int) -> Text {
   "{@number(least.ceil_div(last_digit) * last_digit)} to {@show(most / last_digit * last_digit)}"
 }
 
-// Reads a length such as "12.5", "12,5", "12.5 mm" or "1/4".
+// Reads a length such as "12.5", "12,5", "12.5 mm", "1/4" or "48 1/2". One that's too long for an
+// Int is still a length, which is outside every field's range.
 pub fn Unit.read(self, text: Str) -> Int? {
-  number = (text.trim().strip_suffix(@symbol) else text).replace(",", ".")
-  (above, below) = number.cut('/')
-  value = (try above.trim().to_float()) / (try (below else "1").trim().to_float())
-  (value * F64(@length)).round().to_int()
+  marked = if self == :inches { text.trim().strip_suffix(`"`) } else { none }
+  number = (marked else text.trim().strip_suffix(@symbol) else text).replace(",", ".")
+  ((try value_of(number)) * F64(@length)).round().to_int_clamped()
 }
+
+fn value_of(number: Str) -> F64? {
+  (above, rest) = number.cut('/')
+  below = (rest else return above.trim().to_float()).trim()
+  divisor = try below.to_float()
+  if divisor == 0.0 { return none }
+  match above.words().list() {
+    [part] => (try part.to_float()) / divisor
+    [whole, part] if [whole.strip_prefix("-") else whole, part, below].all(it => is_digits(it)) => {
+      sum = (try whole.to_float()).abs() + (try part.to_float()) / divisor
+      if whole.starts_with("-") { -sum } else { sum }
+    }
+    else => none
+  }
+}
+
+fn is_digits(text: Str) -> Bool { text.bytes.all(byte => byte.is_digit()) }
 
 // A number with at most this many decimal places, and no zeros at the end of them.
 pub fn plain_number(value: F64, places: Int) -> Text {

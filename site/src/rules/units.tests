@@ -10,7 +10,15 @@ test "lengths can be typed in several ways" {
 }
 
 test "anything else isn't a length" {
-  expect Unit.millimetres.read(each("", "wide", "1/0", "0/0", "1e99", "2 cm", "1 1/2")) is none
+  expect Unit.millimetres.read(each("", "wide", "1/0", "0/0", "2 cm", "4 8", "4 8/", "1 1/0"))
+    is none
+  expect Unit.inches.read(each("1.5 1/2", "1 -1/2", "1 1/-2", "1 2 3/4", "1/2 1", `4""`, `4in"`))
+    is none
+}
+
+test "a length can be too long for any field" {
+  expect Unit.inches.read(each("1e99", "99999999999999999999 1/2")) is some(length)
+    and length > 500 * cm
 }
 
 test "the ends of a range are inside it" {

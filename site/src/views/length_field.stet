@@ -1,21 +1,28 @@
 import /site/src/rules/units { Unit }
 
+type Refusal = unreadable | out_of_range
+
 // A field that takes a length when it's left or Enter is pressed. One that's refused is put back,
 // so the field always shows what the poster is using.
 pub view LengthField(label: Str, length: Int?, unit: Unit, least: Int, most: Int, on.enter: Int) {
-  var is_refused = false
+  var refusal: Refusal? = none
   live shown: Text = if length is some(known) { unit.number(known) } else { "" }
 
   task forget_refusal {
     restart on @shown, unit
 
-    @is_refused = false
+    @refusal = none
   }
 
   fn enter(text: Str) {
-    entered = unit.read(text) else -1
-    @is_refused = not (least <= entered <= most)
-    if not @is_refused { on.enter(entered) }
+    match unit.read(text) {
+      none => @refusal = :unreadable
+      some(entered) if least <= entered <= most => {
+        @refusal = none
+        on.enter(entered)
+      }
+      some(_) => @refusal = :out_of_range
+    }
   }
 
   <label class="length">
@@ -31,9 +38,12 @@ pub view LengthField(label: Str, length: Int?, unit: Unit, least: Int, most: Int
       <span>{unit.symbol}</span>
     </span>
   </label>
-  if @is_refused {
+  if @refusal is some(refusal) {
     <small class="refusal danger" role="alert">
-      "{label} must be {unit.show_range(least, most)}, so it hasn't changed."
+      match refusal {
+        :unreadable => "That isn't a length in {unit.name}, so {label} hasn't changed."
+        :out_of_range => "{label} must be {unit.show_range(least, most)}, so it hasn't changed."
+      }
     </small>
   }
 }

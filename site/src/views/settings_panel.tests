@@ -38,8 +38,12 @@ test "margins, overlap, line weight and paper each change how many sheets it tak
 
 test "a length that can't be used is put back, with the reason" {
   tab = open_with(frame)
-  enter(tab, "Overlap", each("", "lots", "5.9", "31", "-12"))
-  expect tab.texts(role(:alert)) == ["Overlap must be 6 to 30 mm, so it hasn't changed."]
+  (typed, refusal) = each(
+    (each("5.9", "31", "-12"), "Overlap must be 6 to 30 mm, so it hasn't changed."),
+    (each("", "lots", `12"`), "That isn't a length in millimetres, so Overlap hasn't changed."),
+  )
+  enter(tab, "Overlap", typed)
+  expect tab.texts(role(:alert)) == [refusal]
   expect tab.value("Overlap") == "12"
   enter(tab, "Overlap", "30")
   expect tab.count(css(".refusal")) == 0 and tab.value("Overlap") == "30"
