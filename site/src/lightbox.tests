@@ -1,39 +1,13 @@
-import test_tabs { BrowserTab, becomes_true, css, open_tab, wait }
-import ./helpers { shown_points, summary }
+import test_tabs { css, open_tab, wait }
+import ./helpers {
+  comes_to, download_by, open_file, said, settled, shown_points, summary, with_picture, working,
+}
 import ./photo/files { jpeg, png }
 import ./photo/sketch { oblong }
-import ./views/import_dialog { said }
 
 with test_tabs
 
 const replace_it = "Replace the drawing"
-const working = "Working… This preview is out of date."
-
-// What the preview says once it's up to date.
-pub fn settled(tab: BrowserTab) -> List<Text> {
-  expect becomes_true(10s, () => not said(tab).has(working))
-  said(tab)
-}
-
-fn choose(tab: BrowserTab, name: Str, bytes: [u8], kind: Str = "") {
-  tab.add_file(name, kind, bytes)
-  tab.type(css("dialog input[type=file]"), name)
-}
-
-pub fn with_picture(bytes: [u8]) -> BrowserTab {
-  tab = open_tab("/")
-  tab.click("Paste or open")
-  choose(tab, "page", bytes)
-  _ = settled(tab)
-  tab
-}
-
-// Replaces the drawing, and checks that it's 120 cm wide and within 2% of this tall.
-pub fn comes_to(tab: BrowserTab, height: F64) -> Bool {
-  tab.click(replace_it)
-  size = summary(tab)[1]
-  (size.strip_prefix("120 × ")?.cut(' ').0.to_float() else 0.0).is_near(height, 0.02 * height)
-}
 
 test "case 1: the oblong is traced from a PNG, a transparent one and a large JPEG" {
   set_time_limit(120s)
@@ -91,7 +65,7 @@ test "case 7: a picture of specks is refused, and so is a damaged one" {
     "That has more than 30,000 points. Try raising Contrast or Specks, or tightening the frame.",
   ]
   expect tab.is_disabled(replace_it)
-  choose(tab, "cut.png", png(oblong())[..20], kind: "image/png")
+  open_file(tab, "cut.png", png(oblong())[..20], kind: "image/png")
   expect settled(tab) == ["cut.png is damaged, so it can't be opened."]
   expect tab.is_disabled(replace_it) and tab.stored_keys(:local).is_empty()
   expect summary(tab) == ["20 sheets of A4", "120 × 87.5 cm on landscape sheets"]
@@ -102,8 +76,7 @@ test "case 8: a tracing is kept, undone, saved and opened like any drawing" {
   tab.click("Paste or open")
   tab.type("Coordinates", "0,0 0,120 120,120")
   tab.click(replace_it)
-  tab.add_file("oblong.png", "image/png", png(oblong()))
-  tab.drop_files(css(".mat"), ["oblong.png"])
+  open_file(tab, "oblong.png", png(oblong()), kind: "image/png", way: :dropped_on_mat)
   traced = settled(tab)
   tab.click(replace_it)
 
@@ -117,9 +90,9 @@ test "case 8: a tracing is kept, undone, saved and opened like any drawing" {
   expect summary(tab)[1].starts_with("120 × 120 cm")
   tab.click("Undo")
   expect shown_points(tab).sorted() == [(6, 18), (6, 18), (6, 72), (114, 18), (114, 72)]
-  tab.click("Save coordinates")
+  saved = download_by(tab, "Save coordinates")
   tab.click("Paste or open")
-  choose(tab, "drawing.txt", tab.downloads()[0].body)
+  open_file(tab, "drawing.txt", saved)
   expect settled(tab) == traced and comes_to(tab, 60.0) and summary(tab)[0] == "14 sheets of A4"
 }
 
@@ -132,18 +105,18 @@ test "a preview that's out of date says so, and can't be taken" {
 
   // This change, or this picture, comes before, during or after the tracing of the last.
   wait(each(50ms, 105ms, 1s))
-  if each(true, false) { tab.type("Specks", "5") } else { choose(tab, "other", png(oblong())) }
+  if each(true, false) { tab.type("Specks", "5") } else { open_file(tab, "other", png(oblong())) }
   expect settled(tab)[0] == "1 stroke, 5 points"
-  previewed = tab.attribute(css(".import-preview .ink"), "d")
+  traced = tab.attribute(css(".import-preview .ink"), "d")
   tab.click(replace_it)
-  expect tab.attribute(css(".drawn .ink"), "d") == previewed
+  expect tab.attribute(css(".drawn .ink"), "d") == traced
 }
 
 test "a picture takes the place of the text until it's removed, or another file replaces it" {
   tab = open_tab("/")
   tab.click("Paste or open")
   tab.type("Coordinates", "0,0 1,1")
-  choose(tab, "first", png(oblong()))
+  open_file(tab, "first", png(oblong()))
   expect settled(tab) == ["1 stroke, 5 points"]
   expect tab.count(css("dialog :is(textarea, [type=checkbox])")) == 0
   tab.type("Contrast", "40")
@@ -151,10 +124,15 @@ test "a picture takes the place of the text until it's removed, or another file 
   tab.press("escape")
   tab.click("Paste or open")
   expect tab.value("Contrast") == "40"
-  choose(tab, "second", png(oblong()))
+  open_file(tab, "second", png(oblong()))
   expect settled(tab) == ["1 stroke, 5 points"]
   expect tab.value("Contrast") == "25" and tab.value("Specks") == "6"
-  if each(true, false) { tab.click("Remove picture") } else { choose(tab, "line.txt", "0,0 1,1") }
+  if each(true, false) {
+    tab.click("Remove picture")
+  } else {
+    open_file(tab, "line.txt", "0,0 1,1")
+  }
+
   expect settled(tab) == ["1 stroke, 2 points"] and tab.value("Coordinates") == "0,0 1,1"
   expect tab.count(css("dialog [type=checkbox]")) == 2 and tab.count(css("dialog img")) == 0
 }
@@ -168,19 +146,24 @@ test "a picture can have 25 MB, and text still 4" {
   set_time_limit(120s)
   tab = with_picture(padded(png(oblong()), 25_000_000))
   expect said(tab) == ["1 stroke, 5 points"]
-  choose(tab, "a.png", padded(png(oblong()), 25_000_001))
+  open_file(tab, "a.png", padded(png(oblong()), 25_000_001))
   expect settled(tab) == ["a.png is over 25 MB, which is too large."]
     and tab.is_disabled(replace_it)
-  choose(tab, "a.txt", padded("0,0 1,1".bytes.list(), 4_000_001))
+  open_file(tab, "a.txt", padded("0,0 1,1".bytes.list(), 4_000_001))
   expect settled(tab) == ["a.txt is over 4 MB, which is too large."]
 }
 
 test "a file that's cut short or of another kind is refused, and the picture is kept" {
   tab = with_picture(png(oblong()))
   whole = each(png(oblong()), jpeg(oblong()))
-  choose(tab, "half", whole[..whole.size / 2])
+  open_file(tab, "half", whole[..whole.size / 2])
   expect settled(tab) == ["half is damaged, so it can't be opened."]
-  choose(tab, "a.heic", padded(concat([[0, 0, 0, 24], "ftypheic"]), 4_000_001), kind: "image/heic")
+  open_file(
+    tab,
+    "a.heic",
+    padded(concat([[0, 0, 0, 24], "ftypheic"]), 4_000_001),
+    kind: "image/heic",
+  )
   expect settled(tab) == ["a.heic isn't a JPEG, a PNG, an SVG or a text file of coordinates."]
   expect tab.is_disabled(replace_it)
   tab.type("Specks", "7")

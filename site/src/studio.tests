@@ -1,7 +1,7 @@
 import json
 import random
-import test_tabs { BrowserTab, css, open_tab, wait }
-import ./helpers { drag_on_board, enter, frame, open_with, paste, summary }
+import test_tabs { BrowserTab, css, open_tab }
+import ./helpers { download_by, drag_on_board, enter, frame, open_with, paste, size_in }
 import ./input/coordinates
 import ./rules/drawing { Zone }
 import ./rules/geometry { Rect }
@@ -11,7 +11,7 @@ with test_tabs
 const corner = "0,0 100,0 100,50\nprotect 90,0 100,10"
 const square_corner = "0,0 0,120 120,120"
 
-fn choose(tab: BrowserTab, item: Str) {
+fn choose_new(tab: BrowserTab, item: Str) {
   tab.click("New")
   tab.click(item)
 }
@@ -25,14 +25,8 @@ fn offers_previous(tab: BrowserTab) -> Bool {
 
 // All of the drawing, to the last unit. It's empty for a board with no lines.
 fn coordinates_in(tab: BrowserTab) -> Text {
-  if tab.is_disabled("Save coordinates") { return "" }
-  earlier = tab.downloads().size
-  wait(2s)  // Chromium drops the downloads after the tenth of a burst.
-  tab.click("Save coordinates")
-  tab.downloads()[earlier].text()
+  if tab.is_disabled("Save coordinates") { "" } else { download_by(tab, "Save coordinates") }
 }
-
-fn size_in(tab: BrowserTab) -> Text { "{summary(tab)[1].cut_text(" on ").0}" }
 
 test "a replaced drawing comes back whole after samples, an empty board and a reload" {
   tab = open_tab("/")
@@ -40,9 +34,9 @@ test "a replaced drawing comes back whole after samples, an empty board and a re
   paste(tab, corner)
   expect not offers_previous(tab)
   pasted = coordinates_in(tab)
-  for item in ["Fern", "Night sky", "Empty board"] { choose(tab, item) }
+  for item in ["Fern", "Night sky", "Empty board"] { choose_new(tab, item) }
   tab.reload()
-  choose(tab, "Previous drawing")
+  choose_new(tab, "Previous drawing")
   expect size_in(tab) == "120 × 60 cm"
   expect coordinates_in(tab) == pasted and pasted.contains("\nprotect ")
   expect not offers_previous(tab)
@@ -52,54 +46,54 @@ test "two of a student's drawings change places, and Undo puts both back" {
   tab = open_tab("/")
   paste(tab, corner)
   paste(tab, square_corner)
-  choose(tab, "Previous drawing")
+  choose_new(tab, "Previous drawing")
   expect size_in(tab) == "120 × 60 cm"
   tab.click("Undo")
   expect size_in(tab) == "120 × 120 cm"
   tab.reload()
-  choose(tab, "Previous drawing")
+  choose_new(tab, "Previous drawing")
   expect size_in(tab) == "120 × 60 cm"
-  choose(tab, "Previous drawing")
+  choose_new(tab, "Previous drawing")
   expect size_in(tab) == "120 × 120 cm"
 }
 
 test "a sample that's been drawn on is the student's own" {
   tab = open_tab("/")
   paste(tab, corner)
-  choose(tab, "Fern")
+  choose_new(tab, "Fern")
   fern = coordinates_in(tab)
   drag_on_board(tab, (10.0, 20.0), (100.0, 20.0))
   drawn_on = coordinates_in(tab)
   expect drawn_on.starts_with(fern) and drawn_on.lines().size == fern.lines().size + 1
-  choose(tab, "Empty board")
+  choose_new(tab, "Empty board")
   tab.reload()
-  choose(tab, "Previous drawing")
+  choose_new(tab, "Previous drawing")
   expect coordinates_in(tab) == drawn_on
 }
 
 test "bringing a drawing back leaves the settings as they are now" {
   tab = open_with(frame)
-  choose(tab, "Moon moth")
+  choose_new(tab, "Moon moth")
   enter(tab, "Width", "80")
-  choose(tab, "Previous drawing")
+  choose_new(tab, "Previous drawing")
   expect size_in(tab) == "80 × 40 cm"
 }
 
 test "a board that has only protected areas isn't kept" {
   tab = open_with(frame)
-  choose(tab, "Empty board")
+  choose_new(tab, "Empty board")
   tab.click("Protect")
   drag_on_board(tab, (60.0, 20.0), (100.0, 40.0))
   expect tab.count(css(".board .zone")) == 1
-  choose(tab, "Previous drawing")
+  choose_new(tab, "Previous drawing")
   expect coordinates_in(tab) == coordinates.write(frame) and not offers_previous(tab)
 }
 
 test "a drawing that was saved with more protected areas than can be made now comes back whole" {
   zone: Zone = Rect { left: 0, top: 0, right: 9000, bottom: 9000 }
   tab = open_with(Drawing { ..frame, zones: List.filled(most_zones + 1, zone) })
-  choose(tab, "Empty board")
-  choose(tab, "Previous drawing")
+  choose_new(tab, "Empty board")
+  choose_new(tab, "Previous drawing")
   expect tab.count(css(".board .zone")) == most_zones + 1
 }
 
@@ -107,9 +101,9 @@ test "a replacement that can't be saved still works, and loses no drawing at a r
   tab = open_with(frame)
   tab.set_storage_full(true)
   paste(tab, square_corner)
-  choose(tab, "Previous drawing")
+  choose_new(tab, "Previous drawing")
   expect size_in(tab) == "120 × 60 cm"
-  choose(tab, "Previous drawing")
+  choose_new(tab, "Previous drawing")
   expect size_in(tab) == "120 × 120 cm"
   tab.reload()
   expect coordinates_in(tab) == coordinates.write(frame)
@@ -117,16 +111,16 @@ test "a replacement that can't be saved still works, and loses no drawing at a r
 
 test "a tab that missed another's replacement doesn't save over the kept drawing" {
   tab = open_tab("/")
-  choose(tab, "Fern")
+  choose_new(tab, "Fern")
   tab.store(:local, "drawing", json.encode(Desk { kept: frame }), is_heard: false)
   match each(0..3) {
-    0 => choose(tab, "Night sky")
+    0 => choose_new(tab, "Night sky")
     1 => tab.click("Undo")
     else => drag_on_board(tab, (10.0, 20.0), (100.0, 20.0))
   }
 
   tab.reload()
-  choose(tab, "Previous drawing")
+  choose_new(tab, "Previous drawing")
   expect coordinates_in(tab) == coordinates.write(frame)
 }
 
@@ -175,15 +169,15 @@ test "whatever is done in two tabs, the last of the student's drawings to be rep
         model = model.replaced_by(coordinates.write(coordinates.read(text, false)), true)
       }
       :empty => {
-        choose(tab, "Empty board")
+        choose_new(tab, "Empty board")
         model = model.replaced_by("", false)
       }
       :sample(sample) => {
-        choose(tab, sample.label)
+        choose_new(tab, sample.label)
         model = model.replaced_by(coordinates.write(sample.drawing()), false)
       }
       :previous => if model.kept is some(kept) and kept != model.board {
-        choose(tab, "Previous drawing")
+        choose_new(tab, "Previous drawing")
         model = model.replaced_by(kept, true)
       }
       :draw => {

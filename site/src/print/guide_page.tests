@@ -1,11 +1,6 @@
 import /site/src/rules/drawing { bounds_of }
 import /site/src/rules/fixtures { poster_of }
-
-const ring = poster_of([[(0, 0), (500, 0), (500, 700), (0, 700), (0, 0)]])
-
-fn words(page: Printout) -> List<Text> {
-  page.shapes.filter_map(shape => if shape is :label(label) { label.text } else { none })
-}
+import ./page_fixtures { ring, words }
 
 test "the guide gives the poster's facts, and every sheet's number" {
   expect words(guide_page(ring, :metric))[1..10] == [

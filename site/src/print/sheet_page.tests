@@ -1,12 +1,7 @@
-import /site/src/rules/fixtures { in_mm, poster_of }
+import /site/src/rules/fixtures { in_mm }
 import /site/src/rules/grid { Grid }
 import /site/src/rules/paper { Format, Overlap }
-
-const ring = poster_of([[(0, 0), (500, 0), (500, 700), (0, 700), (0, 0)]])
-
-fn words(page: Printout) -> List<Text> {
-  page.shapes.filter_map(shape => if shape is :label(label) { label.text } else { none })
-}
+import ./page_fixtures { ring, words }
 
 test "a sheet says which it is, and which sheets its edges go over and under" {
   expect words(sheet_page(ring, 5, :metric))

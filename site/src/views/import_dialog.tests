@@ -1,5 +1,7 @@
 import test_tabs { BrowserTab, css, open_tab }
-import /site/src/helpers { frame, open_with, paste, shown_points, summary }
+import /site/src/helpers {
+  Way, download_by, frame, open_file, open_with, paste, said, shown_points, size_in, summary,
+}
 import /site/src/rules/drawing { Drawing }
 import /site/src/rules/fixtures { drawing_of }
 import /site/src/rules/geometry { Rect }
@@ -11,8 +13,6 @@ fn with_dialog_open() -> BrowserTab {
   tab.click("Paste or open")
   tab
 }
-
-pub fn said(tab: BrowserTab) -> List<Text> { tab.texts(css(".import-preview p")) }
 
 test "pasted coordinates replace the drawing, and that can be undone" {
   tab = with_dialog_open()
@@ -54,12 +54,8 @@ test "a mistake is pointed out, and the text is still there after closing the di
 
 test "an SVG can be dropped on the mat, and the dialog says what's left out" {
   tab = open_with(frame)
-  tab.add_file(
-    "logo.svg",
-    "image/svg+xml",
-    "<svg><text>Hi</text><path d='M0 0h18v5' stroke='red'/></svg>",
-  )
-  tab.drop_files(css(".mat"), ["logo.svg"])
+  logo = "<svg><text>Hi</text><path d='M0 0h18v5' stroke='red'/></svg>"
+  open_file(tab, "logo.svg", logo, kind: "image/svg+xml", way: :dropped_on_mat)
   expect said(tab) == [
     "1 stroke, 3 points",
     "1 item is left out. Convert text, clones and arrowheads to paths first.",
@@ -73,7 +69,7 @@ fn brought_in(tab: BrowserTab, text: Str) -> List<Text> {
   tab.type("Coordinates", text)
   preview = said(tab)
   tab.click("Replace the drawing")
-  preview + ["{summary(tab)[1].cut_text(" on ").0}"]
+  preview + [size_in(tab)]
 }
 
 const framed_oblong =
@@ -165,24 +161,12 @@ test "a spreadsheet's decimal commas are read as that once the student says so" 
     == ["1 stroke, 3 points", "120 × 60 cm"]
 }
 
-fn open_in_each_way(tab: BrowserTab, name: Str) {
-  match each("opened", "dropped on the dialog", "dropped on the mat") {
-    "opened" => tab.type(css("dialog input[type=file]"), name)
-    "dropped on the dialog" => tab.drop_files(css(".import-panes"), [name])
-    else => {
-      tab.click("Cancel")
-      tab.drop_files(css(".mat"), [name])
-    }
-  }
-}
-
 test "a number with two marks is refused, and a file turns decimal commas off" {
   tab = with_dialog_open()
   tab.click(decimal_commas)
   tab.type("Coordinates", "1.234,5;2")
   expect said(tab) == ["Line 1: “1.234,5” isn't a number."]
-  tab.add_file("drawing.txt", "text/plain", "0,0 100,0 100,50")
-  open_in_each_way(tab, "drawing.txt")
+  open_file(tab, "drawing.txt", "0,0 100,0 100,50", kind: "text/plain", way: each(Way.all))
   expect said(tab) == ["1 stroke, 3 points"] and not tab.is_checked(decimal_commas)
   tab.click(decimal_commas)
   expect said(tab) == ["Line 1 has an x with no y."]
@@ -202,29 +186,25 @@ test "the example is the same house if decimal commas were on" {
   expect said(tab) == ["2 strokes, 10 points"] and not tab.is_checked(decimal_commas)
 }
 
-fn with_file(text: Str) -> BrowserTab {
-  tab = with_dialog_open()
-  tab.add_file("sheet.csv", "text/csv", text)
-  tab.type(css("dialog input[type=file]"), "sheet.csv")
-  tab
-}
-
 test "a carriage return alone ends a spreadsheet's row" {
-  tab = with_file(each("0,0\r100,0\r\r0,50\r100,50\r", "x,y\r0,0\r\n100,0\n\r0,50\r100,50"))
+  rows = each("0,0\r100,0\r\r0,50\r100,50\r", "x,y\r0,0\r\n100,0\n\r0,50\r100,50")
+  tab = with_dialog_open()
+  open_file(tab, "sheet.csv", rows, kind: "text/csv")
   expect said(tab) == ["2 strokes, 4 points"]
   tab.click("Replace the drawing")
   expect summary(tab)[0] == "12 sheets of A4"
 }
 
 test "a refusal counts the rows that end in a carriage return" {
-  expect said(with_file("0,0\r100,0\roops,1\r")) == ["Line 3: “oops” isn't a number."]
+  tab = with_dialog_open()
+  open_file(tab, "sheet.csv", "0,0\r100,0\roops,1\r", kind: "text/csv")
+  expect said(tab) == ["Line 3: “oops” isn't a number."]
 }
 
 test "a damaged photo is refused, and earlier text can't be taken for it" {
   tab = with_dialog_open()
   tab.type("Coordinates", "0,0 1,1")
-  tab.add_file("cat.png", "image/png", [0x89, 0x50, 0xff])
-  tab.drop_files(css(".import-panes"), ["cat.png"])
+  open_file(tab, "cat.png", [0x89, 0x50, 0xff], kind: "image/png", way: :dropped_on_dialog)
   expect said(tab) == ["cat.png is damaged, or isn't really a JPEG or a PNG."]
   expect tab.is_disabled("Replace the drawing")
 }
@@ -245,10 +225,9 @@ test "a triangle that was pasted with y pointing up still points up once it's sa
   tab.click("Replace the drawing")
   pointing_up: List<(Int, Int)> = [(20, 86), (101, 86), (60, 5), (20, 86)]
   expect shown_points(tab) == pointing_up
-  tab.click("Save coordinates")
-  tab.add_file("drawing.txt", "text/plain", tab.downloads()[0].text())
+  saved = download_by(tab, "Save coordinates")
   tab.click("Paste or open")
-  tab.type(css("dialog input[type=file]"), "drawing.txt")
+  open_file(tab, "drawing.txt", saved, kind: "text/plain")
   expect not tab.is_checked(y_up)
   tab.click("Replace the drawing")
   expect shown_points(tab) == pointing_up
@@ -265,16 +244,14 @@ test "a saved drawing comes back just as it was, whatever was ticked and however
   drawing = drawing_of([[(6000, 4500), (114_000, 30_000), (20_000, 85_500)], [(9000, 70_000)]])
   area = Rect { left: 7000, top: 5000, right: 30_000, bottom: 9000 }
   tab = open_with(Drawing { ..drawing, zones: [area] })
-  tab.click("Save coordinates")
-  saved = tab.downloads()[0].text()
-  tab.add_file("drawing.txt", "text/plain", saved)
+  saved = download_by(tab, "Save coordinates")
   paste(tab, "0,0 1,1")
   tab.click("Paste or open")
   for label in tab.texts(css("dialog label:has(input[type=checkbox])")) {
     if each(true, false) { tab.click(label) }
   }
 
-  open_in_each_way(tab, "drawing.txt")
+  open_file(tab, "drawing.txt", saved, kind: "text/plain", way: each(Way.all))
   tab.click("Replace the drawing")
   tab.click("Save coordinates")
   expect tab.downloads().map(file => file.text()) == [saved, saved]
@@ -289,9 +266,9 @@ test "the example is the right way up if y pointed up" {
 
 test "the moth still has its protected areas once it's saved and opened" {
   tab = open_tab("/")
-  tab.click("Save coordinates")
+  saved = download_by(tab, "Save coordinates")
   tab.click("Paste or open")
-  tab.paste("Coordinates", tab.downloads()[0].text())
+  tab.paste("Coordinates", saved)
   tab.click("Replace the drawing")
   expect tab.count(css(".board .zone")) == 4
 }

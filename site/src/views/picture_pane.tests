@@ -1,5 +1,5 @@
 import test_tabs { BrowserTab, css, open_tab }
-import /site/src/lightbox { comes_to, settled, with_picture }
+import /site/src/helpers { comes_to, open_file, settled, with_picture }
 import /site/src/photo/files { png }
 import /site/src/photo/sketch { oblong, page_on_table }
 
@@ -57,8 +57,7 @@ test "case 4: the frame crops a page on a table, and Page shape straightens it" 
   expect settled(tab) == ["The frame is crossed. Put each corner on its own corner of the page."]
   expect tab.is_disabled("Replace the drawing")
 
-  tab.add_file("next.png", "image/png", png(oblong()))
-  tab.drop_files(css(".import-panes"), ["next.png"])
+  open_file(tab, "next.png", png(oblong()), kind: "image/png", way: :dropped_on_dialog)
   expect settled(tab) == ["1 stroke, 5 points"]
   expect corners(tab) == "M0 0L800 0L800 600L0 600Z" and tab.value("Page shape") == "as_seen"
 }

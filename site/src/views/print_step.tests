@@ -1,5 +1,5 @@
 import test_tabs { BrowserTab, css }
-import /site/src/helpers { enter, open_with }
+import /site/src/helpers { download_by, enter, open_with }
 import /site/src/rules/drawing { Drawing }
 import /site/src/rules/fixtures { drawing_of }
 import /site/src/rules/settings { Settings }
@@ -15,7 +15,7 @@ fn on_print_step() -> BrowserTab {
   tab
 }
 
-fn previewed(tab: BrowserTab) -> List<Text> { tab.texts(css(".printout text")) }
+fn previewed_words(tab: BrowserTab) -> List<Text> { tab.texts(css(".printout text")) }
 
 test "the table lists each sheet's edges" {
   expect on_print_step().texts(css(".assembly tbody tr"))
@@ -26,10 +26,11 @@ test "the map and the pager choose which page is previewed" {
   tab = on_print_step()
   expect tab.texts(css(".map text")) == ["1", "2", "3"]
   tab.click(css(".pick:last-of-type"))
-  expect previewed(tab) == ["3", "cut", "cut · over 2", "Sheet 3 of 3 · row 2, column 2", "50 mm"]
+  expect previewed_words(tab)
+    == ["3", "cut", "cut · over 2", "Sheet 3 of 3 · row 2, column 2", "50 mm"]
   expect tab.is_disabled("Next page") and tab.count(css(".printout circle")) == 2
   for _ in 0..3 { tab.click("Previous page") }
-  expect previewed(tab)[1] == "50 × 35 cm · 3 sheets of A4, landscape · 12 mm overlap"
+  expect previewed_words(tab)[1] == "50 × 35 cm · 3 sheets of A4, landscape · 12 mm overlap"
   expect tab.is_disabled("Previous page")
 }
 
@@ -63,9 +64,9 @@ test "the preview's marks are where they'll be printed" {
 test "the preview and the PDF have their scale checks in the chosen units" {
   tab = on_print_step()
   tab.click("inches")
-  tab.click("Download PDF")
-  expect previewed(tab).last() == "2 in"
-  expect tab.downloads()[0].text().contains(`(This box should measure 4 \327 1.5 in.)`)
+  file = download_by(tab, "Download PDF")
+  expect previewed_words(tab).last() == "2 in"
+  expect file.contains(`(This box should measure 4 \327 1.5 in.)`)
 }
 
 test "the preview has the pen's weight, dashes only its cuts, and is clipped at the margins" {
@@ -88,7 +89,8 @@ test "the preview has the pen's weight, dashes only its cuts, and is clipped at 
 fn said_of_blanks(tab: BrowserTab) -> List<Text> {
   tab.click("Print and glue")
   tab.click("Previous page")
-  said = tab.texts(css(".legend li"))[2..] + previewed(tab).filter(it => it.starts_with("Blank"))
+  said =
+    tab.texts(css(".legend li"))[2..] + previewed_words(tab).filter(it => it.starts_with("Blank"))
   tab.click("Place the seams")
   said + tab.texts(css(".skip-stage p"))[1..]
 }

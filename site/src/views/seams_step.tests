@@ -1,17 +1,11 @@
 import test_tabs { BrowserTab, css, open_tab }
-import /site/src/helpers { enter, frame, open_with, summary }
+import /site/src/helpers { enter, frame, on_seams, summary }
 import /site/src/rules/drawing { Drawing }
 import /site/src/rules/fixtures { drawing_of }
 
 with test_tabs
 
 const picture = css(".sliding-grid")
-
-fn on_seams(drawing: Drawing, settings: Settings = Settings {}) -> BrowserTab {
-  tab = open_with(drawing, settings)
-  tab.click("Place the seams")
-  tab
-}
 
 // With its pen it's 402 mm long. Two landscape sheets reach 558 mm, so centred they start at -78.
 fn on_level_line() -> BrowserTab {

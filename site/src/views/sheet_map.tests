@@ -1,7 +1,7 @@
 import json
 import random
 import test_tabs { BrowserTab, becomes_true, css, open_blank_tab, open_tab, wait }
-import /site/src/helpers { drag_on_board, enter, open_with, paste, summary }
+import /site/src/helpers { download_by, drag_on_board, enter, open_with, paste, summary }
 import /site/src/print/reader { read_pages }
 import /site/src/rules/cell { Side }
 import /site/src/rules/fixtures { drawing_of, is_one_piece }
@@ -21,7 +21,7 @@ fn on_oblong() -> BrowserTab { on_pasted("0,0 120,0 120,60 0,60 0,0") }
 
 fn plus(row: Int, column: Int) -> Text { "Add a sheet at row {row}, column {column}" }
 fn pluses(tab: BrowserTab) -> Int { tab.count(css(".map .plus")) }
-fn previewed(tab: BrowserTab) -> Text { tab.texts(css(".pager span"))[0] }
+fn pager_title(tab: BrowserTab) -> Text { tab.texts(css(".pager span"))[0] }
 fn obstacle(tab: BrowserTab) -> Text { tab.texts(css("#obstacle")).join("") }
 fn sheet_count(tab: BrowserTab) -> Int? { summary(tab)[0].cut(' ').0.to_int() }
 
@@ -36,12 +36,11 @@ test "a plus adds a sheet that's like any other, and previews it" {
   tab = on_oblong()
   expect pluses(tab) == 6
   tab.click(plus(2, 2))
-  expect sheet_count(tab) == 15 and pluses(tab) == 5 and previewed(tab) == "Sheet 7 of 15"
+  expect sheet_count(tab) == 15 and pluses(tab) == 5 and pager_title(tab) == "Sheet 7 of 15"
   expect edges(tab, 7) == ["cut, over 2", "cut, over 6", "–", "–"]
   expect edges(tab, 2)[3] == "glue, under 7" and edges(tab, 6)[3] == "glue, under 9"
 
-  tab.click("Download PDF")
-  pages = read_pages(tab.downloads()[0].text())
+  pages = read_pages(download_by(tab, "Download PDF"))
   expect pages.size == 16 and pages[7].marks.size == 4 and pages[7].ink.is_empty()
   tab.click("Place the seams")
   expect tab.texts(css(".skip-stage p"))[0] == "5 of 20 skipped, in a grid of 5 by 4"
@@ -58,10 +57,10 @@ test "two added sheets make a strip across the oblong" {
 
 test "a sheet isn't added where it would be loose, and the page says why" {
   tab = on_pasted("0,0 0,60 120,60")
-  before = previewed(tab)
+  before = pager_title(tab)
   tab.click(plus(1, 4))
   expect tab.has_text(css(".toast"), "it would have no edge to glue to another")
-  expect previewed(tab) == before and tab.is_disabled("Reset blanks")
+  expect pager_title(tab) == before and tab.is_disabled("Reset blanks")
 }
 
 fn fill_oblong(tab: BrowserTab) {
@@ -84,7 +83,7 @@ test "skipping a sheet of the filled oblong changes its neighbours' edges" {
 
 test "neither a sheet with drawing on it nor the guide can be skipped, and the page says why" {
   tab = on_oblong()
-  expect previewed(tab) == "Sheet 1 of 14" and tab.is_disabled("Skip this sheet")
+  expect pager_title(tab) == "Sheet 1 of 14" and tab.is_disabled("Skip this sheet")
   expect obstacle(tab) == "This sheet has drawing on it, so it can't be skipped."
   tab.press_in("Skip this sheet", "enter")
   expect tab.has_text(css(".toast"), "has drawing on it") and sheet_count(tab) == 14
@@ -152,7 +151,7 @@ test "the keyboard alone adds a sheet between the moth's tails, and skips it aga
   press_all(tab, "right right right left down down down down down")
   expect tab.is_focused(plus(5, 3))
   tab.press(each("enter", "space"))
-  expect sheet_count(tab) == 21 and previewed(tab) == "Sheet 20 of 21"
+  expect sheet_count(tab) == 21 and pager_title(tab) == "Sheet 20 of 21"
   expect edges(tab, 20) == ["cut, over 17", "cut, over 19", "glue, under 21", "–"]
   expect tab.is_focused("Sheet 20, at row 5, column 3")
 
@@ -247,7 +246,7 @@ test "a tab that missed another's choice builds on it, or forgets it with its ow
   tab.store(:local, "blanks", `[{"row":1,"column":1}]`, is_heard: false)
   if each(true, false) {
     tab.click(plus(3, 4))
-    expect previewed(tab) == "Sheet 10 of 16"
+    expect pager_title(tab) == "Sheet 10 of 16"
   } else {
     enter(tab, "Line weight", "3")
     tab.reload()
@@ -271,15 +270,12 @@ test "a sheet can be added after leaving Place the seams in the middle of a drag
   tab.press_in("Print and glue", "enter")
   tab.cancel_touch()
   tab.click(plus(2, 2))
-  expect previewed(tab) == "Sheet 7 of 15"
+  expect pager_title(tab) == "Sheet 7 of 15"
 }
 
 // The map, the table, the count and the PDF have just these sheets, numbered in this order.
 fn expect_sheets(tab: BrowserTab, sheets: [Cell]) {
-  wait(200ms)  // A browser holds downloads back if they come too quickly.
-  earlier = tab.downloads().size
-  tab.click("Download PDF")
-  pages = read_pages(tab.downloads()[earlier].text())
+  pages = read_pages(download_by(tab, "Download PDF"))
   numbers = List.filled_by(sheets.size, index => "{index + 1}")
   expect sheet_count(tab) == sheets.size and pages.size == sheets.size + 1
   expect tab.texts(css(".map text")) == numbers and pluses(tab) == 20 - sheets.size

@@ -1,8 +1,8 @@
 // No proof covers how the page hands the drawing and settings to the plan, so these work its
 // controls, download the PDF, and glue that together.
 import json
-import test_tabs { BrowserTab, css, wait }
-import /site/src/helpers { enter, open_with, summary }
+import test_tabs { BrowserTab, css }
+import /site/src/helpers { download_by, enter, on_seams, summary }
 import /site/src/print/student { expect_poster, first_corner }
 import /site/src/rules/cell { Side }
 import /site/src/rules/drawing { Drawing }
@@ -97,11 +97,7 @@ fn shown_tile(tab: BrowserTab, attribute: Str) -> F64 {
 
 // The PDF is of what was asked for, and has the sheets that the page shows, where it shows them.
 fn expect_download(tab: BrowserTab, asked: Asked) {
-  // A browser holds downloads back if they come too quickly.
-  wait(200ms)
-  earlier = tab.downloads().size
-  tab.click("Download PDF")
-  file = tab.downloads().get(earlier)?.text() else panic("nothing was downloaded")
+  file = download_by(tab, "Download PDF")
   expect_poster(file, asked.drawing, asked.settings, shown_orientation(tab))
   expect file.count("/Type /Page ") == tab.count(css(".sliding-grid .tile")) + 1
 
@@ -112,12 +108,6 @@ fn expect_download(tab: BrowserTab, asked: Asked) {
   expect (corner.y + half_pen).is_near(shown_tile(tab, "y"), 0.01)
 }
 
-fn on_seams(asked: Asked) -> BrowserTab {
-  tab = open_with(asked.drawing, asked.settings)
-  tab.click("Place the seams")
-  tab
-}
-
 test "each control changes the PDF that's downloaded next" {
   changes: List<Change> = [
     :nudge(:left), :turn(:portrait), :nudge(:down), :reload, :height(45), :pen(5), :paper(:letter),
@@ -126,7 +116,7 @@ test "each control changes the PDF that's downloaded next" {
   ]
 
   var asked = Asked {}
-  tab = on_seams(asked)
+  tab = on_seams(asked.drawing, asked.settings)
   for change in changes {
     make(change, tab, edit asked)
     expect_download(tab, asked)
@@ -136,7 +126,7 @@ test "each control changes the PDF that's downloaded next" {
 test "after any changes, the PDF glues into what was asked for" (changes: Changes) {
   set_time_limit(120s)
   var asked = Asked {}
-  tab = on_seams(asked)
+  tab = on_seams(asked.drawing, asked.settings)
   for change in changes { make(change, tab, edit asked) }
   expect_download(tab, asked)
 }
