@@ -1,9 +1,11 @@
-import test_tabs { css, open_tab, wait }
+import test_tabs { BrowserTab, css, open_tab, wait }
 import ./helpers {
   comes_to, download_by, open_file, said, settled, shown_points, summary, with_picture, working,
 }
+import ./input/coordinates
 import ./photo/files { jpeg, png }
-import ./photo/sketch { oblong }
+import ./photo/sketch { at, fill_box, line, oblong }
+import ./rules/drawing { Stroke }
 
 with test_tabs
 
@@ -29,6 +31,35 @@ test "a slit in a filled shape is its own length on the board" {
   // The box is 108 wide there, so a pixel is 0.18, and the slit runs from 30.6 to 59.4.
   heights = shown_points(tab).filter(it => 55 < it.0 < 65).map(it => it.1)
   expect heights.min() is some(30 | 31) and heights.max() is some(59 | 60)
+}
+
+// A black box with two white panes, the first of which ends at 350.
+fn window(second_left: Int) -> List<u8> {
+  png(sketch.linocut([200, second_left].map(left => {
+    line([(left, 200), (left + 150, 200), (left + 150, 400), (left, 400)])
+  })))
+}
+
+// The strokes that Replace the drawing puts on the board.
+fn strokes_taken(tab: BrowserTab) -> List<Stroke> {
+  tab.click(replace_it)
+  coordinates.read(download_by(tab, "Save coordinates"), false).strokes
+}
+
+test "a thin bar between two wide gaps is one straight line down its middle" {
+  tab = with_picture(window(360))
+  expect said(tab) == ["4 strokes, 15 points"]
+  [bar] =
+    strokes_taken(tab).filter(stroke => stroke.points.size == 2) else panic("it isn't one line")
+
+  // A pixel is 180 of the board's units, and the bar's middle is 45 pixels left of the box's.
+  expect bar.points.all(point => (point.x - (60_000 - 45 * 180)).abs() <= 180)
+}
+
+test "a thick bar between two wide gaps is outlined with the rest of its shape" {
+  tab = with_picture(window(400))
+  expect said(tab) == ["3 strokes, 15 points"]
+  expect strokes_taken(tab).all(stroke => stroke.points.first() == stroke.points.last())
 }
 
 test "case 1: a JPEG is turned as its camera recorded" {
@@ -168,4 +199,25 @@ test "a file that's cut short or of another kind is refused, and the picture is 
   expect tab.is_disabled(replace_it)
   tab.type("Specks", "7")
   expect settled(tab) == ["1 stroke, 5 points"] and tab.is_enabled(replace_it)
+}
+
+test "a refused file hides the picture's preview and its specks, until the dialog is reopened" {
+  var page = oblong()
+  fill_box(edit page, at(20.0, 20.0), at(4.0, 4.0))
+  tab = with_picture(png(page))
+  expect said(tab) == ["1 stroke, 5 points", "1 speck was left out."]
+  open_file(tab, "a.pdf", "%PDF-1.7")
+  expect settled(tab) == ["a.pdf isn't a JPEG, a PNG, an SVG or a text file of coordinates."]
+  expect tab.is_visible(css(".framed img"))
+  tab.click("Cancel")
+  tab.click("Paste or open")
+  expect said(tab) == ["1 stroke, 5 points", "1 speck was left out."] and tab.is_enabled(replace_it)
+}
+
+test "removing the picture ends a file's refusal" {
+  tab = with_picture(png(oblong()))
+  open_file(tab, "a.pdf", "%PDF-1.7")
+  expect settled(tab)[0].starts_with("a.pdf isn't")
+  tab.click("Remove picture")
+  expect said(tab).is_empty() and tab.is_visible("Try the example")
 }

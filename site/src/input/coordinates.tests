@@ -57,6 +57,16 @@ test "a mistake is explained" {
     == "That has 30,002 points, and a drawing can have 30,000."
 }
 
+test "a mistake in the lines, or a lack of them, is given before one in a protected area" {
+  expect reason("protect 1,1\n0,0 9,9\noops,1") == "Line 3: “oops” isn't a number."
+  expect reason("protect 1,1\n0,0 9,9") == "Line 1: a protected area needs two opposite corners."
+  expect reason("protect oops") == "There are no lines in that."
+}
+
+test "only the first row can be a heading" {
+  expect reason("# mine\nx,y\n0,0 9,9") == "Line 2: “x” isn't a number."
+}
+
 test "what's written reads back, and dots stay apart" {
   drawing = drawing_of([[(6000, 40_000), (114_000, 50_000)], [(7000, 45_000)], [(8000, 45_000)]])
   expect read(write(drawing), false).strokes.map(stroke => stroke.points.last())

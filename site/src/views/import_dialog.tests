@@ -149,6 +149,34 @@ test "an arrow's head is said to be left out, unless it's turned off" {
   expect said(tab) == ["1 stroke, 2 points"]
 }
 
+test "an unpainted arrow is traced and counted only if it's all that there is" {
+  arrow = `<path d="M0 60L50 0L100 60" fill="none" marker-end="url(#a)"/>`
+  tab = with_dialog_open()
+  tab.type("Coordinates", "<svg>{arrow}</svg>")
+  expect said(tab) == [
+    "1 stroke, 3 points",
+    "1 item is left out. Convert text, clones and arrowheads to paths first.",
+  ]
+  tab.type("Coordinates", "<svg>{arrow}<rect width='120' height='60'/></svg>")
+  expect said(tab) == ["1 stroke, 5 points"]
+}
+
+test "a filled arrow is closed and stretched, and its head is counted along with text" {
+  arrow = `<path d="M0 60L50 0L100 60" marker-end="url(#a)" transform="scale(2 1)"/>`
+  expect brought_in(with_dialog_open(), "<svg>{arrow}<text>A</text></svg>") == [
+    "1 stroke, 4 points",
+    "2 items are left out. Convert text, clones and arrowheads to paths first.",
+    "120 × 36 cm",
+  ]
+}
+
+test "neither a comment nor a protected area ends a column of points" {
+  tab = with_dialog_open()
+  expect brought_in(tab, "0,0\n100,0 # foot\n# note\nprotect 0,0 9,9 # eye\n100,50")
+    == ["1 stroke, 3 points", "120 × 60 cm"]
+  expect tab.count(css(".board .zone")) == 1 and summary(tab)[0] == "8 sheets of A4"
+}
+
 const decimal_commas = "Commas are decimal points"
 
 test "a spreadsheet's decimal commas are read as that once the student says so" {
@@ -217,6 +245,30 @@ test "the drawing can be saved as coordinates" {
 }
 
 const y_up = "y points up, as on a graph"
+
+test "a refused file turns the boxes off, and hides the text's preview until the dialog is reopened" {
+  tab = open_tab("/")
+  tab.click("Paste or open")
+  tab.type("Coordinates", "0,0 100,0 100,50")
+  tab.click(y_up)
+  open_file(tab, "a.pdf", "%PDF-1.7")
+  expect said(tab) == ["a.pdf isn't a JPEG, a PNG, an SVG or a text file of coordinates."]
+  expect tab.is_disabled("Replace the drawing") and not tab.is_checked(y_up)
+  expect tab.value("Coordinates") == "0,0 100,0 100,50"
+  tab.click("Cancel")
+  tab.click("Paste or open")
+  expect said(tab) == ["1 stroke, 3 points"]
+}
+
+test "a file's refusal outlasts ticking a box, but not typing, even of the same text" {
+  tab = with_dialog_open()
+  tab.type("Coordinates", "0 0 9 9")
+  open_file(tab, "a.pdf", "%PDF-1.7")
+  tab.click(each(y_up, decimal_commas))
+  expect said(tab) is [refusal] and refusal.starts_with("a.pdf isn't")
+  tab.type("Coordinates", each("0 0 9 9", "0 0 8 8"))
+  expect said(tab) == ["1 stroke, 2 points"]
+}
 
 test "a triangle that was pasted with y pointing up still points up once it's saved and opened" {
   tab = with_dialog_open()

@@ -17,7 +17,9 @@ fn on_pasted(coordinates: Str) -> BrowserTab {
 }
 
 // It takes 14 sheets, round the edge of 5 columns by 4 rows.
-fn on_oblong() -> BrowserTab { on_pasted("0,0 120,0 120,60 0,60 0,0") }
+const oblong = "0,0 120,0 120,60 0,60 0,0"
+
+fn on_oblong() -> BrowserTab { on_pasted(oblong) }
 
 fn plus(row: Int, column: Int) -> Text { "Add a sheet at row {row}, column {column}" }
 fn pluses(tab: BrowserTab) -> Int { tab.count(css(".map .plus")) }
@@ -229,6 +231,33 @@ test "a change to the drawing forgets the choices, and Undo doesn't bring them b
   drag_on_board(tab, (50.0, 45.0), (55.0, 45.0))
   tab.click("Undo")
   expect summary(tab) == ["14 sheets of A4", "120 × 60 cm on landscape sheets"]
+}
+
+test "the same drawing or setting again forgets no choice, and is no step to undo" {
+  tab = on_oblong()
+  tab.click(plus(2, 2))
+  expect sheet_count(tab) == 15
+  tab.click("Draw")
+  paste(tab, oblong)
+  tab.click("Place the seams")
+  tab.click("Balanced")
+  expect sheet_count(tab) == 15
+  tab.click("Draw")
+  tab.click("Undo")
+  expect summary(tab) == ["20 sheets of A4", "120 × 87.5 cm on landscape sheets"]
+}
+
+test "Reset blanks leaves a slide by hand as it was" {
+  tab = on_oblong()
+  tab.click("Place the seams")
+  tab.press_in(css(".sliding-grid"), "left")
+  tab.click("Print and glue")
+  tab.click(plus(2, 2))
+  expect sheet_count(tab) == 15
+  tab.click("Reset blanks")
+  tab.reload()
+  tab.click("Place the seams")
+  expect sheet_count(tab) == 14 and tab.is_visible("Back to the best slide")
 }
 
 test "two tabs share their choices" {
