@@ -43,7 +43,7 @@ fn window(second_left: Int) -> List<u8> {
 // The strokes that Replace the drawing puts on the board.
 fn strokes_taken(tab: BrowserTab) -> List<Stroke> {
   tab.click(replace_it)
-  coordinates.read(download_by(tab, "Save coordinates"), false).strokes
+  coordinates.read(download_by(tab, "Save coordinates")).strokes
 }
 
 test "a thin bar between two wide gaps is one straight line down its middle" {

@@ -166,7 +166,7 @@ test "whatever is done in two tabs, the last of the student's drawings to be rep
     match move {
       :paste(text) => {
         paste(tab, text)
-        model = model.replaced_by(coordinates.write(coordinates.read(text, false)), true)
+        model = model.replaced_by(coordinates.write(coordinates.read(text)), true)
       }
       :empty => {
         choose_new(tab, "Empty board")

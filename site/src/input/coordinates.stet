@@ -11,16 +11,14 @@ import ./vector { Vector }
 
 const punctuation = [";", "(", ")", "[", "]"]
 
-pub fn read(text: Str, is_y_up: Bool, has_decimal_commas: Bool = false) -> Drawing
-    fails Unreadable {
-  flip = Vector { x: 1.0, y: if is_y_up { -1.0 } else { 1.0 } }
+// What the student has said about how the coordinates are written.
+pub data Notation { is_y_up: Bool = false, has_decimal_commas: Bool = false }
 
-  // Some spreadsheets end a row with a carriage return alone.
-  fed = text.replace("\r\n", "\n").replace("\r", "\n")
-  lines = outlines(fed, has_decimal_commas)
+pub fn read(text: Str, notation: Notation = Notation {}) -> Drawing fails Unreadable {
+  (lines, areas) = lines_and_areas(text, notation)
+  flip = Vector { x: 1.0, y: if notation.is_y_up { -1.0 } else { 1.0 } }
 
   // The areas are fitted along with the lines, so that they stay over the same part of the drawing.
-  areas = if lines.is_empty() { [] } else { area_corners(fed, has_decimal_commas) }
   placed = fitted((lines + areas).map(outline => outline.map(place => place * flip)))
   drawing_with(placed[..lines.size], zones: placed[lines.size..].map(zone_across))
 }
@@ -31,62 +29,85 @@ fn zone_across(diagonal: Stroke) -> Zone {
   Rect { ..box, right: max(box.right, box.left + 1), bottom: max(box.bottom, box.top + 1) }
 }
 
-// The rest of a row that's a protected area.
-fn after_protect(row: Str) -> Text? { "{try row.trim().lower_ascii().strip_prefix("protect")}" }
+// An area is the line between its two corners.
+fn lines_and_areas(text: Str, notation: Notation) -> (List<Outline>, List<Outline>)
+    fails Unreadable {
+  var lines = List<Outline>(), column = List<Vector>(), areas = List<Numbers>()
 
-fn area_corners(text: Str, has_decimal_commas: Bool) -> List<Outline> fails Unreadable {
-  var found = List<Outline>()
-  for index, row in text.lines() {
-    rest = after_protect(row) else continue
-    corners = pairs_in(rest.cut('#').0, index + 1, has_decimal_commas)
-    if corners.size != 2 {
-      fail Unreadable { reason: "Line {index + 1}: a protected area needs two opposite corners." }
-    }
-
-    found.push(corners)
-  }
-
-  found
-}
-
-fn outlines(text: Str, has_decimal_commas: Bool) -> List<Outline> fails Unreadable {
-  var found = List<Outline>(), column = List<Vector>()
-  for index, row in text.lines() {
-    if row.trim().starts_with("#") or (index == 0 and is_heading(row)) { continue }
-    if after_protect(row) is not none { continue }
-    pairs = pairs_in(row.cut('#').0, index + 1, has_decimal_commas)
-    if pairs.size == 1 {
-      column.push(pairs[0])
-    } else {
-      found.push(replace(edit column, []))
-      found.push(pairs)
+  // Some spreadsheets end a row with a carriage return alone.
+  for index, row in text.replace("\r\n", "\n").replace("\r", "\n").lines() {
+    match Row.of(row, index + 1, notation) {
+      :remark => {}
+      :area(numbers) => areas.push(numbers)
+      :points(numbers) => {
+        pairs = numbers.pairs()
+        if pairs.size == 1 {
+          column.push(pairs[0])
+        } else {
+          lines.push(replace(edit column, []))
+          lines.push(pairs)
+        }
+      }
     }
   }
 
-  found.push(column)
-  found.filter(outline => not outline.is_empty())
+  lines.push(column)
+  lines.retain(outline => not outline.is_empty())
+
+  // A mistake in the lines, or a lack of them, is told before any mistake in an area.
+  if lines.is_empty() { return ([], []) }
+  corners = areas.map(numbers => numbers.corners())
+  (lines, corners)
 }
 
-fn is_heading(row: Str) -> Bool { words_in(row.lower_ascii(), false) == ["x", "y"] }
+// A remark is a comment or a heading. A blank row has no points.
+type Row = remark | area(Numbers) | points(Numbers)
 
-fn words_in(row: Str, keeps_commas: Bool) -> List<Text> {
-  var spaced: Text = if keeps_commas { row } else { row.replace(",", " ") }
-  for mark in punctuation { spaced = spaced.replace(mark, " ") }
-  spaced.words().list().map(word => "{word}")
+// A row's numbers as text, in which any comma that's left is a decimal point.
+data Numbers { text: Text, line_number: Int }
+
+fn Row.of(row: Str, line_number: Int, notation: Notation) -> Row {
+  if row.trim().starts_with("#") or (line_number == 1 and is_heading(row)) { return :remark }
+  if row.trim().lower_ascii().strip_prefix("protect") is some(rest) {
+    return :area(Numbers { text: notation.numbers_in(rest), line_number })
+  }
+
+  :points(Numbers { text: notation.numbers_in(row), line_number })
 }
 
-fn pairs_in(row: Str, line_number: Int, has_decimal_commas: Bool) -> List<Vector> fails Unreadable {
-  numbers = words_in(row, has_decimal_commas).map(word => {
+fn is_heading(row: Str) -> Bool { words_in(row.lower_ascii().replace(",", " ")) == ["x", "y"] }
+
+fn Notation.numbers_in(self, row: Str) -> Text {
+  before_comment = row.cut('#').0
+  if @has_decimal_commas { before_comment } else { before_comment.replace(",", " ") }
+}
+
+fn words_in(take text: Text) -> List<Text> {
+  for mark in punctuation { text = text.replace(mark, " ") }
+  text.words().list().map(word => "{word}")
+}
+
+fn Numbers.pairs(self) -> List<Vector> fails Unreadable {
+  numbers = words_in(@text).map(word => {
     word.replace(",", ".").to_float() else fail Unreadable {
-      reason: "Line {line_number}: “{word.first_bytes(20)}” isn't a number.",
+      reason: "Line {@line_number}: “{word.first_bytes(20)}” isn't a number.",
     }
   })
 
   if numbers.size % 2 == 1 {
-    fail Unreadable { reason: "Line {line_number} has an x with no y." }
+    fail Unreadable { reason: "Line {@line_number} has an x with no y." }
   }
 
   List.filled_by(numbers.size / 2, i => Vector { x: numbers[2 * i], y: numbers[2 * i + 1] })
+}
+
+fn Numbers.corners(self) -> Outline fails Unreadable {
+  corners = @pairs()
+  if corners.size != 2 {
+    fail Unreadable { reason: "Line {@line_number}: a protected area needs two opposite corners." }
+  }
+
+  corners
 }
 
 // A dot's pair is written twice, or it would be read as part of a column.

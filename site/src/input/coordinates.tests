@@ -3,8 +3,10 @@ import /site/src/rules/fixtures { drawing_of }
 import /site/src/rules/geometry { Point, Rect }
 
 fn numbers(text: Str) -> List<List<(F64, F64)>> {
-  outlines(text, false).map(outline => outline.map(place => (place.x, place.y)))
+  lines_and_areas(text, Notation {}).0.map(outline => outline.map(place => (place.x, place.y)))
 }
+
+const y_up = Notation { is_y_up: true }
 
 test "each row of pairs is a stroke" {
   expect numbers("0,0 4,0 4,3\n(1.5, -2) (1e1, 2)  # a comment")
@@ -17,28 +19,26 @@ test "a spreadsheet's columns are a stroke, up to a blank row" {
 }
 
 test "lines are centred on the board in their own proportions, either way up" {
-  expect read("0,0 4,0 4,1", false)
-    == drawing_of([[(6000, 31_500), (114_000, 31_500), (114_000, 58_500)]])
-  expect read("0,0 4,0 4,1", true)
+  expect read("0,0 4,0 4,1") == drawing_of([[(6000, 31_500), (114_000, 31_500), (114_000, 58_500)]])
+  expect read("0,0 4,0 4,1", y_up)
     == drawing_of([[(6000, 58_500), (114_000, 58_500), (114_000, 31_500)]])
 }
 
 test "a protected area stays over its part of the lines, either way up" {
   text = "0,0\n Protect (3, 1) (1, 0.5)  # the eye\n4,0\n4,1"
-  expect read(text, false).strokes == read("0,0 4,0 4,1", false).strokes
-  expect read(text, false).zones
-    == [Rect { left: 33_000, top: 45_000, right: 87_000, bottom: 58_500 }]
-  expect read(text, true).zones
+  expect read(text).strokes == read("0,0 4,0 4,1").strokes
+  expect read(text).zones == [Rect { left: 33_000, top: 45_000, right: 87_000, bottom: 58_500 }]
+  expect read(text, y_up).zones
     == [Rect { left: 33_000, top: 31_500, right: 87_000, bottom: 45_000 }]
 }
 
 test "a protected area can be as small as a point, even in the far corner" {
-  expect read("0,0 4,3\nprotect 4,3 4,3", false).zones
+  expect read("0,0 4,3\nprotect 4,3 4,3").zones
     == [Rect { left: 114_000, top: 85_500, right: 114_001, bottom: 85_501 }]
 }
 
 fn reason(text: Str) -> Text {
-  _ = read(text, false) catch e { return e.reason }
+  _ = read(text) catch e { return e.reason }
   "none"
 }
 
@@ -69,7 +69,7 @@ test "only the first row can be a heading" {
 
 test "what's written reads back, and dots stay apart" {
   drawing = drawing_of([[(6000, 40_000), (114_000, 50_000)], [(7000, 45_000)], [(8000, 45_000)]])
-  expect read(write(drawing), false).strokes.map(stroke => stroke.points.last())
+  expect read(write(drawing)).strokes.map(stroke => stroke.points.last())
     == drawing.strokes.map(stroke => stroke.points.last())
 }
 
@@ -94,7 +94,7 @@ test "any drawing that fills the board reads back just as it was written" (
     ((a, b, c, d)) => Zone.of(Rect.between(Point { x: a, y: b }, Point { x: c, y: d }))
   )
   drawing = Drawing { ..drawing_of(lines), zones }
-  expect read(write(drawing), false) == drawing
+  expect read(write(drawing)) == drawing
 }
 
 test "a stippled drawing that fits the board can be opened once it's saved" {
@@ -114,7 +114,7 @@ type Hundredths = Int where -5000 <= it <= 5000
 data Number { value: Hundredths, form: Form }
 type Form = whole | with_mark | with_point | with_exponent
 data Pair { x: Number, y: Number }
-type Row = blank | point(Pair) | line(Pair, Pair) | area(Pair, Pair)
+type Entry = blank | point(Pair) | line(Pair, Pair) | area(Pair, Pair)
 
 fn Number.written(self, mark: Str) -> Text {
   decimal = (F64(@value) / 100.0).to_fixed(2)
@@ -131,7 +131,7 @@ fn Layout.written(self, pairs: [Pair], mark: Str) -> Text {
   "{@open}{cells.join(@between)}{@close}"
 }
 
-fn sheet_of(rows: [Row], layout: Layout, mark: Str) -> Text {
+fn sheet_of(rows: [Entry], layout: Layout, mark: Str) -> Text {
   rows
     .map(row => match row {
       :blank => ""
@@ -143,21 +143,20 @@ fn sheet_of(rows: [Row], layout: Layout, mark: Str) -> Text {
 }
 
 test "decimal commas give just the drawing that decimal points do" (
-  rows: List<Row>,
+  rows: List<Entry>,
   layout: Layout,
   is_y_up: Bool,
 ) {
   heading = each("", "X;Y\n", "x,y\n")
+  commas = Notation { is_y_up, has_decimal_commas: true }
   with_commas = heading + sheet_of(rows, layout, ",")
-  expected = read(heading + sheet_of(rows, layout, "."), is_y_up) catch problem {
-    expect read(with_commas, is_y_up, has_decimal_commas: true) fails Unreadable {
-      reason: problem.reason,
-    }
+  expected = read(heading + sheet_of(rows, layout, "."), Notation { is_y_up }) catch problem {
+    expect read(with_commas, commas) fails Unreadable { reason: problem.reason }
 
     return
   }
 
-  expect read(with_commas, is_y_up, has_decimal_commas: true) == expected
+  expect read(with_commas, commas) == expected
 }
 
 table Ending | text: Str {
@@ -169,11 +168,11 @@ table Ending | text: Str {
 type Reading = drawn(Drawing) | refused(Text)
 
 fn reading_of(text: Str) -> Reading {
-  :drawn(read(text, false) catch problem { return :refused(problem.reason) })
+  :drawn(read(text) catch problem { return :refused(problem.reason) })
 }
 
 test "how the rows end changes neither the drawing, nor the line that a refusal gives" (
-  rows: List<(Row, Ending)>,
+  rows: List<(Entry, Ending)>,
   layout: Layout,
   first_ending: Ending,
 ) {
@@ -195,11 +194,11 @@ test "how the rows end changes neither the drawing, nor the line that a refusal 
 test "with decimal commas, a number that has two marks is refused as it was written" {
   number = "1{each(",", ".")}{each("234", "")}{each(",", ".")}{each("5", "")}"
   row = each("{number};2", "protect 0;0 1;{number}")
-  expect read("0;0 9;9\n{row}", false, has_decimal_commas: true) fails Unreadable {
+  expect read("0;0 9;9\n{row}", Notation { has_decimal_commas: true }) fails Unreadable {
     reason: "Line 2: “{number}” isn't a number.",
   }
 }
 
-test "no text is a crash" (text: Text, has_decimal_commas: Bool) {
-  _ = read(text, false, has_decimal_commas) catch _ { return }
+test "no text is a crash" (text: Text, notation: Notation) {
+  _ = read(text, notation) catch _ { return }
 }

@@ -1,7 +1,7 @@
 // Brings in a drawing as pasted coordinates or SVG, from a file of either, or by tracing a picture.
 import uploads
 import widgets/dialog
-import /site/src/input/coordinates
+import /site/src/input/coordinates { Notation }
 import /site/src/input/outline { Unreadable }
 import /site/src/input/svg { Imported }
 import /site/src/lightbox
@@ -19,10 +19,6 @@ const file_kinds = "image/jpeg,image/png,.svg,.txt,.csv"
 
 const example =
   "# A house, and then its door\n0,40 0,100 80,100 80,40 40,0 0,40\n30,100 30,65 50,65 50,100"
-
-// What the student has said about how the coordinates are written. Saved ones and the example need
-// none of it, so they start it afresh.
-data Notation { is_y_up: Bool = false, has_decimal_commas: Bool = false }
 
 // These outlast the dialog, so that a stray click outside it loses nothing.
 var text = ""
@@ -98,7 +94,7 @@ fn reading_of(text: Str, notation: Notation) -> Reading {
     if is_svg(text) {
       svg.read(text)
     } else {
-      drawing = coordinates.read(text, notation.is_y_up, notation.has_decimal_commas)
+      drawing = coordinates.read(text, notation)
       Imported { drawing, left_out: 0 }
     }
   } catch Unreadable(problem) {
