@@ -108,18 +108,18 @@ test "a line is traced just if a browser would show it, whatever it's inside" (
 }
 
 // Ways to give an element's fill or its stroke, and whether that's paint. With none it's inherited.
-table Paint   | attribute: Str? | style: Str?        | is_paint: Bool? {
-  unset       | none            | none               | none
-  inherited   | "inherit"       | none               | none
-  off         | "none"          | none               | false
-  white       | "white"         | none               | true
-  styled_off  | "red"           | " None !important" | false
-  styled_on   | "none"          | "url(#shading)"    | true
-  handed_down | "none"          | "inherit"          | none
-  blank_style | "red"           | ""                 | true
+table Painting | attribute: Str? | style: Str?        | is_paint: Bool? {
+  unset        | none            | none               | none
+  inherited    | "inherit"       | none               | none
+  off          | "none"          | none               | false
+  white        | "white"         | none               | true
+  styled_off   | "red"           | " None !important" | false
+  styled_on    | "none"          | "url(#shading)"    | true
+  handed_down  | "none"          | "inherit"          | none
+  blank_style  | "red"           | ""                 | true
 }
 
-data Paints { fill: Paint, stroke: Paint }
+data Paints { fill: Painting, stroke: Painting }
 
 fn Paints.attributes(self) -> Text {
   var attributes = "", style = "stroke-width:2"
