@@ -1,14 +1,15 @@
 // The picture that's open to be traced, with its controls and its latest tracing. None of it is
 // saved.
 import worker
+import ./input/reading { Reading }
 import ./photo/frame { Frame }
 import ./photo/picture { Picture }
-import ./photo/tracing { Controls, Tracing, trace_picture }
+import ./photo/tracing { Controls, refusal, trace_picture }
 
 // What a tracing is of. Each picture that's opened has a new number.
 data Request { picture_number: Int, controls: Controls }
 
-data Answer { request: Request, tracing: Tracing }
+data Answer { request: Request, tracing: Reading }
 
 pub var file: File? = none
 
@@ -54,8 +55,5 @@ task keep_up {
   asked = @request else return
   source = @picture else return
   result = await worker.run(() => trace_picture(source, asked.controls))
-  @answer = Answer {
-    request: asked,
-    tracing: result else Tracing { outcome: :refused(:no_tracer), speck_count: 0 },
-  }
+  @answer = Answer { request: asked, tracing: result else Reading { outcome: refusal(:no_tracer) } }
 }

@@ -1,5 +1,6 @@
 // From a picture and its controls to a drawing, or the reason that there's none.
 import /site/src/input/outline { Unreadable, fitted }
+import /site/src/input/reading { Outcome, Reading }
 import /site/src/rules/drawing { Drawing, most_points }
 import ./frame { Flaw, Frame, PageShape }
 import ./ink { Contrast, Specks, ink_in, remove_specks }
@@ -14,23 +15,17 @@ pub data Controls {
   specks: Specks = 6,
 }
 
-pub type Refusal = flawed(Flaw) | no_lines | too_many_points | no_tracer
+pub type Obstacle = flawed(Flaw) | no_lines | too_many_points | no_tracer
 
-pub type Outcome = traced(Drawing) | refused(Refusal)
-
-pub data Tracing { outcome: Outcome, speck_count: Int }
-
-pub fn trace_picture(picture: Picture, controls: Controls) -> Tracing {
-  claim if result.outcome is :traced(drawing) {
+pub fn trace_picture(picture: Picture, controls: Controls) -> Reading {
+  claim if result.outcome is :found(drawing) {
     controls.frame.flaw() is none and drawing.point_count() <= most_points
   }
 
-  if controls.frame.flaw() is some(flaw) {
-    return Tracing { outcome: :refused(:flawed(flaw)), speck_count: 0 }
-  }
+  if controls.frame.flaw() is some(flaw) { return Reading { outcome: refusal(:flawed(flaw)) } }
 
   (lines, speck_count) = lines_of(picture, controls)
-  Tracing { outcome: outcome_of(lines, controls), speck_count }
+  Reading { outcome: outcome_of(lines, controls), left_out: :specks(speck_count) }
 }
 
 // The lines before they're straightened, and how many specks were left out.
@@ -45,16 +40,18 @@ fn lines_of(picture: Picture, controls: Controls) -> (List<Line>, Int) {
 }
 
 fn outcome_of(lines: [Line], controls: Controls) -> Outcome {
-  claim if result is :traced(drawing) { drawing.point_count() <= most_points }
+  claim if result is :found(drawing) { drawing.point_count() <= most_points }
 
   outlines = lines.map(line => controls.frame.straightened(in_pixels(line), controls.shape))
 
   // One dot by itself can't be enlarged, so it's no line.
-  drawing = Drawing { strokes: fitted(outlines) catch Unreadable(_) { return :refused(:no_lines) } }
-  if drawing.point_count() > most_points { :refused(:too_many_points) } else { :traced(drawing) }
+  drawing = Drawing { strokes: fitted(outlines) catch Unreadable(_) { return refusal(:no_lines) } }
+  if drawing.point_count() > most_points { refusal(:too_many_points) } else { :found(drawing) }
 }
 
-pub fn Refusal.advice(self) -> Text {
+pub fn refusal(obstacle: Obstacle) -> Outcome { :refused(obstacle.advice()) }
+
+fn Obstacle.advice(self) -> Text {
   match self {
     :flawed(flaw) => "The frame is {flaw.name}. Put each corner on its own corner of the page."
     :no_lines => "No lines were found. Try lowering Contrast or Specks, or widening the frame."

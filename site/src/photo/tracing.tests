@@ -6,8 +6,8 @@ fn first_controls(picture: Picture) -> Controls {
   Controls { frame: Frame.round(picture.width, picture.height) }
 }
 
-fn drawing_in(tracing: Tracing) -> Drawing {
-  :traced(drawing) = tracing.outcome else panic("it was refused")
+fn drawing_in(tracing: Reading) -> Drawing {
+  :found(drawing) = tracing.outcome else panic("it was refused")
   drawing
 }
 
@@ -32,14 +32,14 @@ test "case 2: paper that fades is still paper" {
   drawing = drawing_in(trace_picture(picture, first_controls(picture)))
   expect is_one_loop(drawing) and is_tall(drawing, 60.0)
   expect trace_picture(picture, Controls { ..first_controls(picture), contrast: 70 }).outcome
-    == :refused(:no_lines)
+    == refusal(:no_lines)
 }
 
 test "case 3: specks are counted, and don't count toward the size" {
   picture = sketch.oblong_with_specks()
   (specks, count, strokes, height) = each((6, 3, 1, 60.0), (4, 3, 1, 60.0), (3, 0, 4, 88.4))
   tracing = trace_picture(picture, Controls { ..first_controls(picture), specks })
-  expect tracing.speck_count == count and drawing_in(tracing).strokes.size == strokes
+  expect tracing.left_out == :specks(count) and drawing_in(tracing).strokes.size == strokes
   expect is_tall(drawing_in(tracing), height)
 }
 
@@ -64,7 +64,7 @@ test "case 4: a page on a table is cropped, or straightened to an upright oblong
 test "case 4: a crossed frame is refused" {
   frame = frame_at([(600, 100), (200, 100), (750, 500), (50, 500)])
   expect trace_picture(sketch.page_on_table(), Controls { frame }).outcome
-    == :refused(:flawed(:crossed))
+    == refusal(:flawed(:crossed))
 }
 
 // What becomes of the circle's and the T's pixels is in lines.tests.
@@ -86,9 +86,9 @@ test "case 7: 40,000 specks are no lines, or too many points" {
   set_time_limit(120s)
   picture = dotted()
   expect trace_picture(picture, first_controls(picture))
-    == Tracing { outcome: :refused(:no_lines), speck_count: 40_000 }
+    == Reading { outcome: refusal(:no_lines), left_out: :specks(40_000) }
   expect trace_picture(picture, Controls { ..first_controls(picture), specks: 0 }).outcome
-    == :refused(:too_many_points)
+    == refusal(:too_many_points)
 }
 
 test "30,000 points are all kept, and one more is refused" {
@@ -101,14 +101,14 @@ test "30,000 points are all kept, and one more is refused" {
   if rows == 150 {
     expect drawing_in(tracing).point_count() == 30_000
   } else {
-    expect tracing.outcome == :refused(:too_many_points)
+    expect tracing.outcome == refusal(:too_many_points)
   }
 }
 
 test "one dot is no line" {
   var picture = blank()
   fill_box(edit picture, at(99.5, 99.5), at(9.0, 9.0))
-  expect trace_picture(picture, first_controls(picture)).outcome == :refused(:no_lines)
+  expect trace_picture(picture, first_controls(picture)).outcome == refusal(:no_lines)
 }
 
 type Side = Int where 1 <= it <= 40
@@ -129,7 +129,7 @@ test "any picture and controls give a drawing or a refusal" (
   moved = frame_at(corners, width: width, height: height)
   frame = if is_moved { moved } else { Frame.round(width, height) }
   if trace_picture(picture, Controls { frame, shape, contrast, specks: 0 }).outcome
-      is :traced(drawing) {
+      is :found(drawing) {
     expect drawing.point_count() >= 2
   }
 }

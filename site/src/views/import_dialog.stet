@@ -2,11 +2,11 @@
 import uploads
 import widgets/dialog
 import /site/src/input/coordinates { Notation }
-import /site/src/input/outline { Unreadable }
-import /site/src/input/svg { Imported }
+import /site/src/input/reading { Reading, is_svg }
+import /site/src/input/svg { left_out_notice }
 import /site/src/lightbox
 import /site/src/photo/decoding { picture_in, starts_as_picture }
-import /site/src/photo/tracing { Controls, Tracing }
+import /site/src/photo/tracing { Controls }
 import /site/src/rules/drawing { board }
 import /site/src/studio
 import ./picture_pane { PictureControls, PicturePane }
@@ -84,51 +84,22 @@ fn remove_picture() {
   lightbox.clear()
 }
 
-type Reading = nothing | refused(Text) | found(Imported)
-
-fn is_svg(text: Str) -> Bool { text.trim().starts_with("<") }
-
-fn reading_of(text: Str, notation: Notation) -> Reading {
-  if text.is_blank() { return :nothing }
-  imported = {
-    if is_svg(text) {
-      svg.read(text)
-    } else {
-      drawing = coordinates.read(text, notation)
-      Imported { drawing, left_out: 0 }
-    }
-  } catch Unreadable(problem) {
-    return :refused(problem.reason)
-  }
-
-  :found(imported)
-}
-
-fn traced_reading(tracing: Tracing?) -> Reading {
-  match tracing?.outcome {
-    none => :nothing
-    some(:traced(drawing)) => :found(Imported { drawing, left_out: 0 })
-    some(:refused(refusal)) => :refused(refusal.advice())
-  }
-}
-
 pub view ImportDialog() {
   live has_picture = lightbox.file is not none
-  live reading = if @file_problem is some(problem) {
-    Reading.refused(problem)
+  live reading: Reading? = if @file_problem is some(problem) {
+    Reading { outcome: :refused(problem) }
   } else if @has_picture {
-    traced_reading(lightbox.tracing)
+    lightbox.tracing
   } else {
-    reading_of(@text, @notation)
+    Reading.of_text(@text, @notation)
   }
 
-  live speck_count = if @file_problem is none { lightbox.tracing?.speck_count else 0 } else { 0 }
   live is_out_of_date = open_files.running or (@file_problem is none and lightbox.is_out_of_date)
 
   fn accept() {
     if @is_out_of_date { return }
-    :found(imported) = @reading else return
-    studio.replace_drawing(imported.drawing)
+    some(:found(drawing)) = @reading?.outcome else return
+    studio.replace_drawing(drawing)
     @is_open = false
   }
 
@@ -172,7 +143,7 @@ pub view ImportDialog() {
             on.input={@file_problem = none}
           ></textarea>
         }
-        <Preview reading={@reading} speck_count={@speck_count} is_out_of_date={@is_out_of_date}/>
+        <Preview reading={@reading} is_out_of_date={@is_out_of_date}/>
       </uploads.DropZone>
       if lightbox.controls is some(controls) {
         <PictureControls
@@ -201,7 +172,10 @@ pub view ImportDialog() {
           "Open a file"
         </uploads.FileButton>
         <button type="button" class="end" on.click={@is_open = false}>"Cancel"</button>
-        <button class="primary" disabled={@is_out_of_date or @reading is not :found(_)}>
+        <button
+          class="primary"
+          disabled={@is_out_of_date or @reading?.outcome is not some(:found(_))}
+        >
           "Replace the drawing"
         </button>
       </footer>
@@ -209,25 +183,23 @@ pub view ImportDialog() {
   </dialog.Dialog>
 }
 
-view Preview(reading: Reading, speck_count: Int, is_out_of_date: Bool) {
+view Preview(reading: Reading?, is_out_of_date: Bool) {
   <div class="import-preview" class.out-of-date={is_out_of_date} role="status">
     if is_out_of_date {
       <p class="working"><span class="spinner"></span>"Working… This preview is out of date."</p>
     }
-    <Result reading={reading} offers_example={not is_out_of_date}/>
-    if speck_count > 0 {
-      <p>"{speck_count.with_noun("speck was", "specks were")} left out."</p>
+    if reading is some(shown) {
+      <Result reading={shown}/>
+    } else if not is_out_of_date {
+      <button type="button" class="link" on.click={try_example()}>"Try the example"</button>
     }
   </div>
 }
 
-view Result(reading: Reading, offers_example: Bool) {
-  match reading {
-    :nothing => if offers_example {
-      <button type="button" class="link" on.click={try_example()}>"Try the example"</button>
-    }
+view Result(reading: Reading) {
+  match reading.outcome {
     :refused(reason) => <p class="danger">{reason}</p>
-    :found(Imported { drawing, left_out }) => {
+    :found(drawing) => {
       <svg viewBox={view_box(board)} aria-hidden="true">
         for i, zone in drawing.zones key i { <Box class="zone" box={zone}/> }
         <Lines class="ink" lines={drawing.segments()}/>
@@ -235,9 +207,11 @@ view Result(reading: Reading, offers_example: Bool) {
       <p>
         "{drawing.strokes.size.with_noun("stroke", "strokes")}, {drawing.point_count().with_noun("point", "points")}"
       </p>
-      if left_out > 0 {
-        <p class="warning">{svg.left_out_notice(left_out)}</p>
-      }
     }
+  }
+  match reading.left_out {
+    :nothing | :items(0) | :specks(0) => {}
+    :items(count) => <p class="warning">{left_out_notice(count)}</p>
+    :specks(count) => <p>"{count.with_noun("speck was", "specks were")} left out."</p>
   }
 }
