@@ -3,6 +3,7 @@ import icons { Icon }
 import uploads
 import widgets/menus
 import widgets/shortcuts { Command }
+import /site/src/importer
 import /site/src/input/coordinates
 import /site/src/input/gesture { Tool }
 import /site/src/input/samples { Sample }
@@ -60,7 +61,7 @@ pub view DrawStep() {
       <Icon name={icons.redo_2}/>
     </CommandButton>
     <NewMenu/>
-    <button on.click={import_dialog.open()}>"Paste or open"</button>
+    <button on.click={importer.move_on(:open)}>"Paste or open"</button>
     <button
       class="icon"
       aria-label="Save coordinates"
@@ -71,14 +72,14 @@ pub view DrawStep() {
       <Icon name={icons.save}/>
     </button>
   </div>
-  <uploads.DropZone on.files={import_dialog.open_files(value)}>
+  <uploads.DropZone on.files={importer.open_files(value)}>
     <div class="mat"><Board tool={@tool} is_mirrored={@is_mirrored}/></div>
   </uploads.DropZone>
   <div class="hints">
     <p class="hint">{@tool.hint}</p>
     <p>"Drawn it on paper? " <b>"Paste or open"</b> " traces a photo of it."</p>
   </div>
-  if import_dialog.is_open { <ImportDialog/> }
+  if importer.is_open { <ImportDialog/> }
 }
 
 view CommandButton(action: Action, children: view(), ...button) {

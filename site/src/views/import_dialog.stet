@@ -1,186 +1,113 @@
-// Brings in a drawing as pasted coordinates or SVG, from a file of either, or by tracing a picture.
+// The dialog that takes pasted coordinates or SVG, a file of either, or a picture to trace.
 import uploads
 import widgets/dialog
+import /site/src/importer
 import /site/src/input/coordinates { Notation }
+import /site/src/input/opening { file_kinds }
 import /site/src/input/reading { Reading, is_svg }
 import /site/src/input/svg { left_out_notice }
 import /site/src/lightbox
-import /site/src/photo/decoding { picture_in, starts_as_picture }
 import /site/src/photo/tracing { Controls }
 import /site/src/rules/drawing { board }
-import /site/src/studio
 import ./picture_pane { PictureControls, PicturePane }
 import ./shapes { Box, Lines, view_box }
 
-const largest_text = 4_000_000
-const largest_picture = 25_000_000
-
-const file_kinds = "image/jpeg,image/png,.svg,.txt,.csv"
-
-const example =
-  "# A house, and then its door\n0,40 0,100 80,100 80,40 40,0 0,40\n30,100 30,65 50,65 50,100"
-
-// These outlast the dialog, so that a stray click outside it loses nothing.
-var text = ""
-var notation = Notation {}
-var file_problem: Text? = none
-
-pub var is_open = false
-
-pub fn open() {
-  @file_problem = none
-  @is_open = true
-}
-
-pub action open_files(files: List<File>) {
-  restart if running
-
-  file = files.first() else return
-  open()
-  @notation = Notation {}
-  start = await Files.read_bytes(Files.slice(file, 0, 512)) else []
-  problem = if starts_as_picture(start) {
-    await open_picture(file)
-  } else {
-    await open_text(file, start)
-  }
-
-  @file_problem = problem.map(it => "{Files.name(file)} {it}.")
-}
-
-// These two return what's wrong with the file, if anything is.
-fn open_picture(file: File) -> Text? {
-  if Files.size(file) > largest_picture { return "is over 25 MB, which is too large" }
-  lightbox.show(file, await picture_in(file) else return "is damaged, so it can't be opened")
-  none
-}
-
-fn open_text(file: File, start: [u8]) -> Text? {
-  if Files.content_type(file) is "image/jpeg" | "image/png" {
-    return "is damaged, or isn't really a JPEG or a PNG"
-  }
-
-  // Its kind comes before its size, or a large photo of the wrong kind would seem just too large.
-  other_kind = "isn't a JPEG, a PNG, an SVG or a text file of coordinates"
-  if start.has(0) or start.starts_with("%PDF") { return other_kind }
-  if Files.size(file) > largest_text { return "is over 4 MB, which is too large" }
-  @text = await Files.read_text(file) else return other_kind
-  lightbox.clear()
-  none
-}
-
-fn try_example() {
-  @text = example
-  @notation = Notation {}
-}
-
-fn adjust(controls: Controls) {
-  @file_problem = none
-  lightbox.set_controls(controls)
-}
-
-fn remove_picture() {
-  @file_problem = none
-  lightbox.clear()
-}
-
 pub view ImportDialog() {
   live has_picture = lightbox.file is not none
-  live reading: Reading? = if @file_problem is some(problem) {
-    Reading { outcome: :refused(problem) }
-  } else if @has_picture {
-    lightbox.tracing
-  } else {
-    Reading.of_text(@text, @notation)
-  }
-
-  live is_out_of_date = open_files.running or (@file_problem is none and lightbox.is_out_of_date)
-
-  fn accept() {
-    if @is_out_of_date { return }
-    some(:found(drawing)) = @reading?.outcome else return
-    studio.replace_drawing(drawing)
-    @is_open = false
-  }
 
   <dialog.Dialog
     class="import"
     class.with-picture={@has_picture}
     aria-label="Paste or open a drawing"
-    on.close={@is_open = false}
+    on.close={importer.close()}
   >
-    <form on.submit={accept()}>
+    <form on.submit={importer.accept()}>
       <h2>"Paste or open a drawing"</h2>
-      if @has_picture {
-        <p class="muted">
-          "Drag the four corners onto the page's, and choose its shape to straighten it."
-          <span class="wide-only">
-            " The arrow keys move a corner too, and further with Shift."
-          </span>
-        </p>
-      } else {
-        <p class="muted">
-          "Open a photo of a drawing on paper, and it's traced. Or put each stroke on a line, as x,y"
-          " pairs in any units. Two columns from a spreadsheet work too, with a blank row between"
-          " strokes, and so does an SVG. To keep seams out of a box, add a line with two of its"
-          " corners, such as “protect 30,65 50,100”."
-        </p>
-      }
-      <uploads.DropZone class="import-panes" on.files={open_files(value)}>
-        if lightbox.file is some(file) and lightbox.controls is some(controls) {
-          <PicturePane
-            file={file}
-            frame={controls.frame}
-            on.move={adjust(Controls { ..controls, frame: value })}
-          />
-        } else {
-          <textarea
-            aria-label="Coordinates"
-            autofocus
-            spellcheck="false"
-            placeholder={example}
-            value={edit @text}
-            on.input={@file_problem = none}
-          ></textarea>
-        }
-        <Preview reading={@reading} is_out_of_date={@is_out_of_date}/>
+      <Help has_picture={@has_picture}/>
+      <uploads.DropZone class="import-panes" on.files={importer.open_files(value)}>
+        <SourcePane/>
+        <Preview reading={importer.reading} is_out_of_date={importer.is_out_of_date}/>
       </uploads.DropZone>
       if lightbox.controls is some(controls) {
         <PictureControls
           controls={controls}
-          on.adjust={adjust(value)}
-          on.remove={remove_picture()}
+          on.adjust={importer.move_on(:adjust(value))}
+          on.remove={importer.move_on(:remove_picture)}
         />
       } else {
-        <div class="import-options">
-          <label>
-            <input type="checkbox" checked={edit @notation.is_y_up} disabled={is_svg(@text)}/>
-            "y points up, as on a graph"
-          </label>
-          <label>
-            <input
-              type="checkbox"
-              checked={edit @notation.has_decimal_commas}
-              disabled={is_svg(@text)}
-            />
-            "Commas are decimal points"
-          </label>
-        </div>
+        <NotationBoxes notation={importer.notation} is_disabled={is_svg(importer.text)}/>
       }
       <footer>
-        <uploads.FileButton accept={file_kinds} multiple={false} on.files={open_files(value)}>
+        <uploads.FileButton
+          accept={file_kinds}
+          multiple={false}
+          on.files={importer.open_files(value)}
+        >
           "Open a file"
         </uploads.FileButton>
-        <button type="button" class="end" on.click={@is_open = false}>"Cancel"</button>
-        <button
-          class="primary"
-          disabled={@is_out_of_date or @reading?.outcome is not some(:found(_))}
-        >
-          "Replace the drawing"
-        </button>
+        <button type="button" class="end" on.click={importer.close()}>"Cancel"</button>
+        <button class="primary" disabled={not importer.can_accept}>"Replace the drawing"</button>
       </footer>
     </form>
   </dialog.Dialog>
+}
+
+view Help(has_picture: Bool) {
+  if has_picture {
+    <p class="muted">
+      "Drag the four corners onto the page's, and choose its shape to straighten it."
+      <span class="wide-only">" The arrow keys move a corner too, and further with Shift."</span>
+    </p>
+  } else {
+    <p class="muted">
+      "Open a photo of a drawing on paper, and it's traced. Or put each stroke on a line, as x,y"
+      " pairs in any units. Two columns from a spreadsheet work too, with a blank row between"
+      " strokes, and so does an SVG. To keep seams out of a box, add a line with two of its"
+      " corners, such as “protect 30,65 50,100”."
+    </p>
+  }
+}
+
+view SourcePane() {
+  if lightbox.file is some(file) and lightbox.controls is some(controls) {
+    <PicturePane
+      file={file}
+      frame={controls.frame}
+      on.move={importer.move_on(:adjust(Controls { ..controls, frame: value }))}
+    />
+  } else {
+    <textarea
+      aria-label="Coordinates"
+      autofocus
+      spellcheck="false"
+      placeholder={importer.example}
+      value={importer.text}
+      on.input={importer.move_on(:write(value))}
+    ></textarea>
+  }
+}
+
+view NotationBoxes(notation: Notation, is_disabled: Bool) {
+  <div class="import-options">
+    <label>
+      <input
+        type="checkbox"
+        checked={notation.is_y_up}
+        disabled={is_disabled}
+        on.change={importer.set_notation(Notation { ..notation, is_y_up: checked })}
+      />
+      "y points up, as on a graph"
+    </label>
+    <label>
+      <input
+        type="checkbox"
+        checked={notation.has_decimal_commas}
+        disabled={is_disabled}
+        on.change={importer.set_notation(Notation { ..notation, has_decimal_commas: checked })}
+      />
+      "Commas are decimal points"
+    </label>
+  </div>
 }
 
 view Preview(reading: Reading?, is_out_of_date: Bool) {
@@ -191,7 +118,9 @@ view Preview(reading: Reading?, is_out_of_date: Bool) {
     if reading is some(shown) {
       <Result reading={shown}/>
     } else if not is_out_of_date {
-      <button type="button" class="link" on.click={try_example()}>"Try the example"</button>
+      <button type="button" class="link" on.click={importer.try_example()}>
+        "Try the example"
+      </button>
     }
   </div>
 }
