@@ -74,6 +74,15 @@ pub fn Mask.inverted(self) -> Mask {
   others
 }
 
+// These two take a mask of the same size.
+pub fn Mask.intersection(self, other: Mask) -> Mask {
+  Mask { ..self, cells: List.filled_by(@cells.size, i => @cells[i] & other.cells[i]) }
+}
+
+pub fn Mask.difference(self, other: Mask) -> Mask {
+  Mask { ..self, cells: List.filled_by(@cells.size, i => @cells[i] & ~other.cells[i]) }
+}
+
 // How many pixels in a row are in the set, counting from one by the same step each time.
 pub fn Mask.run_from(self, start: Spot, step: Int, most: Int = Int.max_value()) -> Int {
   var count = 0

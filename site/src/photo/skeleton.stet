@@ -1,6 +1,7 @@
 // Ink that's been worn down to lines one pixel wide: the middles of lines, and the rims of shapes.
 import /site/src/input/vector { Vector }
-import ./depth { depths_in, filled_shapes, side_step }
+import ./depth { depths_in, side_step }
+import ./filled { filled_shapes }
 import ./mask { Mask, Spot }
 
 const largest_pinhole = 12
