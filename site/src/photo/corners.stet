@@ -1,18 +1,20 @@
 // Thinning rounds a corner, and dents a line where another joins it. This finds where they belong.
 import /site/src/input/vector { Vector }
 import ./mask { Mask, Spot }
-import ./nearness { Reach, keeps_to, line_through }
+import ./nearness { Reach, allowance, keeps_to, leeway, line_through, pace, per_pixel }
 import ./runs { End, Run }
 import ./skeleton { Skeleton }
 
 // In radians, which is about 30 degrees.
 const gentlest_corner = 0.52
 
-// This keeps a line within half a pixel of the ink.
-const on_ink = 49
+// With this reach, which is 49, the check looks for ink within half a pixel.
+const on_ink = per_pixel / 2 + allowance
 
-// This keeps it within a pixel of a filled shape's rim, which leaves room for a sharp point.
-const by_rim = 78
+// With this one, 78, it looks for a filled shape's rim within about a pixel, which leaves room for
+// a sharp point. It can't be more, since the finished line has to pass with `leeway` too. That
+// check's stops can be half a pace from this one's, and each check rounds its stops by up to 1.
+const by_rim = leeway - pace / 2 - 2
 
 pub fn split_at_corners(run: Run, skeleton: Skeleton) -> List<Run> {
   corners = corners_in(run, skeleton)
@@ -26,8 +28,7 @@ pub fn split_at_corners(run: Run, skeleton: Skeleton) -> List<Run> {
 // A curve turns twice as far if it's followed twice as far, and a corner turns hardly any further.
 fn corners_in(run: Run, skeleton: Skeleton) -> List<Int> {
   last = run.spots.size - 1
-  radius = run.spots.sum(spot => skeleton.radius_at(spot)) / F64(run.spots.size)
-  span = max((1.5 * radius).to_int_clamped() + 4, 8)
+  span = max((1.5 * run.mean_radius(skeleton)).to_int_clamped() + 4, 8)
   (from, to) = if run.is_ring { (0, last) } else { (2 * span, last - 2 * span + 1) }
   if last < 4 * span { return [] }
 
@@ -60,21 +61,24 @@ pub fn meeting_of(ends: [End], runs: [Run], skeleton: Skeleton, ink: Mask) -> Me
   skips = ends.map(end => clear_of_others(end, ends, runs, skeleton))
   starts = List.filled_by(ends.size, i => ends[i].spot(runs, index: skips[i]))
   aims = List.filled_by(ends.size, i => aim_of(ends[i], skips[i], runs, skeleton))
-  places = [crossing_of(aims.filter_map(it => it), unmoved.place), unmoved.place]
-  best = places.first_where(it => suits(it, spot, starts, skeleton, ink)) else return unmoved
+  crossing = crossing_of(aims.filter_map(it => it), unmoved.place)
 
-  // A thin gap's sides cross far inside the shape that's round it, so the place is drawn back.
+  // The runs belong where their lines cross. But a thin gap's sides cross far inside the shape
+  // that's round it, so they meet as near to there as they can while keeping by its rim.
+  furthest = if suits(crossing, spot, starts, skeleton, ink) { crossing } else { unmoved.place }
   spots = [spot] + starts
-  steps = (4.0 * (best - unmoved.place).length()).to_int_clamped() + 1
-  for step in 0..=steps {
-    place = best + (unmoved.place - best) * (F64(step) / F64(steps))
-    if reaches(place, spots, skeleton.hollow, by_rim)
-        and suits(place, spot, starts, skeleton, ink) {
-      return Meeting { place, skips }
-    }
-  }
+  place = places_along(furthest, unmoved.place).first_where(it => {
+    reaches(it, spots, skeleton.hollow, by_rim) and suits(it, spot, starts, skeleton, ink)
+  }) else return unmoved
 
-  unmoved
+  Meeting { place, skips }
+}
+
+// Places under a quarter of a pixel apart, from one end of a straight line to the other.
+fn places_along(from: Vector, to: Vector) -> List<Vector> {
+  if from == to { return [from] }
+  steps = (4.0 * (from - to).length()).to_int_clamped() + 1
+  List.filled_by(steps + 1, step => from + (to - from) * (F64(step) / F64(steps)))
 }
 
 // Straight lines from a place to the runs' starts have to keep on the ink, not double back, and

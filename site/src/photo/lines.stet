@@ -88,8 +88,7 @@ fn Layout.outline_from(self, end: End, freedom: F64) -> Outline {
   if freedom == 0.0 { return places }
 
   // A thick line has rougher edges, and more room inside them.
-  radius = run.spots.sum(spot => @skeleton.radius_at(spot)) / F64(run.spots.size)
-  smooth(places, run.is_ring, freedom * (0.6 + radius / 20.0))
+  smooth(places, run.is_ring, freedom * (0.6 + run.mean_radius(@skeleton) / 20.0))
 }
 
 fn Layout.meeting_at(self, end: End) -> (Vector, Int) {

@@ -19,7 +19,11 @@ claim 2 * leeway * leeway <= (2 * per_pixel) * (2 * per_pixel)
 claim (leeway + per_pixel) * (leeway + per_pixel) + leeway * leeway <= 9 * per_pixel * per_pixel
 
 // A line is checked at places that are no further apart than this.
-const pace = 16
+pub const pace = 16
+
+// From each of those stops the check looks this much less far than its reach, to allow for what's
+// between them.
+pub const allowance = pace + 1
 
 pub type Reach = Int where pace < it <= leeway
 
@@ -76,8 +80,6 @@ pub fn keeps_to(line: [Point], ink: Mask, reach: Reach) -> Bool {
   true
 }
 
-// It looks from a stop at every pace, and a little less far than it may, to allow for what's
-// between.
 fn part_keeps_to(from: Point, to: Point, ink: Mask, reach: Reach) -> Bool {
   claim if result { has_ink_all_along(from, to, ink, reach) }
 
@@ -87,7 +89,7 @@ fn part_keeps_to(from: Point, to: Point, ink: Mask, reach: Reach) -> Bool {
 
     x = from.x + ((to.x - from.x) * step).floor_div(steps)
     y = from.y + ((to.y - from.y) * step).floor_div(steps)
-    if not finds_ink(x, y, ink, reach - pace - 1) { return false }
+    if not finds_ink(x, y, ink, reach - allowance) { return false }
   }
 
   proof stops_cover(from, to, steps, ink, reach)

@@ -8,6 +8,10 @@ pub data Run { spots: List<Spot>, is_ring: Bool = false } where spots.size > 0
 pub fn Run.first(self) -> Spot { @spots[0] }
 pub fn Run.last(self) -> Spot { @spots[@spots.size - 1] }
 
+pub fn Run.mean_radius(self, skeleton: Skeleton) -> F64 {
+  @spots.sum(spot => skeleton.radius_at(spot)) / F64(@spots.size)
+}
+
 // One end of a run, which is given by its index.
 pub data End { run: Int, is_first: Bool }
 
