@@ -58,16 +58,17 @@ view Page() {
 view CurrentStep() {
   if @step == :draw {
     <DrawStep/>
-  } else if studio.outcome is :planned(plan) and studio.poster is some(poster) {
-    if @step == :seams {
-      <SeamsStep plan={plan} poster={poster}/>
-    } else {
-      <PrintStep poster={poster}/>
+  } else {
+    match studio.outcome {
+      :planned(plan, poster) => if @step == :seams {
+        <SeamsStep plan={plan} poster={poster}/>
+      } else {
+        <PrintStep poster={poster}/>
+      }
+      :unusable(problem) => <div class="empty">
+        <p>{advice(problem)}</p>
+        <button on.click={@step = :draw}>"Back to the drawing"</button>
+      </div>
     }
-  } else if studio.outcome is :unusable(problem) {
-    <div class="empty">
-      <p>{advice(problem)}</p>
-      <button on.click={@step = :draw}>"Back to the drawing"</button>
-    </div>
   }
 }

@@ -36,11 +36,11 @@ pub live can_redo = @history.can_redo()
 pub fn edit_drawing(next: Drawing) {
   if next == @drawing { return }
   if next.point_count() > most_points {
-    return toasts.show("The drawing has no room for more lines. Erase some first.", kind: :warning)
+    return warn("The drawing has no room for more lines. Erase some first.")
   }
 
   if next.zones.size > max(most_zones, @drawing.zones.size) {
-    return toasts.show("The drawing has no room for more protected areas.", kind: :warning)
+    return warn("The drawing has no room for more protected areas.")
   }
 
   before = newest_desk()
@@ -78,20 +78,48 @@ fn newest_desk() -> Desk {
 }
 
 fn save_desk(next: Desk) {
-  forget_slide()
+  forget_choices_after(:new_drawing)
   @saved_desk.set(next)
 }
 
 pub fn set_settings(next: Settings) {
-  if Settings { ..next, units: @settings.units } != @settings { forget_slide() }
+  // The units only change how lengths are written.
+  if Settings { ..next, units: @settings.units } != @settings {
+    forget_choices_after(:new_settings)
+  }
+
   @saved_settings.set(next)
 }
 
-// A slide by hand suits just one poster, so it lasts until the drawing or its settings change.
-// While the sheets are being dragged it's only tried, and it's saved when they're let go.
+// This is the whole rule of what forgets the student's choices. A slide by hand suits just one
+// drawing at its settings. Chosen blanks are places in just one grid, so each of these forgets
+// them.
+table Change   | forgets_slide: Bool {
+  new_drawing  | true
+  new_settings | true
+  best_slide   | true
+  new_slide    | false
+  reset_blanks | false
+}
+
+fn forget_choices_after(change: Change) {
+  @saved_blanks.read_again()
+  if @saved_blanks.value is not none { @saved_blanks.set(none) }
+  if change.forgets_slide {
+    drop_slide()
+    if @saved_slide.value is not none { @saved_slide.set(none) }
+  }
+}
+
+pub fn go_back_to_best_slide() { forget_choices_after(:best_slide) }
+pub fn reset_blanks() { forget_choices_after(:reset_blanks) }
+
+// While the sheets are being dragged a slide is only tried, and the blanks are only set aside.
 var tried_slide: Point? = none
 
 live slide: Point? = if @tried_slide is none { @saved_slide.value } else { @tried_slide }
+live chosen_blanks: List<Cell>? = if @tried_slide is none { @saved_blanks.value } else { none }
+
 pub live is_slid_by_hand = @slide is not none
 
 pub fn try_slide(shift: Point) { @tried_slide = shift }
@@ -99,61 +127,68 @@ pub fn drop_slide() { @tried_slide = none }
 
 pub fn keep_slide() {
   shift = @tried_slide.take() else return
-  forget_blanks()
+  forget_choices_after(:new_slide)
   @saved_slide.set(shift)
 }
 
-pub fn forget_slide() {
-  forget_blanks()
-  @tried_slide = none
-  if @saved_slide.value is not none { @saved_slide.set(none) }
-}
+pub type Outcome = planned(Plan, Poster) | unusable(Unusable)
 
-// Blanks that are chosen by hand are places in just one grid, so they go whenever its slide does.
-live chosen_blanks: List<Cell>? = if @tried_slide is none { @saved_blanks.value } else { none }
+// Each choice is a stage of its own, so that making it doesn't repeat the slower ones before it.
+live before_slide = outcome_of(@drawing, @settings)
 
-pub fn forget_blanks() {
-  @saved_blanks.read_again()
-  if @saved_blanks.value is not none { @saved_blanks.set(none) }
-}
-
-pub type Outcome = planned(Plan) | unusable(Unusable)
-
-pub live outcome = outcome_of(@drawing, @settings)
-
-live planned_poster: Poster? = match @outcome {
-  :planned(plan) => plan.poster(@settings.orientation, @slide)
-  :unusable(_) => none
-}
-
-pub live poster: Poster? = if @chosen_blanks is some(blanks) {
-  @planned_poster?.with_blanks(blanks)
+live before_blanks: Outcome = if @slide is some(shift) and @before_slide is :planned(plan, _) {
+  :planned(plan, plan.poster(@settings.orientation, shift))
 } else {
-  @planned_poster
+  @before_slide
+}
+
+pub live outcome: Outcome = if @chosen_blanks is some(blanks)
+    and @before_blanks is :planned(plan, poster) {
+  :planned(plan, poster.with_blanks(blanks))
+} else {
+  @before_blanks
 }
 
 fn outcome_of(drawing: Drawing, settings: Settings) -> Outcome {
-  :planned(Plan(drawing, settings) catch problem { return :unusable(problem) })
+  plan = Plan(drawing, settings) catch problem { return :unusable(problem) }
+  poster = plan.poster(settings.orientation, none)
+  :planned(plan, poster)
 }
 
 // Returns the new sheet's number, or says why there isn't one.
-pub fn add_sheet(cell: Cell) -> Int? {
-  next = (try newest_poster()).adding(cell) catch refusal {
-    toasts.show(reason_for(refusal), kind: :warning)
-    return none
+pub fn add_sheet(cell: Cell) -> Int? { save_blanks(poster => poster.adding(cell))?.number_of(cell) }
+
+pub fn skip_sheet(cell: Cell) { _ = save_blanks(poster => poster.skipping(cell)) }
+
+// Saves a choice of blanks and returns its poster, or else tells the student why it can't be made.
+fn save_blanks(choose: fn(Poster) -> Poster fails Refusal) -> Poster? {
+  keep_slide()  // A drag is never let go if its step is left halfway through.
+  :planned(_, seen) = @outcome else return none
+
+  // A tab that was frozen may not have heard of another's changes. Its choices are built on, but in
+  // a different poster the student would have chosen a place that they hadn't seen.
+  read_all_again()
+  if @outcome is :planned(_, newest)
+      and newest.grid == seen.grid
+      and newest.artwork == seen.artwork {
+    chosen = choose(newest) catch refusal {
+      warn(reason_for(refusal))
+      return none
+    }
+
+    @saved_blanks.set(copy chosen.blanks)
+    return chosen
   }
 
-  @saved_blanks.set(copy next.blanks)
-  next.number_of(cell)
+  warn("The poster has just changed in another tab. Look again before you choose.")
+  none
 }
 
-pub fn skip_sheet(cell: Cell) {
-  current = newest_poster() else return
-  next = current.skipping(cell) catch refusal {
-    return toasts.show(reason_for(refusal), kind: :warning)
-  }
-
-  @saved_blanks.set(copy next.blanks)
+fn read_all_again() {
+  @saved_desk.read_again()
+  @saved_settings.read_again()
+  @saved_slide.read_again()
+  @saved_blanks.read_again()
 }
 
 pub table reason_for(refusal: Refusal) -> Str {
@@ -162,22 +197,4 @@ pub table reason_for(refusal: Refusal) -> Str {
   :would_split => "Without this blank the poster would come apart. Join the sheets another way first."
 }
 
-// A tab that was frozen may not have heard of another's changes. Its choices are built on, but in
-// a different poster the student would have chosen a place that they hadn't seen.
-fn newest_poster() -> Poster? {
-  keep_slide()  // A drag is never let go if its step is left halfway through.
-  seen = copy try @poster
-  @saved_desk.read_again()
-  @saved_settings.read_again()
-  @saved_slide.read_again()
-  @saved_blanks.read_again()
-  if @poster is some(newest) and newest.grid == seen.grid and newest.artwork == seen.artwork {
-    return newest
-  }
-
-  toasts.show(
-    "The poster has just changed in another tab. Look again before you choose.",
-    kind: :warning,
-  )
-  none
-}
+fn warn(message: Str) { toasts.show(message, kind: :warning) }

@@ -68,7 +68,7 @@ pub view Board(tool: Tool, is_mirrored: Bool) {
     on.pointerup={finish(event)}
     on.pointercancel={if event.id == @pointer { abandon() }}
   >
-    if studio.poster is some(poster) {
+    if studio.outcome is :planned(_, poster) {
       <g transform={onto_board(poster.artwork.enlargement)}><Tiles poster={poster}/></g>
     }
     <Box class="board-edge" box={board}/>

@@ -28,7 +28,7 @@ pub view PrintStep(poster: Poster) {
       </ul>
       <SheetMap poster={poster} page={@page} on.pick={@chosen = value}/>
       <div class="choice">
-        <button class="small" disabled={not poster.is_by_hand} on.click={studio.forget_blanks()}>
+        <button class="small" disabled={not poster.is_by_hand} on.click={studio.reset_blanks()}>
           "Reset blanks"
         </button>
         if poster.skipped_count() > 0 {

@@ -70,8 +70,8 @@ view SlidingGrid(poster: Poster, patches: [Patch]) {
   }
 
   fn nudge(across: Int, down: Int) {
-    shift = studio.poster?.grid.shift() else return
-    studio.try_slide(shift.minus(Point { x: across * key_step, y: down * key_step }))
+    :planned(_, newest) = studio.outcome else return
+    studio.try_slide(newest.grid.shift().minus(Point { x: across * key_step, y: down * key_step }))
     studio.keep_slide()
   }
 

@@ -40,7 +40,7 @@ pub view SettingsPanel() {
 
 view SizeFields() {
   // If the drawing can't be enlarged, only the side that was entered is known.
-  live size: (Int?, Int?) = if studio.poster is some(poster) {
+  live size: (Int?, Int?) = if studio.outcome is :planned(_, poster) {
     (poster.artwork.enlargement.width(), poster.artwork.enlargement.height())
   } else {
     match studio.settings.size {

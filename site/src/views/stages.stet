@@ -82,7 +82,9 @@ view Sliding(plan: Plan, poster: Poster) {
     <Figure figure="{@zones - zones_cut(poster)} of {@zones}">"protected areas left whole"</Figure>
   }
   if studio.is_slid_by_hand {
-    <button class="small" on.click={studio.forget_slide()}>"Back to the best slide"</button>
+    <button class="small" on.click={studio.go_back_to_best_slide()}>
+      "Back to the best slide"
+    </button>
   }
 }
 

@@ -10,10 +10,12 @@ import ./wall { Wall }
 
 pub view Summary() {
   <section class="summary" role="status">
-    if studio.poster is some(poster) { <Totals poster={poster}/> }
-    if studio.outcome is :unusable(problem) {
-      <h2>"No sheets yet"</h2>
-      <p>{advice(problem)}</p>
+    match studio.outcome {
+      :planned(_, poster) => <Totals poster={poster}/>
+      :unusable(problem) => {
+        <h2>"No sheets yet"</h2>
+        <p>{advice(problem)}</p>
+      }
     }
   </section>
 }
@@ -36,14 +38,14 @@ view Totals(poster: Poster) {
 }
 
 pub view DownloadButton() {
-  <button class="primary download" disabled={studio.poster is none} on.click={download()}>
+  <button class="primary download" disabled={studio.outcome is :unusable(_)} on.click={download()}>
     <Icon name={icons.download}/>
     "Download PDF"
   </button>
 }
 
 fn download() {
-  poster = studio.poster else return
+  :planned(_, poster) = studio.outcome else return
   name = "poster-{poster.sheets.size}-{poster.grid.format.paper.name}.pdf"
   Files.download(Files.from_bytes(name, "application/pdf", as_pdf(poster, studio.settings.units)))
   toasts.show("Print it at 100% (Actual size), and measure the scale check first.", duration: 8s)
