@@ -11,7 +11,7 @@ with test_tabs
 
 const replace_it = "Replace the drawing"
 
-test "case 1: the oblong is traced from a PNG, a transparent one and a large JPEG" {
+test "the oblong is traced from a PNG, a transparent one and a large JPEG" {
   set_time_limit(120s)
   tab = with_picture(match each("white", "clear", "large") {
     "white" => png(oblong())
@@ -62,13 +62,13 @@ test "a thick bar between two wide gaps is outlined with the rest of its shape" 
   expect strokes_taken(tab).all(stroke => stroke.points.first() == stroke.points.last())
 }
 
-test "case 1: a JPEG is turned as its camera recorded" {
+test "a JPEG is turned as its camera recorded" {
   tab = with_picture(jpeg(oblong(), orientation: 6))
   box = tab.bounding_box(css(".framed img"))
   expect (box.height / box.width).is_near(800.0 / 600.0, 0.01) and comes_to(tab, 240.0)
 }
 
-test "case 2: too high a contrast finds no lines" {
+test "too high a contrast finds no lines" {
   tab = with_picture(png(sketch.oblong_on_fading_paper()))
   tab.type("Contrast", "70")
   expect settled(tab)
@@ -78,7 +78,7 @@ test "case 2: too high a contrast finds no lines" {
   expect settled(tab) == ["1 stroke, 5 points"] and comes_to(tab, 60.0)
 }
 
-test "case 3: the preview says how many specks were left out" {
+test "the preview says how many specks were left out" {
   tab = with_picture(png(sketch.oblong_with_specks()))
   expect said(tab) == ["1 stroke, 5 points", "3 specks were left out."]
   tab.type("Specks", "4")
@@ -87,7 +87,7 @@ test "case 3: the preview says how many specks were left out" {
   expect settled(tab) is [only] and only.starts_with("4 strokes") and comes_to(tab, 88.4)
 }
 
-test "case 7: a picture of specks is refused, and so is a damaged one" {
+test "a picture of specks is refused, and so is a damaged one" {
   set_time_limit(120s)
   tab = with_picture(png(sketch.dotted()))
   expect said(tab)[0].starts_with("No lines") and said(tab)[1] == "40,000 specks were left out."
@@ -102,7 +102,7 @@ test "case 7: a picture of specks is refused, and so is a damaged one" {
   expect summary(tab) == ["20 sheets of A4", "120 × 87.5 cm on landscape sheets"]
 }
 
-test "case 8: a tracing is kept, undone, saved and opened like any drawing" {
+test "a tracing is kept, undone, saved and opened like any drawing" {
   tab = open_tab("/")
   tab.click("Paste or open")
   tab.type("Coordinates", "0,0 0,120 120,120")

@@ -4,11 +4,16 @@ import ./frame { Frame }
 import ./mask { Mask, Spot }
 import ./picture { Picture }
 
+pub const least_contrast = 5
+pub const most_contrast = 80
+pub const least_specks = 0
+pub const most_specks = 40
+
 // How much darker than its paper ink is, as a percentage of the paper's brightness.
-pub type Contrast = Int where 5 <= it <= 80
+pub type Contrast = Int where least_contrast <= it <= most_contrast
 
 // The side of the square that a speck fits in.
-pub type Specks = Int where 0 <= it <= 40
+pub type Specks = Int where least_specks <= it <= most_specks
 
 // The paper's brightness is judged in squares of this many pixels.
 const square = 8

@@ -30,7 +30,6 @@ fn along(outline: [Vector]) -> List<Vector> {
   })
 }
 
-// The ticket's case 5.
 test "a circle is one smooth loop" {
   (middle, radius) = (each(at(400.0, 300.0), at(400.3, 299.5)), each(200.0, 25.0, 70.0, 280.0))
   [ring] = outlines_of(drawn([circle(middle, radius)], thickness: each(6.0, 1.5, 16.0)))
@@ -39,7 +38,6 @@ test "a circle is one smooth loop" {
   expect along(ring).all(place => (place - middle).length().is_near(radius, 2.0))
 }
 
-// The ticket's case 6.
 test "a T is three straight lines that meet, and reach its ends" {
   outlines = outlines_of(drawn([line([(100, 100), (700, 100)]), line([(400, 100), (400, 400)])]))
   expect outlines.map(it => it.size) == [2, 2, 2]

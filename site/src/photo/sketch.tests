@@ -64,7 +64,7 @@ pub fn circle(middle: Vector, radius: F64) -> List<Vector> {
   List.filled_by(361, i => middle + Vector.polar(radius, tau * F64(i) / 360.0))
 }
 
-// The ticket's oblong, with square corners.
+// An outline of 600 by 300, with square corners.
 pub fn oblong(scale: Size = 1, thickness: F64 = 6.0) -> Picture {
   var picture = blank(width: 800 * scale, height: 600 * scale)
   (middle, size) = (at(400.0, 300.0) * F64(scale), at(600.0, 300.0) * F64(scale))

@@ -21,13 +21,13 @@ fn is_one_loop(drawing: Drawing) -> Bool {
   drawing.strokes is [stroke] and stroke.points.first() == stroke.points.last()
 }
 
-test "case 1: the oblong is one closed stroke through its corners" {
+test "the oblong is one closed stroke through its corners" {
   picture = oblong(thickness: each(6.0, 2.0, 16.0))
   drawing = drawing_in(trace_picture(picture, first_controls(picture)))
   expect is_one_loop(drawing) and drawing.point_count() == 5 and is_tall(drawing, 60.0)
 }
 
-test "case 2: paper that fades is still paper" {
+test "paper that fades is still paper" {
   picture = sketch.oblong_on_fading_paper()
   drawing = drawing_in(trace_picture(picture, first_controls(picture)))
   expect is_one_loop(drawing) and is_tall(drawing, 60.0)
@@ -35,7 +35,7 @@ test "case 2: paper that fades is still paper" {
     == refusal(:no_lines)
 }
 
-test "case 3: specks are counted, and don't count toward the size" {
+test "specks are counted, and don't count toward the size" {
   picture = sketch.oblong_with_specks()
   (specks, count, strokes, height) = each((6, 3, 1, 60.0), (4, 3, 1, 60.0), (3, 0, 4, 88.4))
   tracing = trace_picture(picture, Controls { ..first_controls(picture), specks })
@@ -43,7 +43,7 @@ test "case 3: specks are counted, and don't count toward the size" {
   expect is_tall(drawing_in(tracing), height)
 }
 
-test "case 4: a page on a table is cropped, or straightened to an upright oblong" {
+test "a page on a table is cropped, or straightened to an upright oblong" {
   (shape, height) = each(
     (PageShape.as_seen, 77.1),
     (PageShape.a_series, 84.9),
@@ -61,14 +61,14 @@ test "case 4: a page on a table is cropped, or straightened to an upright oblong
   expect is_upright == (shape != :as_seen)
 }
 
-test "case 4: a crossed frame is refused" {
+test "a crossed frame is refused" {
   frame = frame_at([(600, 100), (200, 100), (750, 500), (50, 500)])
   expect trace_picture(sketch.page_on_table(), Controls { frame }).outcome
     == refusal(:flawed(:crossed))
 }
 
 // What becomes of the circle's and the T's pixels is in lines.tests.
-test "cases 5 and 6: a circle, a filled oblong and a T have their sizes" {
+test "a circle, a filled oblong and a T have their sizes" {
   var filled = blank()
   fill_box(edit filled, at(400.0, 300.0), at(240.0, 120.0))
   (picture, strokes, height) = each(
@@ -82,7 +82,7 @@ test "cases 5 and 6: a circle, a filled oblong and a T have their sizes" {
   expect is_one_loop(drawing) == (strokes == 1)
 }
 
-test "case 7: 40,000 specks are no lines, or too many points" {
+test "40,000 specks are no lines, or too many points" {
   set_time_limit(120s)
   picture = dotted()
   expect trace_picture(picture, first_controls(picture))

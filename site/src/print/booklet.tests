@@ -99,7 +99,7 @@ type Across = Int where 0 <= it <= 120_000
 type Down = Int where 0 <= it <= 90_000
 type Places = List<(Across, Down)> where 1 <= it.size <= 4
 
-// The proofs say nothing about a call that panics. A speck that's enlarged to 5 m, beside a
+// The proofs say nothing about a call that panics. A tiny drawing that's enlarged to 5 m, beside a
 // protected area that's as wide as the board, makes the largest numbers.
 test "any drawing that can have its size gives a PDF" (
   strokes: List<Places>,
@@ -121,7 +121,7 @@ test "any drawing that can have its size gives a PDF" (
   expect as_pdf(poster, settings.units).count("/Type /Page ") == poster.sheets.size + 1
 }
 
-test "a speck can be enlarged to the longest side, on the least printable area" {
+test "a tiny drawing can be enlarged to the longest side, on the least printable area" {
   set_time_limit(120s)
   drawing = Drawing { ..drawing_of([[(0, 0), (1, 1), (0, 1)]]), zones: [board] }
   settings = Settings {

@@ -11,16 +11,16 @@ import ./units { mm }
 const seam_reach_mm = 8
 
 const patches_along_a_side = 40
-const most_specks = 20_000.0
+const most_fragments = 20_000.0
 
 // A short piece of a line.
-pub data Speck { at: Point, length: F64 }
+pub data Fragment { at: Point, length: F64 }
 
 // A square of the artwork. Its crowding is roughly how many lines run through it.
 pub data Patch { box: Rect, crowding: F64 }
 
 pub type Detail {
-  pub readonly specks: List<Speck>,
+  pub readonly fragments: List<Fragment>,
   pub readonly patches: List<Patch>,
   // The detail in each millimetre of the artwork's width, and of its height.
   across: List<F64>,
@@ -28,36 +28,36 @@ pub type Detail {
 }
 
 pub fn Detail.new(artwork: Artwork) -> Detail {
-  specks = specks_of(artwork.segments)
+  fragments = fragments_of(artwork.segments)
   side = max(max(artwork.area.right, artwork.area.bottom) / patches_along_a_side, 1)
   var crowding = Map<Point, F64>()
-  for speck in specks {
-    crowding.get_or_insert(patch_corner(speck.at, side), 0.0) += speck.length / F64(side)
+  for fragment in fragments {
+    crowding.get_or_insert(patch_corner(fragment.at, side), 0.0) += fragment.length / F64(side)
   }
 
   var across = List.filled(artwork.area.right / mm + 1, 0.0)
   var down = List.filled(artwork.area.bottom / mm + 1, 0.0)
-  for speck in specks {
-    crowd = crowding.get(patch_corner(speck.at, side)) else panic("each speck is in a patch")
-    weight = speck.length / F64(mm) * max(crowd, 1.0)
-    across[speck.at.x / mm] += weight
-    down[speck.at.y / mm] += weight
+  for fragment in fragments {
+    crowd = crowding.get(patch_corner(fragment.at, side)) else panic("each fragment is in a patch")
+    weight = fragment.length / F64(mm) * max(crowd, 1.0)
+    across[fragment.at.x / mm] += weight
+    down[fragment.at.y / mm] += weight
   }
 
   patches = crowding.map((corner, crowd) => {
     Patch { box: Rect.between(corner, corner.plus(Point { x: side, y: side })), crowding: crowd }
   })
 
-  Detail { specks, patches, across, down }
+  Detail { fragments, patches, across, down }
 }
 
 fn patch_corner(point: Point, side: Int) -> Point {
   Point { x: point.x - point.x % side, y: point.y - point.y % side }
 }
 
-fn specks_of(lines: [Segment]) -> List<Speck> {
-  spacing = max(F64(2 * mm), lines.sum(line => line.length()) / most_specks)
-  var specks = List<Speck>()
+fn fragments_of(lines: [Segment]) -> List<Fragment> {
+  spacing = max(F64(2 * mm), lines.sum(line => line.length()) / most_fragments)
+  var fragments = List<Fragment>()
   for line in lines {
     count = max((line.length() / spacing).ceil().to_int_clamped(), 1)
 
@@ -66,11 +66,11 @@ fn specks_of(lines: [Segment]) -> List<Speck> {
     run = line.to.minus(line.from)
     for half_steps in 1..2 * count by 2 {
       offset = Point { x: run.x * half_steps / (2 * count), y: run.y * half_steps / (2 * count) }
-      specks.push(Speck { at: line.from.plus(offset), length })
+      fragments.push(Fragment { at: line.from.plus(offset), length })
     }
   }
 
-  specks
+  fragments
 }
 
 pub fn Detail.on_upright_seams(self, axis: Axis) -> F64 { on_seams(@across, axis) }

@@ -99,7 +99,7 @@ fn guesses(zones: [Rect], detail: Detail, plain: Grid, priority: Priority) -> Li
   claim every guess in result { guess.grid.is_slide_of(plain) }
 
   pairs = clearest_pairs(zones, plain)
-  tally = Tally(detail.specks, distinct(pairs.map(it => it.0)), distinct(pairs.map(it => it.1)))
+  tally = Tally(detail.fragments, distinct(pairs.map(it => it.0)), distinct(pairs.map(it => it.1)))
   prices = Prices(plain, detail, priority)
   var found = List<Guess>()
   for (across, down) in pairs {

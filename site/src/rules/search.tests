@@ -102,15 +102,15 @@ test "if any slide spares every protected area, the search finds one" (
   expect poster.artwork.zones.all(zone => not cuts_zone(poster.grid, zone)) == can_spare
 }
 
-test "the quick tally counts the tiles that have a speck" (dots: List<(Place, Place)>) {
+test "the quick tally counts the tiles that have a fragment" (dots: List<(Place, Place)>) {
   artwork = artwork_in_mm(drawing_of([[(0, 0)], [(700, 700)]] + dots.map(((x, y)) => [(x, y)])))
-  (plain, specks) = (plain_grid(artwork), Detail(artwork).specks)
+  (plain, fragments) = (plain_grid(artwork), Detail(artwork).fragments)
   across_choices = slides(plain.across, []).map(slide => slide.axis)
-  tally = Tally(specks, across_choices, slides(plain.down, []).map(slide => slide.axis))
+  tally = Tally(fragments, across_choices, slides(plain.down, []).map(slide => slide.axis))
   for across in across_choices {
     grid = plain.slid_to(Point { x: across.shift, y: plain.down.step / 2 })
     expect tally.inked_tiles(grid.across, grid.down)
-      == Set.of(specks.map(speck => grid.cell_at(speck.at))).size
+      == Set.of(fragments.map(fragment => grid.cell_at(fragment.at))).size
   }
 }
 

@@ -1,17 +1,17 @@
 // A quick estimate of how many tiles have ink, for each of many grids over the same artwork.
 //
-// The artwork is divided at every seam that any of the grids has. Running totals of the specks in
-// those boxes then give the specks in any tile by four lookups.
-import ./detail { Speck }
+// The artwork is divided at every seam that any of the grids has. Running totals of the fragments
+// in those boxes then give the fragments in any tile by four lookups.
+import ./detail { Fragment }
 import ./grid { Axis }
 
 pub type Tally { across: List<Int>, down: List<Int>, totals: List<List<Int>> }
 
-pub fn Tally.new(specks: [Speck], across_choices: [Axis], down_choices: [Axis]) -> Tally {
+pub fn Tally.new(fragments: [Fragment], across_choices: [Axis], down_choices: [Axis]) -> Tally {
   (across, down) = (all_seams(across_choices), all_seams(down_choices))
   var totals = List.filled(down.size + 2, List.filled(across.size + 2, 0))
-  for speck in specks {
-    totals[box_end(down, speck.at.y)][box_end(across, speck.at.x)] += 1
+  for fragment in fragments {
+    totals[box_end(down, fragment.at.y)][box_end(across, fragment.at.x)] += 1
   }
 
   for row in 1..totals.size {

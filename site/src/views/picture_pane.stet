@@ -1,6 +1,7 @@
 // The picture that's being traced, with its frame and its other controls.
 import /site/src/input/vector { Vector }
 import /site/src/photo/frame { Corner, Frame, PageShape }
+import /site/src/photo/ink { least_contrast, least_specks, most_contrast, most_specks }
 import /site/src/photo/tracing { Controls }
 import /site/src/rules/geometry { Point }
 
@@ -102,8 +103,8 @@ pub view PictureControls(controls: Controls, on.adjust: Controls, on.remove) {
       <input
         type="range"
         aria-label="Contrast"
-        min="5"
-        max="80"
+        min={least_contrast}
+        max={most_contrast}
         value={controls.contrast}
         on.input={on.adjust(Controls { ..controls, contrast: value })}
       />
@@ -114,8 +115,8 @@ pub view PictureControls(controls: Controls, on.adjust: Controls, on.remove) {
       <input
         type="range"
         aria-label="Specks"
-        min="0"
-        max="40"
+        min={least_specks}
+        max={most_specks}
         value={controls.specks}
         on.input={on.adjust(Controls { ..controls, specks: value })}
       />

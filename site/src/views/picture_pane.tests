@@ -40,7 +40,7 @@ fn frame_the_page(tab: BrowserTab, by_finger: Bool = false) {
   drag(tab, :bottom_left, (0, 600), (50, 500), by_finger: by_finger)
 }
 
-test "case 4: the frame crops a page on a table, and Page shape straightens it" {
+test "the frame crops a page on a table, and Page shape straightens it" {
   set_time_limit(120s)
   tab = with_picture(png(page_on_table()))
   frame_the_page(tab)
@@ -80,6 +80,13 @@ test "a page can be framed with a finger on a phone" {
   tab.type("Page shape", "Square")
   expect settled(tab) == ["1 stroke, 5 points"]
   expect not tab.overflows_horizontally(css("html, dialog")) and comes_to(tab, 120.0)
+}
+
+test "Contrast goes from 5 to 80, and Specks from 0 to 40" {
+  tab = with_picture(png(oblong()))
+  for (slider, least, most) in [("Contrast", "5", "80"), ("Specks", "0", "40")] {
+    expect tab.attribute(slider, "min") == least and tab.attribute(slider, "max") == most
+  }
 }
 
 test "the picture isn't printed with the page" {
