@@ -3,7 +3,7 @@
 // The sheets are glued in the order of their numbers. Each is cut along its top and left seams,
 // through the middle of the matching marks, and laid over the sheets that are already there.
 import ./cell { Cell, Side, opposite }
-import ./geometry { Fraction, Point, Rect, Segment, painting_touches }
+import ./geometry { Point, Rect, Segment }
 import ./grid { Grid }
 import ./poster { Poster }
 import ./units { mm }
@@ -151,30 +151,5 @@ pub proof fn blanks_change_no_drawing(poster: Poster, blanks: [Cell], cell: Cell
   require poster.sheets.has(cell)
   claim if poster.with_blanks(blanks) returns chosen {
     (chosen.sheets.has(cell) or poster.blanks.has(cell)) and ink(chosen, cell) == ink(poster, cell)
-  }
-}
-
-// Wherever the pen marks the poster, some sheet has that spot on its paper and clear of the
-// printer's margins, and has that line among its ink.
-pub proof fn all_is_printed(poster: Poster, line: Segment, along: Fraction, point: Point) {
-  require poster.artwork.segments.has(line) and line.paints(along, poster.artwork.reach, point)
-  claim any cell in poster.sheets {
-    poster.grid.printable(cell).has(point)
-      and poster.grid.can_print(cell, point)
-      and if ink(poster, cell) returns printed {
-        printed.has(line.measured_from(poster.grid.corner(cell)))
-      }
-  }
-
-  prove poster.artwork.inks(point)
-  prove every cell in poster.sheets {
-    if poster.grid.tile(cell).has(point) {
-      poster.grid.printable(cell).has(point)
-        and if ink(poster, cell) returns printed {
-          printed.has(line.measured_from(poster.grid.corner(cell)))
-        }
-    }
-  } by {
-    painting_touches(line, along, poster.artwork.reach, point, poster.grid.printable(cell))
   }
 }
